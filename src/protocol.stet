@@ -1,0 +1,50 @@
+// Parses a line into a request. README.md lists the commands.
+import ./rejection { Rejection }
+import ./things { Features, Id, Kind, Thing }
+import ./words { Phrase }
+
+pub type Request = thing(Thing)
+
+pub fn parse(line: [u8]) -> Request {
+  (command, rest) = first_word(line.utf8() else fail Rejection.unknown)
+  match command {
+    "THING" => :thing(parse_thing(rest))
+    else => fail Rejection.unknown
+  }
+}
+
+// Returns the first word, and what follows it.
+fn first_word(text: Str) -> (Str, Str) {
+  (word, rest) = text.trim().cut(' ')
+  (word, (rest else "").trim())
+}
+
+// Reads "lamp-1 lamp, living room, tall, red".
+fn parse_thing(text: Str) -> Thing {
+  (id, rest) = first_word(text)
+  parts = rest.split(',').list()
+  Thing {
+    id: parse_id(id),
+    kind: parse_kind(parts[0]),
+    room: parse_room(parts.get(1) else fail Rejection.bad(:room)),
+    features: parse_features(parts[2..]),
+  }
+}
+
+fn parse_id(text: Str) -> Id { Id.of(text) else fail Rejection.bad(:id) }
+
+fn parse_kind(text: Str) -> Kind {
+  phrase = words.parse_phrase(text) else fail Rejection.bad(:kind)
+  Kind.of(phrase) else fail Rejection.bad(:kind)
+}
+
+fn parse_room(text: Str) -> Phrase { words.parse_phrase(text) else fail Rejection.bad(:room) }
+
+fn parse_features(texts: [Str]) -> Features {
+  var features = List<Phrase>()
+  for text in texts {
+    features.push_unique(words.parse_phrase(text) else fail Rejection.bad(:features))
+  }
+
+  Features.of(features) else fail Rejection.bad(:features)
+}

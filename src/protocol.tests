@@ -1,0 +1,34 @@
+test "a thing has an id, a kind, a room and any features" {
+  expect parse("THING Lamp-1  Desk Lamp , study,tall, 60 watt, tall ") == :thing(Thing {
+    id: "Lamp-1",
+    kind: ["desk", "lamp"],
+    room: ["study"],
+    features: [["tall"], ["60", "watt"]],
+  })
+}
+
+test "a request that can't be read is told which part is wrong" {
+  for (line, reply) in [
+    ("", "ERR unknown"),
+    ("thing a lamp, hall", "ERR unknown"),
+    ("THING", "ERR bad id"),
+    ("THING é lamp, hall", "ERR bad id"),
+    ("THING a", "ERR bad kind"),
+    ("THING a burner 2, kitchen", "ERR bad kind"),
+    ("THING a lamp", "ERR bad room"),
+    ("THING a lamp, living-room", "ERR bad room"),
+    ("THING a lamp, hall,", "ERR bad features"),
+    ("THING a lamp, hall, a, b, c, d, e, f, g", "ERR bad features"),
+  ] {
+    expect rejection_of(line) == reply
+  }
+}
+
+fn rejection_of(line: [u8]) -> Text? {
+  _ = parse(line) catch reason { return reason.reply() }
+  none
+}
+
+test "no line makes the parser panic" (rest: List<u8>) {
+  _ = rejection_of(concat([each("", "THING ", "THING a lamp, "), rest]))
+}

@@ -1,0 +1,33 @@
+// The words that things are described with. They're compared as a listener would hear them, so
+// each has just one spelling.
+import unicode
+
+const max_word_size = 40
+const max_phrase_words = 6
+
+pub type Word = Text where is_word(it)
+
+// A kind, a room or a feature, such as "living room". It's said whole or not at all.
+pub type Phrase = List<Word> where 1 <= it.size <= max_phrase_words
+
+// An apostrophe or a point may be inside a word, as in "ann's" and "1.5". A hyphen may not, since
+// "living-room" would sound like "living room" and yet not match it.
+fn is_word(text: Str) -> Bool {
+  text.size <= max_word_size
+    and text.split_in(inner_marks).all(part => not part.is_empty() and part.chars.all(is_spoken))
+}
+
+const inner_marks = ascii_set("'.")
+
+fn is_spoken(c: Char) -> Bool { unicode.is_letter(c) or c.is_digit() }
+
+pub fn parse_phrase(text: Str) -> Phrase? {
+  var words = List<Word>()
+  for word in unicode.name_key(text).words() { words.push(try Word.of(word)) }
+
+  Phrase.of(words)
+}
+
+pub fn starts_with_letter(text: Str) -> Bool {
+  text.bytes.decode_char(0) is some((first, _)) and unicode.is_letter(first)
+}
