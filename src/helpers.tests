@@ -4,7 +4,6 @@ import ./things { Thing }
 // Makes a thing from what would follow THING in a request.
 pub fn thing(text: Str) -> Thing {
   request = protocol.parse("THING {text}") catch _ { panic("the test's thing is malformed") }
-  match request {
-    :thing(parsed) => parsed
-  }
+  :thing(parsed) = request else panic("THING is always parsed as a thing")
+  parsed
 }

@@ -2,6 +2,7 @@
 // would call the other "the lamp".
 import server/saved_state
 import server/store
+import ./descriptions
 import ./rejection { Rejection }
 import ./things { Id, Thing }
 
@@ -14,7 +15,14 @@ pub Household is store.Tables
 pub const database = saved_state.Database<Household>.new()
 
 pub Household is saved_state.Stored {
-  fn rules(_before: Household, _after: Household, edit _tx: saved_state.Tx) {}
+  // This runs after every change, and nothing is saved if the rule is broken.
+  fn rules(before: Household, after: Household, edit tx: saved_state.Tx) {
+    all_distinct = after.things.all_changes(before.things, (_, _, changed) => {
+      changed is not some(thing) or after.confusable_with(thing) is none
+    })
+
+    tx.guard_rule("every thing can be told from all the others", all_distinct)
+  }
 }
 
 pub fn Household.all(self) -> List<Thing> { @things.all().values() }
@@ -22,5 +30,16 @@ pub fn Household.all(self) -> List<Thing> { @things.all().values() }
 // Adds a thing, or replaces the one that has its id.
 pub fn Household.put(edit self, thing: Thing) {
   if @things.size() >= max_things and not @things.has(thing.id) { fail Rejection.full }
+  if @confusable_with(thing) is some(other) { fail Rejection.confusable(other) }
   @things.put(thing.id, thing)
+}
+
+pub fn Household.remove(edit self, id: Id) {
+  if not @things.has(id) { fail Rejection.missing }
+  @things.remove(id)
+}
+
+fn Household.confusable_with(self, thing: Thing) -> Id? {
+  @all()
+    .first_where(other => other.id != thing.id and descriptions.are_confusable(thing, other))?.id
 }

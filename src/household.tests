@@ -7,6 +7,32 @@ test "a thing replaces the one that has its id" {
   expect household.all() == [thing("a lamp, study")]
 }
 
+test "a thing is refused if it or another could no longer be singled out" {
+  var household = Household {}
+  household.put(thing("a lamp, hall, red"))
+  described = each("lamp, hall, red", "lamp, hall", "lamp, hall, tall, red", "Red Lamp, hall")
+  expect household.put(thing("b {described}")) fails :confusable("a")
+  expect household.all().size == 1
+
+  household.put(thing("b lamp, hall, blue"))
+}
+
+test "a thing can be described again, but not as one of the others" {
+  var household = Household {}
+  household.put(thing("a lamp, hall"))
+  household.put(thing("b lamp, study"))
+  household.put(thing("a lamp, hall, red"))
+  expect household.put(thing("b lamp, hall")) fails :confusable("a")
+}
+
+test "a removed thing's description is free for another" {
+  var household = Household {}
+  household.put(thing("a lamp, hall"))
+  household.remove("a")
+  expect household.remove("a") fails :missing
+  household.put(thing("b lamp, hall"))
+}
+
 test "a full household refuses a new thing, but an old one can still be changed" {
   var household = Household {}
   for i in 0..max_things { household.put(thing("{i} lamp, room {i}")) }

@@ -1,5 +1,6 @@
 // These tests run the real main on a simulated network, disk and clock.
-import server/scenarios { checkpoint, send_sigterm, set_disk_fault, write_bytes }
+import tasks
+import server/scenarios { checkpoint, power_loss, send_sigterm, set_disk_fault, start, write_bytes }
 
 with scenarios
 
@@ -35,6 +36,31 @@ test "a thing that can't be saved isn't confirmed" {
     expect send("appliance", "THING a lamp, hall") == "ERR down"
     set_disk_fault(:ok)
     expect send("appliance", "THING a lamp, hall") == "OK"
+  })
+}
+
+test "of two confusable things that arrive at once, only one is accepted" {
+  with_server(() => {
+    replies =
+      simulate(only: [], () => tasks.map(["a", "b"], id => send(id, "THING {id} lamp, hall")))
+    expect replies == ["OK", "ERR confusable a"] or replies == ["ERR confusable b", "OK"]
+  })
+}
+
+test "whatever fails, a confirmed thing or removal is kept" {
+  with_server(() => {
+    expect send("before", "THING old fan, hall") == "OK"
+    (added, removed) = simulate(() => {
+      (send("adder", "THING new lamp, hall"), send("remover", "REMOVE old"))
+    })
+
+    power_loss()
+    start([])
+    if added == "OK" {
+      expect send("after", "THING twin lamp, hall") == "ERR confusable new"
+    }
+
+    if removed == "OK" { expect send("after", "REMOVE old") == "ERR missing" }
   })
 }
 

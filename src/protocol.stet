@@ -3,12 +3,13 @@ import ./rejection { Rejection }
 import ./things { Features, Id, Kind, Thing }
 import ./words { Phrase }
 
-pub type Request = thing(Thing)
+pub type Request = thing(Thing) | remove(Id)
 
 pub fn parse(line: [u8]) -> Request {
   (command, rest) = first_word(line.utf8() else fail Rejection.unknown)
   match command {
     "THING" => :thing(parse_thing(rest))
+    "REMOVE" => :remove(parse_id(rest))
     else => fail Rejection.unknown
   }
 }

@@ -13,6 +13,7 @@ test "a request that can't be read is told which part is wrong" {
     ("thing a lamp, hall", "ERR unknown"),
     ("THING", "ERR bad id"),
     ("THING é lamp, hall", "ERR bad id"),
+    ("REMOVE a b", "ERR bad id"),
     ("THING a", "ERR bad kind"),
     ("THING a burner 2, kitchen", "ERR bad kind"),
     ("THING a lamp", "ERR bad room"),

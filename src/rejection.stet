@@ -1,8 +1,12 @@
 // Why a request was rejected. A rejected request changes nothing.
+import ./things { Id }
+
 pub type Rejection =
-  | unknown    // There's no such command.
-  | bad(Part)  // That part of the request is missing, malformed or too long.
-  | full       // The household has no room for another thing.
+  | unknown         // There's no such command.
+  | bad(Part)       // That part of the request is missing, malformed or too long.
+  | missing         // No thing has that id.
+  | confusable(Id)  // A listener couldn't tell the thing from the one with this id.
+  | full            // The household has no room for another thing.
 
 pub type Part = id | kind | room | features
 
@@ -10,6 +14,8 @@ pub fn Rejection.reply(self) -> Text {
   match self {
     :unknown => "ERR unknown"
     :bad(part) => "ERR bad {part.name}"
+    :missing => "ERR missing"
+    :confusable(id) => "ERR confusable {id}"
     :full => "ERR full"
   }
 }

@@ -37,6 +37,10 @@ pub fn handle_connection(edit connection: listener.Connection) {
 fn respond(request: Request) -> Text {
   match request {
     :thing(thing) => database.change(rules.no_caller(), (household, _) => household.put(thing))
+    :remove(id) => database.change(rules.no_caller(), (household, tx) => {
+      tx.allow_when_full()
+      household.remove(id)
+    })
   }
 
   "OK"

@@ -14,6 +14,17 @@ pub type Features = List<Phrase> where it.size <= max_features
 
 pub data Thing { id: Id, kind: Kind, room: Phrase, features: Features }
 
+// Returns whether the thing could be called by that kind, as a desk lamp could be called a lamp.
+pub fn Thing.is_a(self, kind: Kind) -> Bool { noun(kind) == noun(@kind) and @has_words(kind) }
+
+pub fn Thing.has_words(self, phrase: Phrase) -> Bool { phrase.all(word => @has_word(word)) }
+
+fn Thing.has_word(self, word: Word) -> Bool {
+  @kind.has(word) or @room.has(word) or @features.any(feature => feature.has(word))
+}
+
+fn noun(kind: Kind) -> Str { kind[kind.size - 1] }
+
 fn is_id(text: Str) -> Bool {
   1 <= text.size <= max_id_size and text.bytes.all(c => c is '!'..='~')
 }

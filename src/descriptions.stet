@@ -1,0 +1,21 @@
+// Descriptions of things, such as "the tall kitchen lamp", and which things each one fits.
+import ./things { Kind, Thing }
+import ./words { Phrase }
+
+// The details are features and a room, in the order that they're said.
+pub data Description { details: List<Phrase>, kind: Kind }
+
+pub fn full(thing: Thing) -> Description {
+  Description { details: thing.features + [thing.room], kind: thing.kind }
+}
+
+// A listener hears words, and not whether each was filed as a kind, a room or a feature. So "the
+// lamp" fits a desk lamp, and "the bedroom lamp" fits one in the guest bedroom. But the noun has to
+// match, so "the garage door" doesn't fit a garage door opener.
+pub fn Description.fits(self, thing: Thing) -> Bool {
+  thing.is_a(@kind) and @details.all(detail => thing.has_words(detail))
+}
+
+// Returns whether either thing's full description fits the other, in which case no description
+// could single that one out.
+pub fn are_confusable(a: Thing, b: Thing) -> Bool { full(a).fits(b) or full(b).fits(a) }
