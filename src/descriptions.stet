@@ -1,5 +1,5 @@
 // Descriptions of things, such as "the tall kitchen lamp", and which things each one fits.
-import ./things { Kind, Thing }
+import ./things { Id, Kind, Thing }
 import ./words { Phrase }
 
 // The details are features and a room, in the order that they're said.
@@ -19,3 +19,43 @@ pub fn Description.fits(self, thing: Thing) -> Bool {
 // Returns whether either thing's full description fits the other, in which case no description
 // could single that one out.
 pub fn are_confusable(a: Thing, b: Thing) -> Bool { full(a).fits(b) or full(b).fits(a) }
+
+// Returns whether the description fits the thing with that id, and none of the others.
+pub fn Description.singles_out(self, id: Id, among: [Thing]) -> Bool {
+  among.any(thing => thing.id == id) and among.all(thing => @fits(thing) == (thing.id == id))
+}
+
+fn Description.word_count(self) -> Int { @details.sum(detail => detail.size) + @kind.size }
+
+// Returns the description with the fewest words that fits the subject and no other thing, or none
+// if even the full one fits another. A tie goes to one with the room, which helps someone who can't
+// see a color, and then to the earlier features.
+pub fn shortest(subject: Thing, among: [Thing]) -> Description? {
+  selections(full(subject).details)
+    .map(details => Description { details, kind: subject.kind })
+    .filter(candidate => not among.any(other => other.id != subject.id and candidate.fits(other)))
+    .min_by(candidate => (candidate.word_count(), not candidate.details.has(subject.room)))
+}
+
+// Returns every way of leaving out some of the details.
+fn selections(details: [Phrase]) -> List<List<Phrase>> {
+  var found: List<List<Phrase>> = [[]]
+  for detail in details { found += found.map(chosen => chosen + [detail]) }
+
+  found
+}
+
+// Returns the words, without "the". A comma keeps two numbers from running together, since "number
+// 2 100 watt" could be read out as 2,100.
+pub fn Description.text(self) -> Text {
+  var text = ""
+  for phrase in @details + [@kind] {
+    if text.bytes.last() is some(last) {
+      text.add(if last.is_digit() and phrase[0][0].is_digit() { ", " } else { " " })
+    }
+
+    text.add(phrase.join(" "))
+  }
+
+  text
+}
