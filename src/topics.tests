@@ -1,0 +1,43 @@
+import ./helpers { thing }
+
+fn followed_ids(topics: Topics) -> Text {
+  house = [
+    thing("a smoke alarm, kitchen"),
+    thing("b lamp, kitchen"),
+    thing("c alarm, back kitchen"),
+    thing("d alarm clock, bedroom"),
+  ]
+  topics.followed(house).map(followed => followed.id).join("")
+}
+
+test "a topic is everything, a room, a kind or one thing" {
+  cases: List<(Topic, Text)> = [
+    (:all, "abcd"),
+    (:room(["kitchen"]), "ab"),
+    (:kind(["alarm"]), "ac"),
+    (:kind(["smoke", "alarm"]), "a"),
+    (:thing("d"), "d"),
+  ]
+  for (topic, ids) in cases { expect followed_ids(Topics { topics: [topic] }) == ids }
+}
+
+test "topics add up, and are removed one at a time" {
+  var topics = Topics()
+  expect followed_ids(topics) == ""
+  topics.add(:room(["kitchen"]))
+  topics.add(:room(["kitchen"]))
+  topics.add(:kind(["alarm"]))
+  expect followed_ids(topics) == "abc"
+
+  topics.remove(:room(["kitchen"]))
+  expect followed_ids(topics) == "ac"
+  expect topics.remove(:thing("a")) fails :missing
+}
+
+test "a listener has a limited number of topics" {
+  var topics = Topics()
+  for i in 0..max_topics { topics.add(:thing("{i}")) }
+
+  topics.add(:thing("0"))
+  expect topics.add(:all) fails :full
+}

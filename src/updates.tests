@@ -1,0 +1,23 @@
+import ./helpers { thing }
+import ./topics { Topic }
+
+test "a description only has to rule out the things that the listener follows" {
+  house = [thing("a lamp, hall, red"), thing("b lamp, hall, blue"), thing("c lamp, study, red")]
+  event = Frozen.of(Event { subject: house[0], message: "is on" })
+  cases: List<(Topic, Text?)> = [
+    (:all, "red hall lamp"),
+    (:room(["hall"]), "red lamp"),
+    (:thing("a"), "lamp"),
+    (:room(["study"]), none),
+  ]
+  for (topic, description) in cases {
+    var followed = Topics()
+    followed.add(topic)
+    expect for_listener(followed, event, house)?.description.text() == description
+  }
+}
+
+test "a message begins with a letter, and stays on its line" {
+  expect Message.of("is at -18.50 °C") is not none
+  expect Message.of(each("", "5 minutes left", "is on\rSAY Run", "is on\u{2028}")) is none
+}
