@@ -1,6 +1,8 @@
 // These tests run the real main on a simulated network, disk and clock.
 import tasks
-import server/scenarios { checkpoint, power_loss, send_sigterm, set_disk_fault, start, write_bytes }
+import server/scenarios {
+  checkpoint, power_loss, send_sigterm, set_disk_fault, start, wait, write_bytes, close,
+}
 
 with scenarios
 
@@ -11,6 +13,116 @@ fn with_server(scenario: fn()) {
 // Sends a request on the named connection, which stays open, and returns what comes back.
 fn send(connection: Str, request: Str) -> Text {
   write_bytes(connection, "{request}\n", 5s).bytes().utf8_lossy().trim_end()
+}
+
+// Returns what has been sent to the connection since it was last read.
+fn heard(connection: Str) -> Text {
+  write_bytes(connection, "", 1s).bytes().utf8_lossy().trim_end()
+}
+
+fn send_all(connection: Str, requests: [Str]) {
+  for request in requests { expect send(connection, request) == "OK" }
+}
+
+fn furnish() {
+  send_all("appliance", [
+    "THING oven oven, kitchen",
+    "THING red lamp, kitchen, red",
+    "THING blue lamp, kitchen, blue",
+    "THING bed lamp, bedroom, red",
+  ])
+}
+
+test "each listener hears about what it follows, with the description that it needs" {
+  with_server(() => {
+    furnish()
+    send_all("everywhere", ["FOLLOW all", "FOLLOW kind lamp"])
+    send_all("kitchen", ["FOLLOW room kitchen"])
+    send_all("bedside", ["FOLLOW thing bed"])
+    send_all("appliance", ["EVENT red is on", "EVENT bed is off!", "EVENT oven is at 180.50 °C"])
+
+    expect heard("everywhere").lines() == [
+      "SAY The red kitchen lamp is on.",
+      "SAY The bedroom lamp is off!",
+      "SAY The oven is at 180.50 °C.",
+    ]
+    expect heard("kitchen") == "SAY The red lamp is on.\nSAY The oven is at 180.50 °C."
+    expect heard("bedside") == "SAY The lamp is off!"
+    expect send("appliance", "EVENT toaster is on") == "ERR missing"
+  })
+}
+
+test "descriptions keep up with the household and with what's followed" {
+  with_server(() => {
+    send_all("speaker", ["FOLLOW room hall", "FOLLOW room study"])
+    for (connection, request, said) in [
+      ("appliance", "THING a lamp, hall, red", "lamp"),
+      ("appliance", "THING b lamp, study", "hall lamp"),
+      ("speaker", "UNFOLLOW room study", "lamp"),
+      ("appliance", "THING b lamp, hall, blue", "red lamp"),
+      ("appliance", "REMOVE b", "lamp"),
+    ] {
+      send_all(connection, [request])
+      wait(40s)
+      send_all("appliance", ["EVENT a is on"])
+      expect heard("speaker") == "SAY The {said} is on."
+    }
+  })
+}
+
+test "a thing's last event is heard, even if the thing is removed at once" {
+  with_server(() => {
+    furnish()
+    send_all("speaker", ["FOLLOW all"])
+    expect send("appliance", "EVENT oven is unplugged\nREMOVE oven") == "OK\nOK"
+    expect heard("speaker") == "SAY The oven is unplugged."
+  })
+}
+
+test "listeners hear simultaneous events once each, and in the same order" {
+  with_server(() => {
+    furnish()
+    for device in ["one", "two"] { send_all(device, ["FOLLOW all"]) }
+
+    simulate(only: [], () => {
+      _ = tasks.map(["oven", "bed", "blue"], id => send_all(id, ["EVENT {id} is on"]))
+    })
+
+    first = heard("one")
+    expect heard("two") == first
+    expect first.lines().sorted()
+      == ["SAY The bedroom lamp is on.", "SAY The blue lamp is on.", "SAY The oven is on."]
+  })
+}
+
+test "a listener may be silent for hours" {
+  with_server(() => {
+    furnish()
+    send_all("speaker", ["FOLLOW all"])
+    wait(3h, jumps: 10)
+    send_all("oven", ["EVENT oven is on"])
+    expect heard("speaker") == "SAY The oven is on."
+  })
+}
+
+test "a listener's place is freed when it disconnects" {
+  with_server(() => {
+    for _ in 0..101 {
+      send_all("speaker", ["FOLLOW all"])
+      close("speaker")
+    }
+  })
+}
+
+test "events are still announced while the disk is full" {
+  with_server(() => {
+    furnish()
+    set_disk_fault(:full)
+    expect send("appliance", "THING fan fan, hall") == "ERR down"
+    send_all("speaker", ["FOLLOW all"])
+    send_all("appliance", ["EVENT oven is on"])
+    expect heard("speaker") == "SAY The oven is on."
+  })
 }
 
 test "a malformed request is rejected, and the connection carries on" {
@@ -67,6 +179,7 @@ test "whatever fails, a confirmed thing or removal is kept" {
 test "a shutdown doesn't wait for an idle client" {
   with_server(() => {
     expect send("appliance", "THING a lamp, hall") == "OK"
+    expect send("speaker", "FOLLOW all") == "OK"
     since = checkpoint()
     send_sigterm()
     expect since.exit_codes() == [0]

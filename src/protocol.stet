@@ -1,15 +1,23 @@
 // Parses a line into a request. README.md lists the commands.
 import ./rejection { Rejection }
 import ./things { Features, Id, Kind, Thing }
+import ./topics { Topic }
+import ./updates { Message }
 import ./words { Phrase }
 
-pub type Request = thing(Thing) | remove(Id)
+pub type Request = thing(Thing) | remove(Id) | event(Id, Message) | follow(Topic) | unfollow(Topic)
 
 pub fn parse(line: [u8]) -> Request {
   (command, rest) = first_word(line.utf8() else fail Rejection.unknown)
   match command {
     "THING" => :thing(parse_thing(rest))
     "REMOVE" => :remove(parse_id(rest))
+    "EVENT" => {
+      (id, message) = first_word(rest)
+      :event(parse_id(id), Message.of(message) else fail Rejection.bad(:message))
+    }
+    "FOLLOW" => :follow(parse_topic(rest))
+    "UNFOLLOW" => :unfollow(parse_topic(rest))
     else => fail Rejection.unknown
   }
 }
@@ -29,6 +37,16 @@ fn parse_thing(text: Str) -> Thing {
     kind: parse_kind(parts[0]),
     room: parse_room(parts.get(1) else fail Rejection.bad(:room)),
     features: parse_features(parts[2..]),
+  }
+}
+
+fn parse_topic(text: Str) -> Topic {
+  match first_word(text) {
+    ("all", "") => :all
+    ("room", room) => :room(parse_room(room))
+    ("kind", kind) => :kind(parse_kind(kind))
+    ("thing", id) => :thing(parse_id(id))
+    else => fail Rejection.bad(:topic)
   }
 }
 

@@ -20,6 +20,11 @@ test "a request that can't be read is told which part is wrong" {
     ("THING a lamp, living-room", "ERR bad room"),
     ("THING a lamp, hall,", "ERR bad features"),
     ("THING a lamp, hall, a, b, c, d, e, f, g", "ERR bad features"),
+    ("EVENT", "ERR bad id"),
+    ("EVENT a", "ERR bad message"),
+    ("FOLLOW", "ERR bad topic"),
+    ("FOLLOW all lamps", "ERR bad topic"),
+    ("UNFOLLOW room", "ERR bad room"),
   ] {
     expect rejection_of(line) == reply
   }
@@ -31,5 +36,5 @@ fn rejection_of(line: [u8]) -> Text? {
 }
 
 test "no line makes the parser panic" (rest: List<u8>) {
-  _ = rejection_of(concat([each("", "THING ", "THING a lamp, "), rest]))
+  _ = rejection_of(concat([each("", "THING ", "THING a lamp, ", "EVENT a ", "FOLLOW kind "), rest]))
 }

@@ -4,11 +4,11 @@ import ./things { Id }
 pub type Rejection =
   | unknown         // There's no such command.
   | bad(Part)       // That part of the request is missing, malformed or too long.
-  | missing         // No thing has that id.
+  | missing         // No thing has that id, or the listener doesn't follow that topic.
   | confusable(Id)  // A listener couldn't tell the thing from the one with this id.
-  | full            // The household has no room for another thing.
+  | full            // There's no room for another thing, listener or topic.
 
-pub type Part = id | kind | room | features
+pub type Part = id | kind | room | features | message | topic
 
 pub fn Rejection.reply(self) -> Text {
   match self {

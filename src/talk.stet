@@ -1,24 +1,49 @@
-// Handles one connection: it reads each line, carries out the request, and sends the reply.
+// Handles one connection: it carries out each request and replies, and sends a listener's updates
+// between the replies.
 import error
 import net
+import shared_state
 import server/listener
 import server/rules
+import ./audience { ListenerId, Shared }
 import ./household { database }
 import ./protocol { Request }
 import ./rejection { Rejection }
+import ./things { Id }
+import ./updates { Event, Message }
 
 const max_line_size = 2_048
 
 pub const options: listener.Options = listener.Options {
+  read_timeout: 30s,
   shutdown_timeout: 4s,
   files_per_connection: 0,
 }
 
+// However the connection ends, even in a panic, its Session is dropped, and that runs the cleanup.
+unique type Session { id: ListenerId } cleanup leave(id)
+
+fn leave(id: ListenerId) {
+  shared_state.change(Shared, (audience, _) => audience.leave(id))
+}
+
 pub fn handle_connection(edit connection: listener.Connection) {
+  session = Session { id: shared_state.change(Shared, (audience, _) => audience.new_id()) }
   loop {
     connection.mark_idle()  // A shutdown doesn't wait for a connection that is between requests.
-    line = connection.read_line(max_line_size)
-    reply = respond(protocol.parse(line)) catch e {
+    next_line = connection.read_line_or(
+      max_line_size,
+      audience.news_for(session.id),
+      () => shared_state.read(Shared, audience => audience.has_news(session.id)),
+    )
+
+    // The waiting updates go first, since they were worded for what the listener follows now.
+    session.send_news(edit connection)
+    line = next_line else continue
+    reply = {
+      session.carry_out(edit connection, protocol.parse(line))
+      "OK"
+    } catch e {
       match e {
         // The client may be speaking another protocol, so its later lines mustn't run as commands.
         Rejection(:unknown) => return connection.send("{Rejection.unknown.reply()}\n")
@@ -34,16 +59,35 @@ pub fn handle_connection(edit connection: listener.Connection) {
   }
 }
 
-fn respond(request: Request) -> Text {
+fn Session.carry_out(self, edit connection: listener.Connection, request: Request) {
   match request {
     :thing(thing) => database.change(rules.no_caller(), (household, _) => household.put(thing))
     :remove(id) => database.change(rules.no_caller(), (household, tx) => {
       tx.allow_when_full()
       household.remove(id)
     })
+    :event(id, message) => publish(id, message)
+    :follow(topic) => {
+      shared_state.change(Shared, (audience, _) => audience.follow(@id, topic))
+      connection.idle_timeout = forever  // It may only listen. TCP keepalive drops a dead one.
+    }
+    :unfollow(topic) => shared_state.change(Shared, (audience, _) => audience.unfollow(@id, topic))
   }
+}
 
-  "OK"
+// Nothing here waits, so the household can't change before every listener's update is queued.
+fn publish(id: Id, message: Message) {
+  things = database.state().all()
+  subject = things.first_where(thing => thing.id == id) else fail Rejection.missing
+  event = Frozen.of(Event { subject, message })
+  shared_state.change(Shared, (audience, tx) => audience.publish(edit tx, event, things))
+}
+
+fn Session.send_news(self, edit connection: listener.Connection) {
+  while shared_state.change(Shared, (audience, _) => audience.take_news(@id)) is some(update) {
+    connection.send("SAY {update.sentence()}\n")
+    connection.flush()
+  }
 }
 
 // The listener calls this whenever a connection ends, unless handle_connection returned normally.
