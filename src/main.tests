@@ -1,7 +1,7 @@
 // These tests run the real main on a simulated network, disk and clock.
 import tasks
 import server/scenarios {
-  checkpoint, power_loss, send_sigterm, set_disk_fault, start, wait, write_bytes, close,
+  checkpoint, move_clock, power_loss, send_sigterm, set_disk_fault, start, wait, write_bytes, close,
 }
 
 with scenarios
@@ -49,6 +49,42 @@ test "each listener hears about what it follows, with the description that it ne
     expect heard("kitchen") == "SAY The red lamp is on.\nSAY The oven is at 180.50 °C."
     expect heard("bedside") == "SAY The lamp is off!"
     expect send("appliance", "EVENT toaster is on") == "ERR missing"
+  })
+}
+
+test "'it' depends on what that listener was sent last, and when" {
+  with_server(() => {
+    furnish()
+    send_all("everywhere", ["FOLLOW all"])
+    send_all("cook", ["FOLLOW thing oven"])
+    send_all("appliance", ["EVENT oven is on", "EVENT bed is on"])
+    send_all("newcomer", ["FOLLOW all"])
+    send_all("appliance", ["EVENT bed is off", "EVENT oven is hot"])
+    wait(30s)
+    move_clock(-1h)
+    send_all("appliance", ["EVENT oven is off"])
+
+    expect heard("everywhere").lines() == [
+      "SAY The oven is on.",
+      "SAY The bedroom lamp is on.",
+      "SAY It is off.",
+      "SAY The oven is hot.",
+      "SAY The oven is off.",
+    ]
+    expect heard("cook") == "SAY The oven is on.\nSAY It is hot.\nSAY The oven is off."
+    expect heard("newcomer").starts_with("SAY The bedroom lamp is off.\n")
+  })
+}
+
+test "a device that reconnects starts without a pronoun" {
+  with_server(() => {
+    furnish()
+    for _ in 0..2 {
+      send_all("speaker", ["FOLLOW all"])
+      send_all("appliance", ["EVENT oven is on"])
+      expect heard("speaker") == "SAY The oven is on."
+      close("speaker")
+    }
   })
 }
 

@@ -6,6 +6,7 @@ import shared_state
 import server/listener
 import server/rules
 import ./audience { ListenerId, Shared }
+import ./conversation { Conversation }
 import ./household { database }
 import ./protocol { Request }
 import ./rejection { Rejection }
@@ -21,14 +22,15 @@ pub const options: listener.Options = listener.Options {
 }
 
 // However the connection ends, even in a panic, its Session is dropped, and that runs the cleanup.
-unique type Session { id: ListenerId } cleanup leave(id)
+unique type Session { id: ListenerId, conversation: Conversation = Conversation() }
+  cleanup leave(id)
 
 fn leave(id: ListenerId) {
   shared_state.change(Shared, (audience, _) => audience.leave(id))
 }
 
 pub fn handle_connection(edit connection: listener.Connection) {
-  session = Session { id: shared_state.change(Shared, (audience, _) => audience.new_id()) }
+  var session = Session { id: shared_state.change(Shared, (audience, _) => audience.new_id()) }
   loop {
     connection.mark_idle()  // A shutdown doesn't wait for a connection that is between requests.
     next_line = connection.read_line_or(
@@ -83,11 +85,16 @@ fn publish(id: Id, message: Message) {
   shared_state.change(Shared, (audience, tx) => audience.publish(edit tx, event, things))
 }
 
-fn Session.send_news(self, edit connection: listener.Connection) {
+fn Session.send_news(edit self, edit connection: listener.Connection) {
   while shared_state.change(Shared, (audience, _) => audience.take_news(@id)) is some(update) {
-    connection.send("SAY {update.sentence()}\n")
-    connection.flush()
+    say(edit connection, @conversation.tell(update, Clock.monotonic()))
   }
+}
+
+// A sentence isn't held back, since it was worded for this moment.
+fn say(edit connection: listener.Connection, sentence: Str) {
+  connection.send("SAY {sentence}\n")
+  connection.flush()
 }
 
 // The listener calls this whenever a connection ends, unless handle_connection returned normally.

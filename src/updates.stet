@@ -20,9 +20,3 @@ pub fn for_listener(topics: Topics, event: Frozen<Event>, things: [Thing]) -> Up
     else panic("the household never has two confusable things")
   Update { event, description }
 }
-
-pub fn Update.sentence(self) -> Text {
-  message = @event.message
-  has_stop = message.bytes.last() is some('.' | '!' | '?')
-  "The {@description.text()} {message}{if has_stop { "" } else { "." }}"
-}

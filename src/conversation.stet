@@ -1,0 +1,44 @@
+// What one listener has just been told, and the wording of the next sentence. Every sentence that's
+// sent to a listener comes from here, or "it" could refer to the wrong one.
+import ./descriptions { Description }
+import ./things { Thing }
+import ./updates { Message, Update }
+
+const pronoun_lifetime = 30s
+
+// The subject of the last sentence. It's the whole thing and not just its id, since the listener
+// wouldn't know a thing that has been described again as "it".
+data Mention { subject: Thing, at: MonotonicTime }
+
+pub type Conversation { mention: Mention? = none }
+
+pub fn Conversation.new() -> Conversation { Conversation {} }
+
+// Returns the sentence for an update that's about to be sent.
+pub fn Conversation.tell(edit self, update: Update, now: MonotonicTime) -> Text {
+  event = update.event
+  opening = if @has_just_mentioned(event.subject, now) { "It" } else { named(update.description) }
+  @mention = if has_several_sentences(event.message) {
+    none
+  } else {
+    Mention { subject: event.subject, at: now }
+  }
+
+  sentence(opening, event.message)
+}
+
+fn Conversation.has_just_mentioned(self, thing: Thing, now: MonotonicTime) -> Bool {
+  @mention is some(mention) and mention.subject == thing and now - mention.at < pronoun_lifetime
+}
+
+// After "is open. The cat is out", the last sentence's subject isn't the thing.
+fn has_several_sentences(message: Message) -> Bool {
+  [". ", "! ", "? "].any(stop => message.contains(stop))
+}
+
+fn named(description: Description) -> Text { "The {description.text()}" }
+
+fn sentence(opening: Str, message: Message) -> Text {
+  has_stop = message.bytes.last() is some('.' | '!' | '?')
+  if has_stop { "{opening} {message}" } else { "{opening} {message}." }
+}
