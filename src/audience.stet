@@ -42,6 +42,11 @@ pub fn Audience.unfollow(edit self, id: ListenerId, topic: Topic) {
   listener.topics.remove(topic)
 }
 
+pub fn Audience.followed_by(self, id: ListenerId, things: [Thing]) -> List<Thing> {
+  listener = @listeners.get(id) else return []
+  listener.topics.followed(things)
+}
+
 pub fn Audience.leave(edit self, id: ListenerId) { @listeners.remove(id) }
 
 // `things` is the whole household.

@@ -2,7 +2,7 @@
 // sent to a listener comes from here, or "it" could refer to the wrong one.
 import ./descriptions { Description }
 import ./things { Thing }
-import ./updates { Message, Update }
+import ./updates { Event, Message, Update }
 
 const pronoun_lifetime = 30s
 
@@ -10,7 +10,7 @@ const pronoun_lifetime = 30s
 // wouldn't know a thing that has been described again as "it".
 data Mention { subject: Thing, at: MonotonicTime }
 
-pub type Conversation { mention: Mention? = none }
+pub type Conversation { mention: Mention? = none, last_event: Frozen<Event>? = none }
 
 pub fn Conversation.new() -> Conversation { Conversation {} }
 
@@ -18,13 +18,32 @@ pub fn Conversation.new() -> Conversation { Conversation {} }
 pub fn Conversation.tell(edit self, update: Update, now: MonotonicTime) -> Text {
   event = update.event
   opening = if @has_just_mentioned(event.subject, now) { "It" } else { named(update.description) }
-  @mention = if has_several_sentences(event.message) {
-    none
-  } else {
-    Mention { subject: event.subject, at: now }
+  @last_event = event
+  @announce(opening, event, now)
+}
+
+// Returns the last update with its subject's full description. The things that are followed may
+// have changed since then, so that the description would now point to none of them, or to another.
+pub fn Conversation.repeat_in_full(edit self, followed: [Thing], now: MonotonicTime) -> Text {
+  event = copy @last_event else return @remark("There has been no update yet.")
+  description = descriptions.full(event.subject)
+  if not description.singles_out(event.subject.id, followed) {
+    return @remark("The last update is out of date.")
   }
 
+  @announce(named(description), event, now)
+}
+
+fn Conversation.announce(edit self, opening: Str, event: Event, now: MonotonicTime) -> Text {
+  @mention = Mention { subject: event.subject, at: now }
+  if has_several_sentences(event.message) { @mention = none }
   sentence(opening, event.message)
+}
+
+// A sentence that isn't about a thing leaves nothing for "it" to refer to.
+fn Conversation.remark(edit self, text: Str) -> Text {
+  @mention = none
+  text
 }
 
 fn Conversation.has_just_mentioned(self, thing: Thing, now: MonotonicTime) -> Bool {

@@ -1,6 +1,6 @@
 import ./helpers { thing }
 import ./topics { Topics }
-import ./updates { Event }
+import ./updates
 
 fn after(elapsed: Duration) -> MonotonicTime { Clock.monotonic() + elapsed }
 
@@ -52,4 +52,42 @@ test "numbers are passed on as they were written" {
   message = "is at -018.50 °C, 1,200 W, 07:05 and 99999999999999999999"
   expect conversation.tell(update(oven, message), after(0s)) == "The oven {message}."
   expect conversation.tell(update(oven, message), after(1s)) == "It {message}."
+}
+
+const lamp = "a lamp, hall, tall, 60 watt"
+
+test "the full update has every detail, and counts as a mention" {
+  var conversation = Conversation()
+  expect conversation.repeat_in_full([thing(lamp)], after(0s)) == "There has been no update yet."
+  _ = conversation.tell(update(lamp, "is on"), after(0s))
+  expect conversation.tell(update(lamp, "is at 40%"), after(1s)) == "It is at 40%."
+  for at in [2s, 1h] {
+    expect conversation.repeat_in_full([thing(lamp)], after(at))
+      == "The tall 60 watt hall lamp is at 40%."
+  }
+
+  expect conversation.tell(update(lamp, "is off"), after(1h + 1s)) == "It is off."
+}
+
+test "an update isn't repeated once its description has stopped singling out its subject" {
+  cases: List<List<Text>> = [
+    [],
+    ["a lamp, study, tall, 60 watt"],
+    ["b lamp, hall, tall, 60 watt"],
+    ["{lamp}, red", "b lamp, hall, tall, 60 watt, blue"],
+  ]
+  for followed in cases {
+    var conversation = Conversation()
+    _ = conversation.tell(update(lamp, "is on"), after(0s))
+    expect conversation.repeat_in_full(followed.map(text => thing(text)), after(1s))
+      == "The last update is out of date."
+    expect conversation.tell(update(lamp, "is off"), after(2s)) == "The lamp is off."
+  }
+}
+
+test "an update is still repeated after its subject gains a feature" {
+  var conversation = Conversation()
+  _ = conversation.tell(update(lamp, "is on"), after(0s))
+  expect conversation.repeat_in_full([thing("{lamp}, red")], after(1s))
+    == "The tall 60 watt hall lamp is on."
 }

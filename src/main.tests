@@ -76,6 +76,23 @@ test "'it' depends on what that listener was sent last, and when" {
   })
 }
 
+test "each listener can ask for its own last update in full" {
+  with_server(() => {
+    furnish()
+    send_all("everywhere", ["FOLLOW all"])
+    send_all("bedside", ["FOLLOW thing bed"])
+    send_all("appliance", ["EVENT bed is on", "EVENT bed is at 40%", "EVENT oven is on"])
+    for device in ["everywhere", "bedside"] { _ = heard(device) }
+
+    expect send("everywhere", "FULL") == "SAY The kitchen oven is on.\nOK"
+    expect send("bedside", "FULL") == "SAY The red bedroom lamp is at 40%.\nOK"
+    expect send("stranger", "FULL") == "SAY There has been no update yet.\nOK"
+
+    send_all("bedside", ["UNFOLLOW thing bed"])
+    expect send("bedside", "FULL") == "SAY The last update is out of date.\nOK"
+  })
+}
+
 test "a device that reconnects starts without a pronoun" {
   with_server(() => {
     furnish()

@@ -5,7 +5,13 @@ import ./topics { Topic }
 import ./updates { Message }
 import ./words { Phrase }
 
-pub type Request = thing(Thing) | remove(Id) | event(Id, Message) | follow(Topic) | unfollow(Topic)
+pub type Request =
+  | thing(Thing)
+  | remove(Id)
+  | event(Id, Message)
+  | follow(Topic)
+  | unfollow(Topic)
+  | repeat_in_full
 
 pub fn parse(line: [u8]) -> Request {
   (command, rest) = first_word(line.utf8() else fail Rejection.unknown)
@@ -18,6 +24,7 @@ pub fn parse(line: [u8]) -> Request {
     }
     "FOLLOW" => :follow(parse_topic(rest))
     "UNFOLLOW" => :unfollow(parse_topic(rest))
+    "FULL" if rest.is_empty() => :repeat_in_full
     else => fail Rejection.unknown
   }
 }

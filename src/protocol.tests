@@ -11,6 +11,7 @@ test "a request that can't be read is told which part is wrong" {
   for (line, reply) in [
     ("", "ERR unknown"),
     ("thing a lamp, hall", "ERR unknown"),
+    ("FULL please", "ERR unknown"),
     ("THING", "ERR bad id"),
     ("THING é lamp, hall", "ERR bad id"),
     ("REMOVE a b", "ERR bad id"),

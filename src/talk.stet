@@ -54,6 +54,7 @@ pub fn handle_connection(edit connection: listener.Connection) {
           Log.line("can't save a change: {failure}")
           "ERR down"
         }
+        listener.EndReason(reason) => fail reason
       }
     }
 
@@ -61,7 +62,7 @@ pub fn handle_connection(edit connection: listener.Connection) {
   }
 }
 
-fn Session.carry_out(self, edit connection: listener.Connection, request: Request) {
+fn Session.carry_out(edit self, edit connection: listener.Connection, request: Request) {
   match request {
     :thing(thing) => database.change(rules.no_caller(), (household, _) => household.put(thing))
     :remove(id) => database.change(rules.no_caller(), (household, tx) => {
@@ -74,6 +75,11 @@ fn Session.carry_out(self, edit connection: listener.Connection, request: Reques
       connection.idle_timeout = forever  // It may only listen. TCP keepalive drops a dead one.
     }
     :unfollow(topic) => shared_state.change(Shared, (audience, _) => audience.unfollow(@id, topic))
+    :repeat_in_full => {
+      things = database.state().all()
+      followed = shared_state.read(Shared, audience => audience.followed_by(@id, things))
+      say(edit connection, @conversation.repeat_in_full(followed, Clock.monotonic()))
+    }
   }
 }
 
