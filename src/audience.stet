@@ -8,13 +8,17 @@ import ./topics { Topic, Topics }
 import ./updates { Event, Update }
 
 const max_listeners = 100
+const max_waiting_updates = 1_000
 const news_arrived = tasks.Notify.new()
 
 pub shared port Shared = SharedState<Audience>
 
 pub type ListenerId = distinct Int
 
-data Listener { topics: Topics = Topics(), inbox: Queue<Update> = Queue() }
+pub type News = update(Update) | missed(count: Size)
+
+// `missed` counts the updates that were dropped from the front of the inbox.
+data Listener { topics: Topics = Topics(), inbox: Queue<Update> = Queue(), missed: Size = 0 }
 
 pub type Audience { listeners: Table<ListenerId, Listener> = Table(), last_id: Int = 0 }
 
@@ -53,9 +57,19 @@ pub fn Audience.leave(edit self, id: ListenerId) { @listeners.remove(id) }
 pub fn Audience.publish(edit self, edit tx: Tx, event: Frozen<Event>, things: [Thing]) {
   for id in @listeners.keys() {
     update = updates.for_listener(@listeners.at(id).topics, event, things) else continue
-    @listeners.at_to_edit(id).inbox.push_back(update)
+    @listeners.at_to_edit(id).queue(update)
     tx.wake_all(news_for(id))
   }
+}
+
+// A listener that's too far behind loses its oldest update, since the newest may be an alarm.
+fn Listener.queue(edit self, take update: Update) {
+  if @inbox.size() >= max_waiting_updates {
+    @inbox.pop_front()
+    @missed += 1
+  }
+
+  @inbox.push_back(update)
 }
 
 pub fn news_for(id: ListenerId) -> tasks.Notify { news_arrived.derive(Int(id)) }
@@ -64,7 +78,8 @@ pub fn Audience.has_news(self, id: ListenerId) -> Bool {
   @listeners.get(id) is some(listener) and not listener.inbox.is_empty()
 }
 
-pub fn Audience.take_news(edit self, id: ListenerId) -> Update? {
+pub fn Audience.take_news(edit self, id: ListenerId) -> News? {
   edit listener = @listeners.get_to_edit(id) else return none
-  listener.inbox.pop_front()
+  if listener.missed > 0 { return :missed(replace(edit listener.missed, 0)) }
+  :update(try listener.inbox.pop_front())
 }

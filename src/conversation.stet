@@ -34,6 +34,10 @@ pub fn Conversation.repeat_in_full(edit self, followed: [Thing], now: MonotonicT
   @announce(named(description), event, now)
 }
 
+pub fn Conversation.report_missed(edit self, count: Size) -> Text {
+  @remark("You missed {count.with_noun("update", "updates")}.")
+}
+
 fn Conversation.announce(edit self, opening: Str, event: Event, now: MonotonicTime) -> Text {
   @mention = Mention { subject: event.subject, at: now }
   if has_several_sentences(event.message) { @mention = none }

@@ -148,6 +148,32 @@ test "listeners hear simultaneous events once each, and in the same order" {
   })
 }
 
+test "a stalled listener delays nobody, and is told how many updates it missed" {
+  with_server(() => {
+    furnish()
+    send_all("stalled", ["FOLLOW all"])
+    send_all("prompt", ["FOLLOW thing bed"])
+
+    // These are long enough that the first few dozen fill the stalled listener's socket.
+    (total, padding) = (1_100, "o".repeat(1_500))
+    events = List.filled_by(total, i => "EVENT oven says {i} {padding}")
+    expect send("appliance", events.join("\n")).lines().size == total
+    send_all("appliance", ["EVENT bed is on"])
+    expect heard("prompt") == "SAY The lamp is on."
+
+    lines = heard("stalled").replace(" {padding}", "").lines().map(line => copy line)
+    gap = lines.find_where(line => line.starts_with("SAY You missed")) else panic("no gap")
+    resumed = total - 999
+    expect lines[0] == "SAY The oven says 0."
+    expect lines[1..gap] == List.filled_by(gap - 1, i => "SAY It says {i + 1}.")
+    expect lines[gap] == "SAY You missed {resumed - gap} updates."
+    expect lines[gap + 1] == "SAY The oven says {resumed}."
+    expect lines[gap + 2..]
+      == List.filled_by(998, i => "SAY It says {resumed + 1 + i}.")
+        + ["SAY The bedroom lamp is on."]
+  })
+}
+
 test "a listener may be silent for hours" {
   with_server(() => {
     furnish()

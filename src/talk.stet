@@ -92,8 +92,11 @@ fn publish(id: Id, message: Message) {
 }
 
 fn Session.send_news(edit self, edit connection: listener.Connection) {
-  while shared_state.change(Shared, (audience, _) => audience.take_news(@id)) is some(update) {
-    say(edit connection, @conversation.tell(update, Clock.monotonic()))
+  while shared_state.change(Shared, (audience, _) => audience.take_news(@id)) is some(news) {
+    say(edit connection, match news {
+      :update(update) => @conversation.tell(update, Clock.monotonic())
+      :missed(count) => @conversation.report_missed(count)
+    })
   }
 }
 
