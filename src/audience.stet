@@ -5,7 +5,7 @@ import tasks
 import ./rejection { Rejection }
 import ./things { Thing }
 import ./topics { Topic, Topics }
-import ./updates { Event, Update }
+import ./updates { Publication, Update }
 
 const max_listeners = 100
 const max_waiting_updates = 1_000
@@ -53,10 +53,9 @@ pub fn Audience.followed_by(self, id: ListenerId, things: [Thing]) -> List<Thing
 
 pub fn Audience.leave(edit self, id: ListenerId) { @listeners.remove(id) }
 
-// `things` is the whole household.
-pub fn Audience.publish(edit self, edit tx: Tx, event: Frozen<Event>, things: [Thing]) {
+pub fn Audience.publish(edit self, edit tx: Tx, publication: Publication) {
   for id in @listeners.keys() {
-    update = updates.for_listener(@listeners.at(id).topics, event, things) else continue
+    update = publication.for_listener(@listeners.at(id).topics) else continue
     @listeners.at_to_edit(id).queue(update)
     tx.wake_all(news_for(id))
   }

@@ -1,19 +1,12 @@
-import ./helpers { thing }
-import ./topics { Topics }
+import ./helpers { everything, thing }
 import ./updates
 
 fn after(elapsed: Duration) -> MonotonicTime { Clock.monotonic() + elapsed }
 
-fn everything() -> Topics {
-  var all = Topics()
-  all.add(:all) catch _ { panic("there's room for one topic") }
-  all
-}
-
 // An update about a thing that's alone in its house.
 fn update(described: Str, message: Message) -> Update {
   subject = thing(described)
-  updates.for_listener(everything(), Frozen.of(Event { subject, message }), [subject])
+  updates.Publication(subject, message, [subject]).for_listener(everything())
     else panic("everything is followed")
 }
 

@@ -25,26 +25,6 @@ pub fn Description.singles_out(self, id: Id, among: [Thing]) -> Bool {
   among.any(thing => thing.id == id) and among.all(thing => @fits(thing) == (thing.id == id))
 }
 
-fn Description.word_count(self) -> Int { @details.sum(detail => detail.size) + @kind.size }
-
-// Returns the description with the fewest words that fits the subject and no other thing, or none
-// if even the full one fits another. A tie goes to one with the room, which helps someone who can't
-// see a color, and then to the earlier features.
-pub fn shortest(subject: Thing, among: [Thing]) -> Description? {
-  selections(full(subject).details)
-    .map(details => Description { details, kind: subject.kind })
-    .filter(candidate => not among.any(other => other.id != subject.id and candidate.fits(other)))
-    .min_by(candidate => (candidate.word_count(), not candidate.details.has(subject.room)))
-}
-
-// Returns every way of leaving out some of the details.
-fn selections(details: [Phrase]) -> List<List<Phrase>> {
-  var found: List<List<Phrase>> = [[]]
-  for detail in details { found += found.map(chosen => chosen + [detail]) }
-
-  found
-}
-
 // Returns the words, without "the". A comma keeps two numbers from running together, since "number
 // 2 100 watt" could be read out as 2,100.
 pub fn Description.text(self) -> Text {

@@ -17,41 +17,7 @@ test "a description fits a thing that has its noun and all of its words" {
   }
 }
 
-// Describes the first of the things.
-fn describe(described: [Str]) -> Text? {
-  among = List.filled_by(described.size, i => thing("{i} {described[i]}"))
-  shortest(among[0], among)?.text()
-}
-
-test "only as much is said as the other things make necessary" {
-  lamp = "lamp, hall, tall, red"
-  expect describe([lamp]) == "lamp"
-  expect describe([lamp, "fan, hall, tall, red"]) == "lamp"
-  expect describe([lamp, "lamp, hall, tall, blue"]) == "red lamp"
-  expect describe([lamp, "lamp, hall, tall, blue", "lamp, study, tall, red"]) == "red hall lamp"
-  expect describe([lamp, "lamp, hall, tall, red, old"]) is none
-}
-
-test "length is counted in words, and a tie goes to the room and then the first feature" {
-  expect describe(["lamp, living room, red", "lamp, hall, blue"]) == "red lamp"
-  expect describe(["lamp, study, red", "lamp, hall, blue"]) == "study lamp"
-  expect describe(["lamp, hall, tall, red", "lamp, hall, short, blue"]) == "tall lamp"
-}
-
-test "the detail that rules out the most things isn't always part of the shortest description" {
-  expect describe([
-    "lamp, hall, old, tall, red",
-    "lamp, hall, red, one",
-    "lamp, hall, red, two",
-    "lamp, hall, red, old",
-    "lamp, hall, tall, one",
-    "lamp, hall, tall, two",
-    "lamp, hall, tall, old",
-  ]) == "tall red lamp"
-}
-
-test "a number is said with its whole phrase, and apart from the next number" {
-  expect describe(["lamp, bedroom 12", "lamp, bedroom 1"]) == "bedroom 12 lamp"
+test "a number is kept apart from the next one" {
   expect full(thing("a 3d printer, bedroom 2, number 2, 100 watt")).text()
     == "number 2, 100 watt bedroom 2, 3d printer"
 }

@@ -1,5 +1,6 @@
 // Turns an event into an update for one listener, which has the description that they need.
 import ./descriptions { Description }
+import ./lineup { Lineup }
 import ./things { Thing }
 import ./topics { Topics }
 import ./words
@@ -13,10 +14,17 @@ pub data Event { subject: Thing, message: Message }
 
 pub type Update { pub readonly event: Frozen<Event>, pub readonly description: Description }
 
-// Returns none if the listener doesn't follow the subject. `things` is the whole household.
-pub fn for_listener(topics: Topics, event: Frozen<Event>, things: [Thing]) -> Update? {
-  if not topics.covers(event.subject) { return none }
-  description = descriptions.shortest(event.subject, topics.followed(things))
-    else panic("the household never has two confusable things")
-  Update { event, description }
+// An event, made ready to be worded for any number of listeners.
+pub type Publication { event: Frozen<Event>, lineup: Lineup }
+
+// `things` is the whole household.
+pub fn Publication.new(subject: Thing, message: Message, take things: List<Thing>) -> Publication {
+  Publication { event: Frozen.of(Event { subject, message }), lineup: Lineup(subject, things) }
+}
+
+// Returns none if the listener doesn't follow the subject.
+pub fn Publication.for_listener(self, topics: Topics) -> Update? {
+  if not topics.covers(@event.subject) { return none }
+  description = @lineup.shortest(topics) else panic("the household never has two confusable things")
+  Update { event: @event, description }
 }

@@ -3,7 +3,7 @@ import ./topics { Topic }
 
 test "a description only has to rule out the things that the listener follows" {
   house = [thing("a lamp, hall, red"), thing("b lamp, hall, blue"), thing("c lamp, study, red")]
-  event = Frozen.of(Event { subject: house[0], message: "is on" })
+  publication = Publication(house[0], "is on", house)
   cases: List<(Topic, Text?)> = [
     (:all, "red hall lamp"),
     (:room(["hall"]), "red lamp"),
@@ -13,7 +13,7 @@ test "a description only has to rule out the things that the listener follows" {
   for (topic, description) in cases {
     var followed = Topics()
     followed.add(topic)
-    expect for_listener(followed, event, house)?.description.text() == description
+    expect publication.for_listener(followed)?.description.text() == description
   }
 }
 

@@ -1,10 +1,112 @@
-// Tries the built broker over real sockets. It runs in an empty folder, with the program's path in
-// PROGRAM and a free port in PORT.
+// Tries the built broker over real sockets, at its largest sizes. It runs in an empty folder, with
+// the program's path in PROGRAM and a free port in PORT.
 import exec
 import net
 import settings
+import tasks
+import server/listener
 
-fn connect(port: net.Port) -> net.Conn { net.connect("127.0.0.1", port) }
+const thing_count = 1_000
+const listener_count = 100
+const detail_count = 7  // six features and a room
+
+type Client { socket: net.Conn, connection: listener.Connection }
+
+fn Client.new(port: net.Port) -> Client {
+  socket = net.connect("127.0.0.1", port)
+  connection = listener.wrap_outgoing(socket.id(), 60s)
+  Client { socket, connection }
+}
+
+fn Client.next_line(edit self) -> Text { @connection.read_line(8_192).utf8_lossy() }
+
+fn Client.await_line(edit self, wanted: Str) {
+  line = @next_line()
+  if line != wanted { panic("expected {wanted}, but got {line}") }
+}
+
+fn Client.request(edit self, line: Str) {
+  @connection.send("{line}\n")
+  @await_line("OK")
+}
+
+fn timed<E>(name: Str, work: fn() fails E) fails E {
+  began = Clock.monotonic()
+  work()
+  Console.print("{name}: {Clock.monotonic() - began}")
+}
+
+// Six words of the largest size, which differ from other phrases' only at their ends.
+fn long_phrase(name: Str) -> Text {
+  List.filled_by(6, i => "{name}w{i}".pad_start(40, 'x')).join(" ")
+}
+
+// Every thing is the same as thing 0 but for one detail. That's the room, except in the last few,
+// so that each shorter description of thing 0 is ruled out as late as it can be.
+fn details_of(number: Int) -> List<Text> {
+  var details = List.filled_by(detail_count, i => long_phrase("d{i}"))
+  if number > 0 {
+    details[min(thing_count - 1 - number, detail_count - 1)] = long_phrase("t{number}")
+  }
+
+  details
+}
+
+fn id_of(number: Int) -> Text { number.zero_pad(64) }
+
+fn furnish(edit appliance: Client) {
+  for number in 0..thing_count {
+    details = details_of(number)
+    features = details[..detail_count - 1].join(",")
+    appliance.request(
+      "THING {id_of(number)} {long_phrase("kind")},{details[detail_count - 1]},{features}"
+    )
+  }
+}
+
+// Each listener has as many topics as it may, and only the last of them covers anything.
+fn new_listener(port: net.Port) -> Client {
+  var device = Client(port)
+  for i in 1..100 { device.request("FOLLOW thing {id_of(thing_count + i)}") }
+  device.request("FOLLOW all")
+  device
+}
+
+fn announce_hardest_event(edit appliance: Client, edit devices: [Client]) {
+  message = "is at {"9".repeat(1_900)}"
+  sentence = "SAY The {details_of(0).join(" ")} {long_phrase("kind")} {message}."
+  appliance.request("EVENT {id_of(0)} {message}")
+  for edit device in devices {
+    device.await_line(sentence)
+    device.connection.send("FULL\n")
+    device.await_line(sentence)
+    device.await_line("OK")
+  }
+}
+
+// Many appliances send their events without waiting, and a listener that keeps up misses none.
+fn announce_burst(port: net.Port) {
+  (appliance_count, event_count) = (200, 100)
+  var device = Client(port), appliances = List<Client>()
+  for _ in 0..appliance_count { appliances.push(Client(port)) }
+  device.request("THING meter meter, hall")
+  device.request("FOLLOW thing meter")
+  for number, edit appliance in appliances {
+    events = List.filled_by(event_count, i => "EVENT meter counts {number} {i}\n")
+    appliance.connection.send(events.join(""))
+  }
+
+  var heard = List.filled(appliance_count, 0)
+  for _ in 0..appliance_count * event_count {
+    line = device.next_line()
+    [number, count] = line.trim_suffix(".").words().filter_map(word => word.to_int())
+      else panic("not an event: {line}")
+    if count != heard[number] { panic("out of order: {line}") }
+    heard[number] += 1
+  }
+
+  device.request("REMOVE meter")
+}
 
 fn main() {
   program = Env.get("PROGRAM") else panic("PROGRAM isn't set")
@@ -14,9 +116,11 @@ fn main() {
     else panic("the broker didn't start")
   if Exec.stream(server, :output)?.next() is none { panic("the broker didn't start") }
 
-  appliance = connect(port)
-  appliance.add("THING a lamp, hall\n".bytes)
-  if (appliance.next() else []) != "OK\n" { panic("the thing wasn't accepted") }
+  var appliance = Client(port), devices = List<Client>()
+  timed("a burst of events", () => announce_burst(port))
+  timed("a full household", () => furnish(edit appliance))
+  while devices.size < listener_count { devices.push(new_listener(port)) }
+  timed("the hardest event", () => announce_hardest_event(edit appliance, edit devices))
 
   if exec.stop(server, :term, 10s) is not :exited(0) { panic("the broker didn't stop cleanly") }
 }
