@@ -46,7 +46,7 @@ pub fn Audience.unfollow(edit self, id: ListenerId, topic: Topic) {
   listener.topics.remove(topic)
 }
 
-pub fn Audience.followed_by(self, id: ListenerId, things: [Thing]) -> List<Thing> {
+pub fn Audience.followed_by(self, id: ListenerId, things: [Frozen<Thing>]) -> List<Frozen<Thing>> {
   listener = @listeners.get(id) else return []
   listener.topics.followed(things)
 }

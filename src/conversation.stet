@@ -24,7 +24,11 @@ pub fn Conversation.tell(edit self, update: Update, now: MonotonicTime) -> Text 
 
 // Returns the last update with its subject's full description. The things that are followed may
 // have changed since then, so that the description would now point to none of them, or to another.
-pub fn Conversation.repeat_in_full(edit self, followed: [Thing], now: MonotonicTime) -> Text {
+pub fn Conversation.repeat_in_full(
+  edit self,
+  followed: [Frozen<Thing>],
+  now: MonotonicTime,
+) -> Text {
   event = copy @last_event else return @remark("There has been no update yet.")
   description = descriptions.full(event.subject)
   if not description.singles_out(event.subject.id, followed) {

@@ -21,7 +21,7 @@ pub fn Description.fits(self, thing: Thing) -> Bool {
 pub fn are_confusable(a: Thing, b: Thing) -> Bool { full(a).fits(b) or full(b).fits(a) }
 
 // Returns whether the description fits the thing with that id, and none of the others.
-pub fn Description.singles_out(self, id: Id, among: [Thing]) -> Bool {
+pub fn Description.singles_out(self, id: Id, among: [Frozen<Thing>]) -> Bool {
   among.any(thing => thing.id == id) and among.all(thing => @fits(thing) == (thing.id == id))
 }
 

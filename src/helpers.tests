@@ -3,10 +3,10 @@ import ./things { Thing }
 import ./topics { Topics }
 
 // Makes a thing from what would follow THING in a request.
-pub fn thing(text: Str) -> Thing {
+pub fn thing(text: Str) -> Frozen<Thing> {
   request = protocol.parse("THING {text}") catch _ { panic("the test's thing is malformed") }
   :thing(parsed) = request else panic("THING is always parsed as a thing")
-  parsed
+  Frozen.of(parsed)
 }
 
 pub fn everything() -> Topics {

@@ -8,7 +8,8 @@ import ./things { Id, Thing }
 
 pub const max_things = 1_000
 
-pub type Household { things: store.Table<Id, Thing> = store.Table(max_rows: max_things) }
+// Each event looks at all the things, so they're Frozen, which lets a list of them share the rows.
+pub type Household { things: store.Table<Id, Frozen<Thing>> = store.Table(max_rows: max_things) }
 
 pub Household is store.Tables
 
@@ -25,13 +26,13 @@ pub Household is saved_state.Stored {
   }
 }
 
-pub fn Household.all(self) -> List<Thing> { @things.all().values() }
+pub fn Household.all(self) -> List<Frozen<Thing>> { @things.all().values() }
 
 // Adds a thing, or replaces the one that has its id.
 pub fn Household.put(edit self, thing: Thing) {
   if @things.size() >= max_things and not @things.has(thing.id) { fail Rejection.full }
   if @confusable_with(thing) is some(other) { fail Rejection.confusable(other) }
-  @things.put(thing.id, thing)
+  @things.put(thing.id, Frozen.of(thing))
 }
 
 pub fn Household.remove(edit self, id: Id) {

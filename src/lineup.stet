@@ -11,12 +11,12 @@ type Selection = List<Size>
 // is the subject's details that fit it too, or none if it's the subject or of another kind.
 pub type Lineup {
   pub readonly subject: Thing,
-  pub readonly things: List<Thing>,
+  pub readonly things: List<Frozen<Thing>>,
   full: Description,
   overlaps: List<Selection?>,
 }
 
-pub fn Lineup.new(subject: Thing, take things: List<Thing>) -> Lineup {
+pub fn Lineup.new(subject: Thing, take things: List<Frozen<Thing>>) -> Lineup {
   full = descriptions.full(subject)
   overlaps = things.map(thing => if thing.id == subject.id { none } else { overlap(full, thing) })
   Lineup { subject, things, full, overlaps }

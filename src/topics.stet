@@ -32,6 +32,6 @@ pub fn Topics.remove(edit self, topic: Topic) {
 
 pub fn Topics.covers(self, thing: Thing) -> Bool { @topics.any(topic => topic.covers(thing)) }
 
-pub fn Topics.followed(self, things: [Thing]) -> List<Thing> {
+pub fn Topics.followed(self, things: [Frozen<Thing>]) -> List<Frozen<Thing>> {
   things.filter(thing => @covers(thing))
 }

@@ -18,7 +18,11 @@ pub type Update { pub readonly event: Frozen<Event>, pub readonly description: D
 pub type Publication { event: Frozen<Event>, lineup: Lineup }
 
 // `things` is the whole household.
-pub fn Publication.new(subject: Thing, message: Message, take things: List<Thing>) -> Publication {
+pub fn Publication.new(
+  subject: Thing,
+  message: Message,
+  take things: List<Frozen<Thing>>,
+) -> Publication {
   Publication { event: Frozen.of(Event { subject, message }), lineup: Lineup(subject, things) }
 }
 
