@@ -13,6 +13,13 @@ pub fn full(thing: Thing) -> Description {
 // lamp" fits a desk lamp, and "the bedroom lamp" fits one in the guest bedroom. But the noun has to
 // match, so "the garage door" doesn't fit a garage door opener.
 pub fn Description.fits(self, thing: Thing) -> Bool {
+  claim result
+    == (@kind.last() == thing.kind.last() and every phrase in @details + [@kind] {
+      every word in phrase {
+        any own in thing.features + [thing.room, thing.kind] { own.has(word) }
+      }
+    })
+
   thing.is_a(@kind) and @details.all(detail => thing.has_words(detail))
 }
 

@@ -16,6 +16,7 @@ pub type Update { pub readonly event: Frozen<Event>, pub readonly description: D
 
 // An event, made ready to be worded for any number of listeners.
 pub type Publication { event: Frozen<Event>, lineup: Lineup }
+  claim @lineup.subject == @event.subject
 
 // `things` is the whole household.
 pub fn Publication.new(
@@ -23,11 +24,26 @@ pub fn Publication.new(
   message: Message,
   take things: List<Frozen<Thing>>,
 ) -> Publication {
+  claim result.event.subject == subject and result.event.message == message
+  claim result.lineup.things == old things
+
   Publication { event: Frozen.of(Event { subject, message }), lineup: Lineup(subject, things) }
 }
 
 // Returns none if the listener doesn't follow the subject.
 pub fn Publication.for_listener(self, topics: Topics) -> Update? {
+  claim (result is not none) == topics.covers(@event.subject)
+  claim if result is some(update) {
+    update.event == @event and @lineup.shortest(topics) == update.description
+  }
+
+  // Nobody can take it for an update about some other thing that they follow.
+  claim if result is some(update) {
+    every thing in @lineup.things {
+      if topics.covers(thing) and update.description.fits(thing) { thing.id == @event.subject.id }
+    }
+  }
+
   if not topics.covers(@event.subject) { return none }
   description = @lineup.shortest(topics) else panic("the household never has two confusable things")
   Update { event: @event, description }
