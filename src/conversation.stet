@@ -12,10 +12,33 @@ data Mention { subject: Thing, at: MonotonicTime }
 
 pub type Conversation { mention: Mention? = none, last_event: Frozen<Event>? = none }
 
-pub fn Conversation.new() -> Conversation { Conversation {} }
+pub fn Conversation.new() -> Conversation {
+  claim result.mention is none and result.last_event is none
+
+  Conversation {}
+}
+
+// Whether the sentence is these words and then the message, with at most a full stop added.
+spec fn says(sentence: Str, opening: Str, message: Str) -> Bool {
+  sentence == "{opening} {message}" or sentence == "{opening} {message}."
+}
+
+spec fn Conversation.has_just_announced(self, event: Event, now: MonotonicTime) -> Bool {
+  @last_event is some(last)
+    and last == event
+    and (@mention is none) == has_several_sentences(event.message)
+    and if @mention is some(mention) { mention.subject == event.subject and mention.at == now }
+}
 
 // Returns the sentence for an update that's about to be sent.
 pub fn Conversation.tell(edit self, update: Update, now: MonotonicTime) -> Text {
+  spec is_fresh =
+    old @mention is some(last) and last.subject == update.event.subject and now - last.at < 30s
+
+  claim result.starts_with("It ") == is_fresh
+  claim says(result, if is_fresh { "It" } else { named(update.description) }, update.event.message)
+  claim @has_just_announced(update.event, now)
+
   event = update.event
   opening = if @has_just_mentioned(event.subject, now) { "It" } else { named(update.description) }
   @last_event = event
@@ -29,6 +52,17 @@ pub fn Conversation.repeat_in_full(
   followed: [Frozen<Thing>],
   now: MonotonicTime,
 ) -> Text {
+  claim if old @last_event is some(last)
+      and descriptions.full(last.subject).singles_out(last.subject.id, followed) {
+    says(result, named(descriptions.full(last.subject)), last.message)
+      and @has_just_announced(last, now)
+  } else {
+    (result is "There has been no update yet." | "The last update is out of date.")
+      and @mention is none
+  }
+
+  claim @last_event == old @last_event
+
   event = copy @last_event else return @remark("There has been no update yet.")
   description = descriptions.full(event.subject)
   if not description.singles_out(event.subject.id, followed) {
@@ -39,6 +73,8 @@ pub fn Conversation.repeat_in_full(
 }
 
 pub fn Conversation.report_missed(edit self, count: Size) -> Text {
+  claim @mention is none and @last_event == old @last_event
+
   @remark("You missed {count.with_noun("update", "updates")}.")
 }
 

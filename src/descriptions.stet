@@ -6,6 +6,9 @@ import ./words { Phrase }
 pub data Description { details: List<Phrase>, kind: Kind }
 
 pub fn full(thing: Thing) -> Description {
+  claim result.kind == thing.kind and result.details.has(thing.room)
+  claim every feature in thing.features { result.details.has(feature) }
+
   Description { details: thing.features + [thing.room], kind: thing.kind }
 }
 
@@ -29,6 +32,13 @@ pub fn are_confusable(a: Thing, b: Thing) -> Bool { full(a).fits(b) or full(b).f
 
 // Returns whether the description fits the thing with that id, and none of the others.
 pub fn Description.singles_out(self, id: Id, among: [Frozen<Thing>]) -> Bool {
+  claim if result { among.any(thing => @fits(thing)) }
+  claim if result {
+    every thing in among {
+      if @fits(thing) { thing.id == id }
+    }
+  }
+
   among.any(thing => thing.id == id) and among.all(thing => @fits(thing) == (thing.id == id))
 }
 
