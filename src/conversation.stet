@@ -94,9 +94,12 @@ fn Conversation.has_just_mentioned(self, thing: Thing, now: MonotonicTime) -> Bo
   @mention is some(mention) and mention.subject == thing and now - mention.at < pronoun_lifetime
 }
 
-// After "is open. The cat is out", the last sentence's subject isn't the thing.
+// After "is open. The cat is out", the last sentence's subject isn't the thing. Any stop before
+// the end counts, apart from a decimal point, since a needless description does less harm.
 fn has_several_sentences(message: Message) -> Bool {
-  [". ", "! ", "? "].any(stop => message.contains(stop))
+  any at in 1..message.size {
+    message[at - 1] is '.' | '!' | '?' and not message[at].is_digit()
+  }
 }
 
 fn named(description: Description) -> Text { "The {description.text()}" }

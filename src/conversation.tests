@@ -32,6 +32,7 @@ test "a message that goes on to another sentence ends the pronoun, but a decimal
   for (message, next) in [
     ("is open. The cat is in", "The oven is off."),
     ("is on fire! Get out!", "The oven is off."),
+    ("says \"Done.\" The cat is in", "The oven is off."),
     ("is at 180.5 degrees.", "It is off."),
   ] {
     var conversation = Conversation()
