@@ -32,6 +32,10 @@ pub fn are_confusable(a: Thing, b: Thing) -> Bool { full(a).fits(b) or full(b).f
 
 // Returns whether the description fits the thing with that id, and none of the others.
 pub fn Description.singles_out(self, id: Id, among: [Frozen<Thing>]) -> Bool {
+  claim if every thing in among { @fits(thing) == (thing.id == id) } {
+    result == among.any(thing => @fits(thing))
+  }
+
   claim if result { among.any(thing => @fits(thing)) }
   claim if result {
     every thing in among {
