@@ -19,6 +19,7 @@ pub const options: listener.Options = listener.Options {
   read_timeout: 30s,
   shutdown_timeout: 4s,
   files_per_connection: 0,
+  memory_per_connection: 128 << 10,  // to compare an event's subject with a full household
 }
 
 // However the connection ends, even in a panic, its Session is dropped, and that runs the cleanup.
