@@ -22,3 +22,27 @@
 5. I hear every update about what I follow, once and in order, or I'm told that I missed some. I
    hear no others.
 6. When I ask for the last update in full, I get that update with nothing left out.
+
+## Other rules
+- A description is the kind, after any of the features and the room. Its length is counted in words.
+  A tie goes to the one with the room, and then to the features that were given first.
+- A description fits a thing that has the same noun and all of its words, wherever they were filed.
+  So "the lamp" fits a desk lamp, and a lamp in the "bedroom" is confusable with one in the "guest
+  bedroom". Words that only sound alike, such as "2" and "two", count as different.
+- `FOLLOW kind alarm` covers whatever "the alarm" fits, such as a smoke alarm. A room has to match
+  exactly. A topic needn't cover anything yet.
+- Kinds, rooms and features are compared and said in lower case. A comma separates two numbers that
+  would otherwise meet in a description.
+- Things are singular. There's no "they".
+- An update is described for the things that were followed when it was published, and is sent even
+  if its subject is removed right afterward.
+- Each sentence about a thing starts the 30 seconds again, including one with "it" or from `FULL`.
+  There's no "it" after the thing's description changes, after a message of several sentences, or
+  after one of the broker's own remarks.
+- With nothing to repeat, `FULL` says "There has been no update yet."
+- A listener that falls over 1,000 updates behind loses the oldest, and hears "You missed 12
+  updates." in their place.
+- Events aren't saved. `OK` means that the update is queued for those who are connected, and a
+  device hears nothing of what happened while it was away.
+- A connection that has never followed anything is closed after 60 seconds of silence. Its things
+  stay.
