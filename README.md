@@ -50,9 +50,14 @@ An id is up to 64 visible ASCII characters, and is never spoken. A kind, a room 
 to six words of up to 40 bytes, made of letters and digits, with `'` or `.` allowed inside. A thing
 has up to six features. A message, and the last word of a kind, begin with a letter.
 
+A number in a `THING` can't contain a comma, so write `1200 watt` or `1.5 litre`. Where a comma
+separates two numbers, put a space after it, as in `bedroom 2, 100 watt`. A message may have any
+number.
+
 | Reply | Meaning |
 |-|-|
 | `ERR bad PART` | That part of the request is missing or malformed. |
+| `ERR bad number` | The description has a comma between two digits. |
 | `ERR missing` | There's no such thing, or that topic isn't followed. |
 | `ERR confusable ID` | The thing couldn't be told from that one. Give each a feature that the other lacks. |
 | `ERR full` | There are already 1,000 things, 100 listeners, or 100 topics for this listener. |

@@ -93,6 +93,21 @@ test "each listener can ask for its own last update in full" {
   })
 }
 
+test "a 1,200 watt heater is never called the 200 watt heater" {
+  with_server(() => {
+    send_all("speaker", ["FOLLOW all"])
+    expect send("appliance", "THING a heater, shed, 1,200 watt") == "ERR bad number"
+    expect send("appliance", "EVENT a is on") == "ERR missing"
+
+    send_all("appliance", [
+      "THING a heater, shed, 1200 watt",
+      "THING b heater, shed, 1800 watt",
+      "EVENT a is on",
+    ])
+    expect heard("speaker") == "SAY The 1200 watt heater is on."
+  })
+}
+
 test "a device that reconnects starts without a pronoun" {
   with_server(() => {
     furnish()

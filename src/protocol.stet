@@ -38,12 +38,21 @@ fn first_word(text: Str) -> (Str, Str) {
 // Reads "lamp-1 lamp, living room, tall, red".
 fn parse_thing(text: Str) -> Thing {
   (id, rest) = first_word(text)
+  if has_comma_in_number(rest) { fail Rejection.bad(:number) }
   parts = rest.split(',').list()
   Thing {
     id: parse_id(id),
     kind: parse_kind(parts[0]),
     room: parse_room(parts.get(1) else fail Rejection.bad(:room)),
     features: parse_features(parts[2..]),
+  }
+}
+
+// Cutting "1,200 watt" at its comma would make "200 watt" a feature, which could be said alone. Nor
+// can the comma be kept, since in "bedroom 2,100 watt" it may be meant to end the room.
+fn has_comma_in_number(text: Str) -> Bool {
+  any at in 2..text.size {
+    text[at - 2].is_digit() and text[at - 1] == ',' and text[at].is_digit()
   }
 }
 

@@ -31,6 +31,26 @@ test "a request that can't be read is told which part is wrong" {
   }
 }
 
+test "a comma between two digits is refused, wherever it is in a description" {
+  described = each(
+    "heater, shed, 1,200 watt",
+    "heater, shed, 1,5 kw",
+    "heater, bedroom 2,100 watt",
+    "1,200 watt heater, shed",
+    "heater, shed, model 1,2",
+  )
+  expect rejection_of("THING a {described}") == "ERR bad number"
+}
+
+test "a comma may be beside a number, or inside an id" {
+  expect parse("THING 1,2 heater,2nd bedroom 2, 1200 watt,1.5 metre 3,red") == :thing(Thing {
+    id: "1,2",
+    kind: ["heater"],
+    room: ["2nd", "bedroom", "2"],
+    features: [["1200", "watt"], ["1.5", "metre", "3"], ["red"]],
+  })
+}
+
 fn rejection_of(line: [u8]) -> Text? {
   _ = parse(line) catch reason { return reason.reply() }
   none

@@ -8,7 +8,7 @@ pub type Rejection =
   | confusable(Id)  // A listener couldn't tell the thing from the one with this id.
   | full            // There's no room for another thing, listener or topic.
 
-pub type Part = id | kind | room | features | message | topic
+pub type Part = id | kind | room | features | number | message | topic
 
 pub fn Rejection.reply(self) -> Text {
   match self {
