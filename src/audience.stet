@@ -1,24 +1,21 @@
 // The listeners who are connected, what each one follows, and the updates that each has yet to be
 // sent. Only a listener's own task writes to its socket, so a slow device delays nobody else.
-import shared_state { Queue, SharedState, Table, Tx, Visitor }
+import shared_state { SharedState, Table, Tx, Visitor }
 import tasks
+import ./inbox { Inbox, News }
 import ./rejection { Rejection }
 import ./things { Thing }
 import ./topics { Topic, Topics }
-import ./updates { Publication, Update }
+import ./updates { Publication }
 
 const max_listeners = 100
-const max_waiting_updates = 1_000
 const news_arrived = tasks.Notify.new()
 
 pub shared port Shared = SharedState<Audience>
 
 pub type ListenerId = distinct Int
 
-pub type News = update(Update) | missed(count: Size)
-
-// `missed` counts the updates that were dropped from the front of the inbox.
-data Listener { topics: Topics = Topics(), inbox: Queue<Update> = Queue(), missed: Size = 0 }
+data Listener { topics: Topics = Topics(), inbox: Inbox = Inbox() }
 
 pub type Audience { listeners: Table<ListenerId, Listener> = Table(), last_id: Int = 0 }
 
@@ -26,7 +23,7 @@ fn Audience.visit_tables(edit self, edit visitor: Visitor) {
   @listeners.visit_with_rows(edit visitor, Listener.visit_tables)
 }
 
-fn Listener.visit_tables(edit self, edit visitor: Visitor) { @inbox.visit(edit visitor) }
+fn Listener.visit_tables(edit self, edit visitor: Visitor) { @inbox.visit_tables(edit visitor) }
 
 pub fn new() -> SharedState<Audience> { shared_state.new(Audience {}, Audience.visit_tables) }
 
@@ -56,29 +53,18 @@ pub fn Audience.leave(edit self, id: ListenerId) { @listeners.remove(id) }
 pub fn Audience.publish(edit self, edit tx: Tx, publication: Publication) {
   for id in @listeners.keys() {
     update = publication.for_listener(@listeners.at(id).topics) else continue
-    @listeners.at_to_edit(id).queue(update)
+    @listeners.at_to_edit(id).inbox.add(update)
     tx.wake_all(news_for(id))
   }
-}
-
-// A listener that's too far behind loses its oldest update, since the newest may be an alarm.
-fn Listener.queue(edit self, take update: Update) {
-  if @inbox.size() >= max_waiting_updates {
-    @inbox.pop_front()
-    @missed += 1
-  }
-
-  @inbox.push_back(update)
 }
 
 pub fn news_for(id: ListenerId) -> tasks.Notify { news_arrived.derive(Int(id)) }
 
 pub fn Audience.has_news(self, id: ListenerId) -> Bool {
-  @listeners.get(id) is some(listener) and not listener.inbox.is_empty()
+  @listeners.get(id) is some(listener) and listener.inbox.has_news()
 }
 
 pub fn Audience.take_news(edit self, id: ListenerId) -> News? {
   edit listener = @listeners.get_to_edit(id) else return none
-  if listener.missed > 0 { return :missed(replace(edit listener.missed, 0)) }
-  :update(try listener.inbox.pop_front())
+  listener.inbox.take_news()
 }
