@@ -15,7 +15,18 @@ pub type Features = List<Phrase> where it.size <= max_features
 pub data Thing { id: Id, kind: Kind, room: Phrase, features: Features }
 
 // Returns whether the thing could be called by that kind, as a desk lamp could be called a lamp.
-pub fn Thing.is_a(self, kind: Kind) -> Bool { noun(kind) == noun(@kind) and @has_words(kind) }
+pub fn Thing.is_a(self, kind: Kind) -> Bool {
+  claim result == @answers_to(kind)
+
+  noun(kind) == noun(@kind) and @has_words(kind)
+}
+
+// What `is_a` has to mean, said without any of the code's helpers.
+pub spec fn Thing.answers_to(self, kind: Kind) -> Bool {
+  kind.last() == @kind.last() and every word in kind {
+    any own in @features + [@room, @kind] { own.has(word) }
+  }
+}
 
 pub fn Thing.has_words(self, phrase: Phrase) -> Bool { phrase.all(word => @has_word(word)) }
 

@@ -16,22 +16,49 @@ fn Topic.covers(self, thing: Thing) -> Bool {
   }
 }
 
-pub type Topics { topics: List<Topic> = [] }
+pub type Topics { pub readonly list: List<Topic> = [] }
+  // With no repeats, one UNFOLLOW undoes any number of FOLLOWs.
+  claim every topic in @list { @list.count_of(topic) == 1 }
 
-pub fn Topics.new() -> Topics { Topics {} }
+pub fn Topics.new() -> Topics {
+  claim result.list.is_empty()
+
+  Topics {}
+}
 
 pub fn Topics.add(edit self, topic: Topic) {
-  if @topics.has(topic) { return }
-  if @topics.size >= max_topics { fail Rejection.full }
-  @topics.push(topic)
+  claim fails == (old @list.size >= 100 and not (old @list).has(topic))
+  claim every other: Topic {
+    @list.has(other) == ((old @list).has(other) or (succeeds and other == topic))
+  }
+
+  if @list.has(topic) { return }
+  if @list.size >= max_topics { fail Rejection.full }
+  @list.push(topic)
 }
 
 pub fn Topics.remove(edit self, topic: Topic) {
-  _ = @topics.remove(@topics.find(topic) else fail Rejection.missing)
+  claim succeeds == (old @list).has(topic)
+  claim every other: Topic {
+    @list.has(other) == ((old @list).has(other) and other != topic)
+  }
+
+  _ = @list.remove(@list.find(topic) else fail Rejection.missing)
 }
 
-pub fn Topics.covers(self, thing: Thing) -> Bool { @topics.any(topic => topic.covers(thing)) }
+pub fn Topics.covers(self, thing: Thing) -> Bool {
+  claim result
+    == (@list.has(:all)
+      or @list.has(:room(thing.room))
+      or @list.has(:thing(thing.id))
+      or any topic in @list { topic is :kind(kind) and thing.answers_to(kind) })
+
+  @list.any(topic => topic.covers(thing))
+}
 
 pub fn Topics.followed(self, things: [Frozen<Thing>]) -> List<Frozen<Thing>> {
+  claim every thing in things { result.has(thing) == @covers(thing) }
+  claim every thing in result { things.has(thing) }
+
   things.filter(thing => @covers(thing))
 }

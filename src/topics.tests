@@ -18,7 +18,7 @@ test "a topic is everything, a room, a kind or one thing" {
     (:kind(["smoke", "alarm"]), "a"),
     (:thing("d"), "d"),
   ]
-  for (topic, ids) in cases { expect followed_ids(Topics { topics: [topic] }) == ids }
+  for (topic, ids) in cases { expect followed_ids(Topics { list: [topic] }) == ids }
 }
 
 test "topics add up, and are removed one at a time" {
