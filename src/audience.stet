@@ -6,7 +6,7 @@ import ./inbox { Inbox, News }
 import ./rejection { Rejection }
 import ./things { Thing }
 import ./topics { Topic, Topics }
-import ./updates { Publication }
+import ./updates { Publication, Update }
 
 const max_listeners = 100
 const news_arrived = tasks.Notify.new()
@@ -20,51 +20,148 @@ data Listener { topics: Topics = Topics(), inbox: Inbox = Inbox() }
 pub type Audience { listeners: Table<ListenerId, Listener> = Table(), last_id: Int = 0 }
 
 fn Audience.visit_tables(edit self, edit visitor: Visitor) {
+  claim every id: ListenerId {
+    @owed(id) == (old self).owed(id) and @topics(id) == (old self).topics(id)
+  }
+
   @listeners.visit_with_rows(edit visitor, Listener.visit_tables)
 }
 
-fn Listener.visit_tables(edit self, edit visitor: Visitor) { @inbox.visit_tables(edit visitor) }
+fn Listener.visit_tables(edit self, edit visitor: Visitor) {
+  claim @topics == old @topics and @inbox.owed == old @inbox.owed
+
+  @inbox.visit_tables(edit visitor)
+}
 
 pub fn new() -> SharedState<Audience> { shared_state.new(Audience {}, Audience.visit_tables) }
 
+// The updates that a connection has neither been given nor been told that it missed.
+spec fn Audience.owed(self, id: ListenerId) -> [Update] {
+  opaque
+  if @listeners.get(id) is some(listener) { listener.inbox.owed } else { [] }
+}
+
+spec fn Audience.topics(self, id: ListenerId) -> [Topic] {
+  opaque
+  if @listeners.get(id) is some(listener) { listener.topics.list } else { [] }
+}
+
+spec fn Audience.listener(self, id: ListenerId) -> Listener? {
+  opaque
+  @listeners.get(id)
+}
+
+spec fn Audience.differs_only_at(self, before: Audience, id: ListenerId) -> Bool {
+  every other: ListenerId {
+    other == id or identical(@listener(other), before.listener(other))
+  }
+}
+
 // Every connection gets an id, but it only takes a listener's place once it follows something.
 pub fn Audience.new_id(edit self) -> ListenerId {
+  claim Int(result) == @last_id and @last_id > old @last_id
+  claim identical(@listeners, old @listeners)
+
   @last_id += 1
   ListenerId(@last_id)
 }
 
 pub fn Audience.follow(edit self, id: ListenerId, topic: Topic) {
+  claim @differs_only_at(old self, id) and @owed(id) == (old self).owed(id)
+  claim every other: Topic {
+    @topics(id).has(other) == ((old self).topics(id).has(other) or (succeeds and other == topic))
+  }
+
+  claim if fails {
+    old @listeners.size() >= 100 or (old self).topics(id).size >= 100
+  }
+
   if @listeners.size() >= max_listeners and not @listeners.has(id) { fail Rejection.full }
   @listeners.get_or_insert(id, Listener {}).topics.add(topic)
 }
 
 pub fn Audience.unfollow(edit self, id: ListenerId, topic: Topic) {
+  claim @differs_only_at(old self, id) and @owed(id) == (old self).owed(id)
+  claim every other: Topic {
+    @topics(id).has(other) == ((old self).topics(id).has(other) and other != topic)
+  }
+
   edit listener = @listeners.get_to_edit(id) else fail Rejection.missing
   listener.topics.remove(topic)
 }
 
 pub fn Audience.followed_by(self, id: ListenerId, things: [Frozen<Thing>]) -> List<Frozen<Thing>> {
+  claim every thing in things {
+    result.has(thing) == (@listener(id) is some(listener) and listener.topics.covers(thing))
+  }
+
+  claim every thing in result { things.has(thing) }
+
   listener = @listeners.get(id) else return []
   listener.topics.followed(things)
 }
 
-pub fn Audience.leave(edit self, id: ListenerId) { @listeners.remove(id) }
+pub fn Audience.leave(edit self, id: ListenerId) {
+  claim @differs_only_at(old self, id) and @listener(id) is none
+
+  @listeners.remove(id)
+}
 
 pub fn Audience.publish(edit self, edit tx: Tx, publication: Publication) {
-  for id in @listeners.keys() {
-    update = publication.for_listener(@listeners.at(id).topics) else continue
-    @listeners.at_to_edit(id).inbox.add(update)
-    tx.wake_all(news_for(id))
+  claim every id: ListenerId {
+    is_offered(publication, (old self).listener(id), @listener(id))
   }
+
+  ids = @listeners.keys()
+  prove every id: ListenerId { ids.has(id) == (@listener(id) is not none) }
+  prove every id in ids { ids.count_of(id) == 1 }
+  for at, id in ids {
+    invariant every other: ListenerId {
+      if ids[..at].has(other) {
+        is_offered(publication, (old self).listener(other), @listener(other))
+      } else {
+        identical(@listener(other), (old self).listener(other))
+      }
+    }
+
+    prove not ids[..at].has(id)
+    @offer(edit tx, id, publication)
+  }
+}
+
+// Whether the listener is now owed this update too, after its others, or nothing more if it doesn't
+// follow the subject.
+spec fn is_offered(publication: Publication, before: Listener?, after: Listener?) -> Bool {
+  opaque
+  was = before else return after is none
+  now = after else return false
+  now.topics == was.topics and match publication.for_listener(was.topics) {
+    some(update) => now.inbox.owed == was.inbox.owed + [update]
+    none => now.inbox.owed == was.inbox.owed
+  }
+}
+
+fn Audience.offer(edit self, edit tx: Tx, id: ListenerId, publication: Publication) {
+  claim @differs_only_at(old self, id)
+  claim is_offered(publication, (old self).listener(id), @listener(id))
+
+  update = publication.for_listener(@listeners.at(id).topics) else return
+  @listeners.at_to_edit(id).inbox.add(update)
+  tx.wake_all(news_for(id))
 }
 
 pub fn news_for(id: ListenerId) -> tasks.Notify { news_arrived.derive(Int(id)) }
 
 pub fn Audience.has_news(self, id: ListenerId) -> Bool {
+  claim result == (@owed(id).size > 0)
+
   @listeners.get(id) is some(listener) and listener.inbox.has_news()
 }
 
 pub fn Audience.take_news(edit self, id: ListenerId) -> News? {
+  claim inbox.is_next(result, (old self).owed(id), @owed(id))
+  claim @differs_only_at(old self, id) and @topics(id) == (old self).topics(id)
+
   edit listener = @listeners.get_to_edit(id) else return none
   listener.inbox.take_news()
 }
