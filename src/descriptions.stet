@@ -6,8 +6,7 @@ import ./words { Phrase }
 pub data Description { details: List<Phrase>, kind: Kind }
 
 pub fn full(thing: Thing) -> Description {
-  claim result.kind == thing.kind and result.details.has(thing.room)
-  claim every feature in thing.features { result.details.has(feature) }
+  claim result.kind == thing.kind and result.details == thing.features + [thing.room]
 
   Description { details: thing.features + [thing.room], kind: thing.kind }
 }
@@ -28,7 +27,11 @@ pub fn Description.fits(self, thing: Thing) -> Bool {
 
 // Returns whether either thing's full description fits the other, in which case no description
 // could single that one out.
-pub fn are_confusable(a: Thing, b: Thing) -> Bool { full(a).fits(b) or full(b).fits(a) }
+pub fn are_confusable(a: Thing, b: Thing) -> Bool {
+  claim result == not (a.stands_out_from(b) and b.stands_out_from(a))
+
+  full(a).fits(b) or full(b).fits(a)
+}
 
 // Returns whether the description fits the thing with that id, and none of the others.
 pub fn Description.singles_out(self, id: Id, among: [Frozen<Thing>]) -> Bool {

@@ -22,25 +22,71 @@ pub Household is saved_state.Stored {
       changed is not some(thing) or after.confusable_with(thing) is none
     })
 
-    tx.guard_rule("every thing can be told from all the others", all_distinct)
+    kept_all_distinct = tx.keeps_rule("every thing can be told from all the others", all_distinct)
+    proved require kept_all_distinct
+    if not tx.skips_proof {
+      proved require if before.is_valid() { after.is_valid() }
+    }
   }
 }
 
-pub fn Household.all(self) -> List<Frozen<Thing>> { @things.all().values() }
+// Whether each thing is filed under its own id, and can be told from all the others.
+pub spec fn Household.is_valid(self) -> Bool {
+  every id: Id {
+    if @things.row(id) is some(thing) { thing.id == id and @is_distinct(thing) }
+  }
+}
+
+spec fn Household.is_distinct(self, thing: Thing) -> Bool {
+  every id: Id {
+    if @things.row(id) is some(other) and other.id != thing.id {
+      thing.stands_out_from(other) and other.stands_out_from(thing)
+    }
+  }
+}
+
+pub proof fn new_household_is_valid() { claim Household {}.is_valid() }
+
+pub fn Household.all(self) -> List<Frozen<Thing>> {
+  claim every id: Id {
+    if @things.row(id) is some(thing) { result.has(thing) }
+  }
+
+  claim every thing in result {
+    any id: Id { @things.row(id) == thing }
+  }
+
+  @things.all().values()
+}
 
 // Adds a thing, or replaces the one that has its id.
 pub fn Household.put(edit self, thing: Thing) {
+  spec has_room = old @things.size() < 1_000 or (old @things).row(thing.id) is not none
+  claim succeeds == (has_room and (old self).is_distinct(thing))
+  claim if succeeds {
+    @things.row(thing.id) is some(saved)
+      and saved == thing
+      and @things.differs_only_at(old @things, thing.id)
+  } else {
+    identical(self, old self)
+  }
+
   if @things.size() >= max_things and not @things.has(thing.id) { fail Rejection.full }
   if @confusable_with(thing) is some(other) { fail Rejection.confusable(other) }
   @things.put(thing.id, Frozen.of(thing))
 }
 
 pub fn Household.remove(edit self, id: Id) {
+  claim succeeds == ((old @things).row(id) is not none)
+  claim @things.row(id) is none and @things.differs_only_at(old @things, id)
+
   if not @things.has(id) { fail Rejection.missing }
   @things.remove(id)
 }
 
 fn Household.confusable_with(self, thing: Thing) -> Id? {
+  claim (result is none) == @is_distinct(thing)
+
   @all()
     .first_where(other => other.id != thing.id and descriptions.are_confusable(thing, other))?.id
 }

@@ -1,3 +1,4 @@
+import server/saved_state { fake_tx, run_rules }
 import ./helpers { thing }
 
 test "a thing replaces the one that has its id" {
@@ -39,4 +40,19 @@ test "a full household refuses a new thing, but an old one can still be changed"
 
   expect household.put(thing("new fan, hall")) fails :full
   household.put(thing("7 fan, hall"))
+}
+
+test "a confusable thing isn't saved, even by a change that skips put" {
+  var before = Household {}
+  before.put(thing("a lamp, hall, red"))
+  for (described, is_saved) in [
+    ("lamp, hall", false),
+    ("lamp, hall, red, tall", false),
+    ("lamp, hall, blue", true),
+  ] {
+    var after = copy before, tx = fake_tx("", Moment.epoch())
+    after.things.put("b", thing("b {described}"))
+    run_rules(before, after, edit tx)
+    expect (tx.broken_rule is none) == is_saved
+  }
 }

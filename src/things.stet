@@ -21,11 +21,20 @@ pub fn Thing.is_a(self, kind: Kind) -> Bool {
   noun(kind) == noun(@kind) and @has_words(kind)
 }
 
-// What `is_a` has to mean, said without any of the code's helpers.
+// The claims use the next three in place of the code's helpers, so that one slip can't be in both.
 pub spec fn Thing.answers_to(self, kind: Kind) -> Bool {
-  kind.last() == @kind.last() and every word in kind {
-    any own in @features + [@room, @kind] { own.has(word) }
+  kind.last() == @kind.last() and every word in kind { @is_described_by(word) }
+}
+
+// Whether the thing has a different noun from the other, or a word that the other lacks.
+pub spec fn Thing.stands_out_from(self, other: Thing) -> Bool {
+  @kind.last() != other.kind.last() or any phrase in @features + [@room, @kind] {
+    any word in phrase { not other.is_described_by(word) }
   }
+}
+
+spec fn Thing.is_described_by(self, word: Word) -> Bool {
+  any phrase in @features + [@room, @kind] { phrase.has(word) }
 }
 
 pub fn Thing.has_words(self, phrase: Phrase) -> Bool { phrase.all(word => @has_word(word)) }
