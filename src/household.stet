@@ -5,6 +5,7 @@ import server/store
 import ./descriptions
 import ./rejection { Rejection }
 import ./things { Id, Thing }
+import ./updates { Message, Publication }
 
 pub const max_things = 1_000
 
@@ -82,6 +83,30 @@ pub fn Household.remove(edit self, id: Id) {
 
   if not @things.has(id) { fail Rejection.missing }
   @things.remove(id)
+}
+
+// Sets an event's subject beside all the things in the house, ready to be worded for each listener.
+pub fn Household.publication(self, id: Id, message: Message) -> Publication {
+  claim succeeds == (@things.row(id) is not none)
+  claim if succeeds {
+    @things.row(id) is some(subject)
+      and result.event.subject == subject
+      and result.event.message == message
+  }
+
+  claim if succeeds {
+    every other: Id {
+      if @things.row(other) is some(thing) { result.lineup.things.has(thing) }
+    }
+      and every thing in result.lineup.things {
+        any other: Id { @things.row(other) == thing }
+      }
+  }
+
+  claim if succeeds and @is_valid() { result.can_be_worded() }
+
+  subject = @things.get(id) else fail Rejection.missing
+  Publication(subject, message, @all())
 }
 
 fn Household.confusable_with(self, thing: Thing) -> Id? {

@@ -1,5 +1,5 @@
 import server/saved_state { fake_tx, run_rules }
-import ./helpers { thing }
+import ./helpers { everything, thing }
 
 test "a thing replaces the one that has its id" {
   var household = Household {}
@@ -55,4 +55,13 @@ test "a confusable thing isn't saved, even by a change that skips put" {
     run_rules(before, after, edit tx)
     expect (tx.broken_rule is none) == is_saved
   }
+}
+
+test "an event is set beside the whole household, if its subject is in it" {
+  var household = Household {}
+  household.put(thing("a lamp, hall"))
+  household.put(thing("b lamp, study"))
+  update = household.publication("b", "is on").for_listener(everything())
+  expect update?.description.text() == "study lamp"
+  expect household.publication("c", "is on") fails :missing
 }

@@ -11,7 +11,7 @@ import ./household { database }
 import ./protocol { Request }
 import ./rejection { Rejection }
 import ./things { Id }
-import ./updates { Message, Publication }
+import ./updates { Message }
 
 const max_line_size = 2_048
 
@@ -86,9 +86,7 @@ fn Session.carry_out(edit self, edit connection: listener.Connection, request: R
 
 // Nothing here waits, so the household can't change before every listener's update is queued.
 fn publish(id: Id, message: Message) {
-  things = database.state().all()
-  subject = copy things.first_where(thing => thing.id == id) else fail Rejection.missing
-  publication = Publication(subject, message, things)
+  publication = database.state().publication(id, message)
   shared_state.change(Shared, (audience, tx) => audience.publish(edit tx, publication))
 }
 

@@ -15,7 +15,7 @@ pub data Event { subject: Thing, message: Message }
 pub type Update { pub readonly event: Frozen<Event>, pub readonly description: Description }
 
 // An event, made ready to be worded for any number of listeners.
-pub type Publication { event: Frozen<Event>, lineup: Lineup }
+pub type Publication { pub readonly event: Frozen<Event>, pub readonly lineup: Lineup }
   claim @lineup.subject == @event.subject
 
 // `things` is the whole household.
@@ -28,6 +28,13 @@ pub fn Publication.new(
   claim result.lineup.things == old things
 
   Publication { event: Frozen.of(Event { subject, message }), lineup: Lineup(subject, things) }
+}
+
+// Whether the subject has a description, whatever a listener follows.
+pub spec fn Publication.can_be_worded(self) -> Bool {
+  every other in @lineup.things {
+    other.id == @event.subject.id or @event.subject.stands_out_from(other)
+  }
 }
 
 // Returns none if the listener doesn't follow the subject.
@@ -47,4 +54,13 @@ pub fn Publication.for_listener(self, topics: Topics) -> Update? {
   if not topics.covers(@event.subject) { return none }
   description = @lineup.shortest(topics) else panic("the household never has two confusable things")
   Update { event: @event, description }
+}
+
+// Nothing calls this. It's here to prove that the panic above can't be reached from a valid
+// household, since `never panics` can't have a condition.
+pub fn wording_never_panics(publication: Publication, topics: Topics) -> Update? {
+  proved require publication.can_be_worded()
+  claim never panics
+
+  publication.for_listener(topics)
 }
