@@ -1,4 +1,5 @@
 // Descriptions of things, such as "the tall kitchen lamp", and which things each one fits.
+import ./numbers { ends_with_digit, numbers_in, starts_with_digit }
 import ./things { Id, Kind, Thing }
 import ./words { Phrase }
 
@@ -52,14 +53,55 @@ pub fn Description.singles_out(self, id: Id, among: [Frozen<Thing>]) -> Bool {
 // Returns the words, without "the". A comma keeps two numbers from running together, since "number
 // 2 100 watt" could be read out as 2,100.
 pub fn Description.text(self) -> Text {
+  claim result == @spoken()
+
+  // The listener hears the numbers of the phrases, in order, with none split or run together.
+  claim numbers_in(result)
+      == (@details + [@kind]).flat_map(phrase => numbers.numbers_in_each(phrase)) by {
+    joining_keeps_numbers(@details + [@kind])
+  }
+
   var text = ""
-  for phrase in @details + [@kind] {
+  phrases = @details + [@kind]
+  for at, phrase in phrases {
+    invariant text == joined(phrases[..at])
+
+    prove phrase[0].bytes.is_prefix_of(phrase.join(" "))
     if text.bytes.last() is some(last) {
       text.add(if last.is_digit() and phrase[0][0].is_digit() { ", " } else { " " })
     }
 
     text.add(phrase.join(" "))
+    prove phrases[..at + 1][..at] == phrases[..at]
   }
 
   text
+}
+
+// Every word of the details and then of the kind, with a space between each two, or a comma and a
+// space where one phrase ends with a digit and the next begins with one.
+pub spec fn Description.spoken(self) -> [u8] { joined(@details + [@kind]) }
+
+spec fn joined(phrases: [Phrase]) -> [u8] {
+  last = phrases.last() else return []
+  (left, right) = (joined(phrases[..phrases.size - 1]), last.join(" "))
+  if left.is_empty() { return right }
+  left + (if ends_with_digit(left) and starts_with_digit(right) { ", " } else { " " }) + right
+}
+
+proof fn joining_keeps_numbers(phrases: [Phrase]) {
+  decreases phrases.size
+  claim numbers_in(joined(phrases)) == phrases.flat_map(phrase => numbers.numbers_in_each(phrase))
+
+  if phrases.last() is some(last) {
+    before = phrases[..phrases.size - 1]
+    (left, right) = (joined(before), last.join(" "))
+    joining_keeps_numbers(before)
+    numbers.kept_by_join(last)
+    numbers.apart(left, ' ', right)
+    numbers.apart([], ' ', right)
+    numbers.apart(left, ',', " " + right)
+    prove left + ", " + right == left + [','] + (" " + right)
+    prove phrases == before + [last]
+  }
 }

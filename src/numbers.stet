@@ -1,0 +1,81 @@
+// What the claims mean by the numbers in a text. None of this is built into the program.
+
+// A number is a run of digits, with any points, commas or apostrophes between two of them. So the
+// numbers in "bedroom 2, 1,200 watt" are "2" and "1,200".
+pub spec fn numbers_in(text: [u8]) -> [[u8]] {
+  decreases text.size
+
+  if text.is_empty() { return [] }
+  size = number_size(text)
+  if size == 0 { numbers_in(text[1..]) } else { [text[..size]] + numbers_in(text[size..]) }
+}
+
+// The size of the number that the text begins with, or 0.
+spec fn number_size(text: [u8]) -> Int {
+  claim 0 <= result <= text.size
+
+  if not starts_with_digit(text) { return 0 }
+  step = if text.size > 2 and is_mark(text[1]) and text[2].is_digit() { 2 } else { 1 }
+  step + number_size(text[step..])
+}
+
+spec fn is_mark(byte: u8) -> Bool { byte is '.' | ',' | '\'' }
+
+pub spec fn starts_with_digit(text: [u8]) -> Bool { text.size > 0 and text[0].is_digit() }
+
+pub spec fn ends_with_digit(text: [u8]) -> Bool { text.size > 0 and text[text.size - 1].is_digit() }
+
+// The numbers in each of the texts, one after another.
+pub spec fn numbers_in_each(texts: [[u8]]) -> [[u8]] { texts.flat_map(text => numbers_in(text)) }
+
+// Whether a byte between these two texts is part of no number.
+spec fn separates(left: [u8], byte: u8, right: [u8]) -> Bool {
+  not byte.is_digit() and not (is_mark(byte) and ends_with_digit(left) and starts_with_digit(right))
+}
+
+// Cutting or joining at such a byte changes no number.
+pub proof fn apart(left: [u8], byte: u8, right: [u8]) {
+  require separates(left, byte, right)
+  decreases left.size
+  claim numbers_in(left + [byte] + right) == numbers_in(left) + numbers_in(right)
+
+  whole = left + [byte] + right
+  number_ends_at(left, byte, right)
+  if left.is_empty() {
+    prove whole[1..] == right
+  } else {
+    step = max(number_size(left), 1)
+    prove whole[step..] == left[step..] + [byte] + right
+    prove whole[..step] == left[..step]
+    apart(left[step..], byte, right)
+  }
+}
+
+proof fn number_ends_at(left: [u8], byte: u8, right: [u8]) {
+  require separates(left, byte, right)
+  decreases left.size
+  claim number_size(left + [byte] + right) == number_size(left)
+
+  whole = left + [byte] + right
+  if left.size >= 1 {
+    prove whole[1..] == left[1..] + [byte] + right
+    number_ends_at(left[1..], byte, right)
+  }
+
+  if left.size >= 2 {
+    prove whole[2..] == left[2..] + [byte] + right
+    number_ends_at(left[2..], byte, right)
+  }
+}
+
+pub proof fn kept_by_join(words: [[u8]]) {
+  decreases words.size
+  claim numbers_in(words.join(" ")) == numbers_in_each(words)
+
+  if words.size > 1 {
+    (before, last) = (words[..words.size - 1], words[words.size - 1])
+    kept_by_join(before)
+    apart(before.join(" "), ' ', last)
+    prove words == before + [last]
+  }
+}
