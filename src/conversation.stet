@@ -97,9 +97,17 @@ fn Conversation.has_just_mentioned(self, thing: Thing, now: MonotonicTime) -> Bo
 // After "is open. The cat is out", the last sentence's subject isn't the thing. Any stop before
 // the end counts, apart from a decimal point, since a needless description does less harm.
 fn has_several_sentences(message: Message) -> Bool {
-  any at in 1..message.size {
-    message[at - 1] is '.' | '!' | '?' and not message[at].is_digit()
+  chars = message.char_list()
+  any at in 1..chars.size - 1 {
+    is_stop(chars[at]) and not is_decimal_point(chars[at - 1], chars[at], chars[at + 1])
   }
+}
+
+fn is_stop(c: Char) -> Bool { c is '.' | '!' | '?' | '…' | '。' | '！' | '？' }
+
+// The point in "1.5" or "-.5" is one, but not the point in "is open.2 cats are in".
+fn is_decimal_point(before: Char, c: Char, after: Char) -> Bool {
+  (before is '0'..='9' | ' ' | '-' | '+') and c == '.' and after.is_digit()
 }
 
 fn named(description: Description) -> Text { "The {description.text()}" }

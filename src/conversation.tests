@@ -33,7 +33,14 @@ test "a message that goes on to another sentence ends the pronoun, but a decimal
     ("is open. The cat is in", "The oven is off."),
     ("is on fire! Get out!", "The oven is off."),
     ("says \"Done.\" The cat is in", "The oven is off."),
+    ("is open!2 cats are in", "The oven is off."),
+    ("is open.2 cats are in", "The oven is off."),
+    ("is at 180?2 cats are in", "The oven is off."),
+    ("is open… The cat is in", "The oven is off."),
+    ("is open。The cat is in", "The oven is off."),
     ("is at 180.5 degrees.", "It is off."),
+    ("is between -.5 and .5 bar", "It is off."),
+    ("is warming…", "It is off."),
   ] {
     var conversation = Conversation()
     _ = conversation.tell(update(oven, message), after(0s))
