@@ -18,15 +18,29 @@ pub fn Conversation.new() -> Conversation {
   Conversation {}
 }
 
-// Whether the sentence is these words and then the message, with at most a full stop added.
-spec fn says(sentence: Str, opening: Str, message: Str) -> Bool {
-  sentence == "{opening} {message}" or sentence == "{opening} {message}."
+// Whether the sentence is these words and then the message, with a full stop added if it has none.
+spec fn says(sentence: [u8], opening: [u8], message: [u8]) -> Bool {
+  has_stop = [".", "!", "?"].any(stop => message.ends_with(stop))
+  sentence == opening + " " + message + if has_stop { "" } else { "." }
+}
+
+// Whether each stop in the message is its last character or a decimal point. It begins with a
+// letter, so its first character isn't one.
+spec fn is_one_sentence(message: Str) -> Bool {
+  chars = message.chars.remaining()
+  every at in 1..chars.size - 1 {
+    match chars[at] {
+      '.' => (chars[at - 1] is '0'..='9' | ' ' | '-' | '+') and chars[at + 1] is '0'..='9'
+      '!' | '?' | '…' | '。' | '！' | '？' => false
+      else => true
+    }
+  }
 }
 
 spec fn Conversation.has_just_announced(self, event: Event, now: MonotonicTime) -> Bool {
   @last_event is some(last)
     and last == event
-    and (@mention is none) == has_several_sentences(event.message)
+    and (@mention is not none) == is_one_sentence(event.message)
     and if @mention is some(mention) { mention.subject == event.subject and mention.at == now }
 }
 
@@ -36,7 +50,12 @@ pub fn Conversation.tell(edit self, update: Update, now: MonotonicTime) -> Text 
     old @mention is some(last) and last.subject == update.event.subject and now - last.at < 30s
 
   claim result.starts_with("It ") == is_fresh
-  claim says(result, if is_fresh { "It" } else { named(update.description) }, update.event.message)
+  claim if is_fresh {
+    says(result, "It", update.event.message)
+  } else {
+    says(result, "The " + update.description.spoken(), update.event.message)
+  }
+
   claim @has_just_announced(update.event, now)
 
   event = update.event
@@ -54,11 +73,16 @@ pub fn Conversation.repeat_in_full(
 ) -> Text {
   claim if old @last_event is some(last)
       and descriptions.full(last.subject).singles_out(last.subject.id, followed) {
-    says(result, named(descriptions.full(last.subject)), last.message)
+    says(result, "The " + descriptions.full(last.subject).spoken(), last.message)
       and @has_just_announced(last, now)
   } else {
-    (result is "There has been no update yet." | "The last update is out of date.")
-      and @mention is none
+    @mention is none
+      and result
+        == if old @last_event is none {
+          "There has been no update yet."
+        } else {
+          "The last update is out of date."
+        }
   }
 
   claim @last_event == old @last_event
@@ -73,6 +97,10 @@ pub fn Conversation.repeat_in_full(
 }
 
 pub fn Conversation.report_missed(edit self, count: Size) -> Text {
+  claim result
+    == "You missed "
+      + decimal_with_commas(count)
+      + if count == 1 { " update." } else { " updates." }
   claim @mention is none and @last_event == old @last_event
 
   @remark("You missed {count.with_noun("update", "updates")}.")
@@ -97,6 +125,8 @@ fn Conversation.has_just_mentioned(self, thing: Thing, now: MonotonicTime) -> Bo
 // After "is open. The cat is out", the last sentence's subject isn't the thing. Any stop before
 // the end counts, apart from a decimal point, since a needless description does less harm.
 fn has_several_sentences(message: Message) -> Bool {
+  claim result == not is_one_sentence(message)
+
   chars = message.char_list()
   any at in 1..chars.size - 1 {
     is_stop(chars[at]) and not is_decimal_point(chars[at - 1], chars[at], chars[at + 1])
