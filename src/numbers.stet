@@ -79,3 +79,85 @@ pub proof fn kept_by_join(words: [[u8]]) {
     prove words == before + [last]
   }
 }
+
+pub proof fn kept_by_words(text: [u8]) {
+  decreases text.size
+  claim numbers_in_each(text.word_list()) == numbers_in(text)
+
+  start = text.word_start(0)
+  no_digits_before(text, start)
+  if start < text.size {
+    end = text.word_end(start + 1)
+    kept_by_words(text[end..])
+    prove text.word_list() == [text[start..end]] + text[end..].word_list()
+    if end < text.size {
+      apart(text[start..end], text[end], text[end + 1..])
+      prove text[start..] == text[start..end] + [text[end]] + text[end + 1..]
+      prove text[end..][1..] == text[end + 1..]
+    }
+  }
+}
+
+pub proof fn kept_by_trim(text: [u8]) {
+  claim numbers_in(text.trim()) == numbers_in(text)
+
+  start = spaces_from(text, 0)
+  end = spaces_back(text, start, text.size)
+  spaces_before(text, 0)
+  spaces_after(text, start, text.size)
+  prove text.trim() == text[start..end]
+  no_digits_before(text, start)
+  if end < text.size {
+    apart(text[start..end], text[end], text[end + 1..])
+    no_digits_before(text[end + 1..], text.size - end - 1)
+    prove text[start..] == text[start..end] + [text[end]] + text[end + 1..]
+  }
+}
+
+proof fn spaces_before(text: [u8], start: Int) {
+  require 0 <= start <= text.size
+  decreases text.size - start
+  claim every at in start..spaces_from(text, start) { text[at] <= ' ' }
+
+  if start < text.size { spaces_before(text, start + 1) }
+}
+
+proof fn spaces_after(text: [u8], start: Int, end: Int) {
+  require 0 <= start <= end <= text.size
+  decreases end
+  claim every at in spaces_back(text, start, end)..end { text[at] <= ' ' }
+
+  if end > start { spaces_after(text, start, end - 1) }
+}
+
+proof fn no_digits_before(text: [u8], start: Int) {
+  require 0 <= start <= text.size, every at in 0..start { not text[at].is_digit() }
+  decreases start
+  claim numbers_in(text[start..]) == numbers_in(text)
+
+  if start > 0 {
+    no_digits_before(text, start - 1)
+    prove text[start - 1..][1..] == text[start..]
+  }
+}
+
+pub spec fn has_grouped_digits(text: [u8]) -> Bool {
+  any at in 1..text.size - 1 {
+    text[at] == ',' and text[at - 1].is_digit() and text[at + 1].is_digit()
+  }
+}
+
+pub proof fn kept_by_split(text: [u8]) {
+  require not has_grouped_digits(text)
+  decreases text.size
+  claim numbers_in_each(text.parts(',')) == numbers_in(text)
+
+  end = text.find_or_end(',')
+  if end < text.size {
+    (left, right) = (text[..end], text[end + 1..])
+    prove text.parts(',') == [left] + right.parts(',')
+    prove text == left + [','] + right
+    apart(left, ',', right)
+    kept_by_split(right)
+  }
+}

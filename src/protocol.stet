@@ -1,9 +1,10 @@
 // Parses a line into a request. README.md lists the commands.
+import ./numbers { numbers_in, numbers_in_each }
 import ./rejection { Rejection }
 import ./things { Features, Id, Kind, Thing }
 import ./topics { Topic }
 import ./updates { Message }
-import ./words { Phrase }
+import ./words { Phrase, lower_case_keeps_numbers }
 
 pub type Request =
   | thing(Thing)
@@ -14,9 +15,25 @@ pub type Request =
   | repeat_in_full
 
 pub fn parse(line: [u8]) -> Request {
+  // A thing has the numbers that its line has, each one whole, and no others.
+  claim if succeeds and result is :thing(thing) and lower_case_keeps_numbers() {
+    every number: List<u8> {
+      numbers_in(line).has(number) == (numbers_in(thing.id).has(number) or thing.has_number(number))
+    }
+  }
+
+  // A message is the end of its line, with every number that comes after the id.
+  claim if succeeds and result is :event(id, message) {
+    line.trim().ends_with(message) and numbers_in(line) == numbers_in(id) + numbers_in(message)
+  }
+
+  prove numbers_in("THING").is_empty() and numbers_in("EVENT").is_empty()
   (command, rest) = first_word(line.utf8() else fail Rejection.unknown)
   match command {
-    "THING" => :thing(parse_thing(rest))
+    "THING" => {
+      (id, description) = first_word(rest)
+      :thing(parse_thing(parse_id(id), description))
+    }
     "REMOVE" => :remove(parse_id(rest))
     "EVENT" => {
       (id, message) = first_word(rest)
@@ -31,17 +48,34 @@ pub fn parse(line: [u8]) -> Request {
 
 // Returns the first word, and what follows it.
 fn first_word(text: Str) -> (Str, Str) {
+  claim numbers_in(text) == numbers_in(result.0) + numbers_in(result.1)
+  claim text.trim().ends_with(result.1) and result.1.trim() == result.1
+
   (word, rest) = text.trim().cut(' ')
+  proof numbers.kept_by_trim(text)
+  proof numbers.kept_by_trim(rest else "")
+  proof numbers.apart(word, ' ', rest else "")
+  prove if rest is some(after) { text.trim() == word + [' '] + after }
   (word, (rest else "").trim())
 }
 
-// Reads "lamp-1 lamp, living room, tall, red".
-fn parse_thing(text: Str) -> Thing {
-  (id, rest) = first_word(text)
-  if has_comma_in_number(rest) { fail Rejection.bad(:number) }
-  parts = rest.split(',').list()
+// Reads "lamp, living room, tall, red".
+fn parse_thing(id: Id, text: Str) -> Thing {
+  claim (fails :bad(:number)) == numbers.has_grouped_digits(text)
+  claim if succeeds { result.id == id }
+  claim if succeeds and lower_case_keeps_numbers() {
+    every number: List<u8> { result.has_number(number) == numbers_in(text).has(number) }
+  }
+
+  if has_comma_in_number(text) { fail Rejection.bad(:number) }
+  parts = text.split(',').list()
+  proof numbers.kept_by_split(text)
+  prove every number: List<u8> {
+    numbers_in(text).has(number) == any part in parts { numbers_in(part).has(number) }
+  }
+
   Thing {
-    id: parse_id(id),
+    id,
     kind: parse_kind(parts[0]),
     room: parse_room(parts.get(1) else fail Rejection.bad(:room)),
     features: parse_features(parts[2..]),
@@ -51,6 +85,8 @@ fn parse_thing(text: Str) -> Thing {
 // Cutting "1,200 watt" at its comma would make "200 watt" a feature, which could be said alone. Nor
 // can the comma be kept, since in "bedroom 2,100 watt" it may be meant to end the room.
 fn has_comma_in_number(text: Str) -> Bool {
+  claim result == numbers.has_grouped_digits(text)
+
   any at in 2..text.size {
     text[at - 2].is_digit() and text[at - 1] == ',' and text[at].is_digit()
   }
@@ -76,10 +112,24 @@ fn parse_kind(text: Str) -> Kind {
 fn parse_room(text: Str) -> Phrase { words.parse_phrase(text) else fail Rejection.bad(:room) }
 
 fn parse_features(texts: [Str]) -> Features {
+  claim if fails { fails :bad(:features) }
+  claim if succeeds and lower_case_keeps_numbers() { has_same_numbers(result, texts) }
+
   var features = List<Phrase>()
-  for text in texts {
+  for at, text in texts {
+    invariant if lower_case_keeps_numbers() { has_same_numbers(features, texts[..at]) }
+
     features.push_unique(words.parse_phrase(text) else fail Rejection.bad(:features))
   }
 
   Features.of(features) else fail Rejection.bad(:features)
+}
+
+spec fn has_same_numbers(features: [Phrase], texts: [Str]) -> Bool {
+  every feature in features {
+    any text in texts { numbers_in_each(feature) == numbers_in(text) }
+  }
+    and every text in texts {
+      any feature in features { numbers_in_each(feature) == numbers_in(text) }
+    }
 }

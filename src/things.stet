@@ -1,4 +1,5 @@
 // The things that appliances publish events about.
+import ./numbers { numbers_in_each }
 import ./words { Phrase, Word }
 
 const max_id_size = 64
@@ -35,6 +36,10 @@ pub spec fn Thing.stands_out_from(self, other: Thing) -> Bool {
 
 spec fn Thing.is_described_by(self, word: Word) -> Bool {
   any phrase in @features + [@room, @kind] { phrase.has(word) }
+}
+
+pub spec fn Thing.has_number(self, number: [u8]) -> Bool {
+  any phrase in @features + [@room, @kind] { numbers_in_each(phrase).has(number) }
 }
 
 pub fn Thing.has_words(self, phrase: Phrase) -> Bool { phrase.all(word => @has_word(word)) }

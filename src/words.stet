@@ -1,6 +1,7 @@
 // The words that things are described with. They're compared as a listener would hear them, so
 // each has just one spelling.
 import unicode
+import ./numbers { numbers_in, numbers_in_each }
 
 const max_word_size = 40
 const max_phrase_words = 6
@@ -21,10 +22,28 @@ const inner_marks = ascii_set("'.")
 
 fn is_spoken(c: Char) -> Bool { unicode.is_letter(c) or c.is_digit() }
 
-pub fn parse_phrase(text: Str) -> Phrase? {
-  var words = List<Word>()
-  for word in unicode.name_key(text).words() { words.push(try Word.of(word)) }
+// The claims about a phrase's numbers suppose this of the library. words.tests tries it on every
+// character.
+pub spec fn lower_case_keeps_numbers() -> Bool {
+  every text: Text {
+    if unicode.name_key(text) returns key { numbers_in(key) == numbers_in(text) }
+  }
+}
 
+pub fn parse_phrase(text: Str) -> Phrase? {
+  claim if lower_case_keeps_numbers() and result is some(phrase) {
+    numbers_in_each(phrase) == numbers_in(text)
+  }
+
+  key = unicode.name_key(text)
+  var words = List<Word>()
+  for word in key.words() {
+    invariant words + _rest.remaining() == key.word_list()
+
+    words.push(try Word.of(word))
+  }
+
+  proof numbers.kept_by_words(key)
   Phrase.of(words)
 }
 

@@ -17,3 +17,21 @@ test "what can't be said as a few words isn't a phrase" {
 
 expect parse_phrase("a".repeat(40)) is not none
 expect parse_phrase("a".repeat(41)) is none
+
+// The proofs about numbers suppose this. A character that became a digit or a mark, or vanished,
+// would change the numbers around it.
+test "putting any character in lower case leaves the numbers beside it alone" {
+  set_time_limit(120s)
+  number_bytes = ascii_set("0123456789.,'")
+  for code in 0..=0x10ffff {
+    c = Char.of(u32(code)) else continue
+    key = unicode.name_key("1{c}2")
+    if code < 128 {
+      expect key == "1{c.lower_ascii()}2"
+    } else {
+      expect key.strip_prefix("1")?.strip_suffix("2") is some(between)
+        and not between.is_empty()
+        and between.find_in(number_bytes) is none
+    }
+  }
+}
