@@ -89,7 +89,7 @@ spec fn joined(phrases: [Phrase]) -> [u8] {
   left + (if ends_with_digit(left) and starts_with_digit(right) { ", " } else { " " }) + right
 }
 
-proof fn joining_keeps_numbers(phrases: [Phrase]) {
+pub proof fn joining_keeps_numbers(phrases: [Phrase]) {
   decreases phrases.size
   claim numbers_in(joined(phrases)) == phrases.flat_map(phrase => numbers.numbers_in_each(phrase))
 

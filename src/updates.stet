@@ -1,6 +1,7 @@
 // Turns an event into an update for one listener, which has the description that they need.
 import ./descriptions { Description }
 import ./lineup { Lineup }
+import ./numbers { numbers_in }
 import ./things { Thing }
 import ./topics { Topics }
 import ./words
@@ -51,8 +52,14 @@ pub fn Publication.for_listener(self, topics: Topics) -> Update? {
     }
   }
 
+  // Each number that they hear in the description is one of the subject's own.
+  claim if result is some(update) {
+    every number in numbers_in(update.description.spoken()) { @event.subject.has_number(number) }
+  }
+
   if not topics.covers(@event.subject) { return none }
   description = @lineup.shortest(topics) else panic("the household never has two confusable things")
+  proof descriptions.joining_keeps_numbers(description.details + [description.kind])
   Update { event: @event, description }
 }
 
