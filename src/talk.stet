@@ -8,6 +8,7 @@ import server/rules
 import ./audience { ListenerId, Shared }
 import ./conversation { Conversation }
 import ./household { database }
+import ./inbox { News }
 import ./protocol { Request }
 import ./rejection { Rejection }
 import ./things { Id }
@@ -31,6 +32,16 @@ fn leave(id: ListenerId) {
 }
 
 pub fn handle_connection(edit connection: listener.Connection) {
+  // A sentence that went round the conversation would leave "it" pointing at the one before.
+  claim never uses say except [Session.send_news, Session.repeat_in_full]
+  claim never uses Conversation.tell except [Session.send_news]
+  claim never uses audience.Audience.take_news except [Session.send_news]
+
+  // The waiting updates go first, since they were worded for what the listener follows now.
+  claim before Session.carry_out(_, _, _) {
+    Session.send_news.calls.size == listener.Connection.read_line_or.calls.size
+  }
+
   var session = Session { id: shared_state.change(Shared, (audience, _) => audience.new_id()) }
   loop {
     connection.mark_idle()  // A shutdown doesn't wait for a connection that is between requests.
@@ -40,7 +51,6 @@ pub fn handle_connection(edit connection: listener.Connection) {
       () => shared_state.read(Shared, audience => audience.has_news(session.id)),
     )
 
-    // The waiting updates go first, since they were worded for what the listener follows now.
     session.send_news(edit connection)
     line = next_line else continue
     reply = {
@@ -76,12 +86,22 @@ fn Session.carry_out(edit self, edit connection: listener.Connection, request: R
       connection.idle_timeout = forever  // It may only listen. TCP keepalive drops a dead one.
     }
     :unfollow(topic) => shared_state.change(Shared, (audience, _) => audience.unfollow(@id, topic))
-    :repeat_in_full => {
-      things = database.state().all()
-      followed = shared_state.read(Shared, audience => audience.followed_by(@id, things))
-      say(edit connection, @conversation.repeat_in_full(followed, Clock.monotonic()))
-    }
+    :repeat_in_full => @repeat_in_full(edit connection)
   }
+}
+
+fn Session.repeat_in_full(edit self, edit connection: listener.Connection) {
+  claim before say(_, sentence) {
+    last Conversation.repeat_in_full returned worded and sentence == worded
+  }
+
+  claim if succeeds {
+    say.calls.size == 1 and Conversation.repeat_in_full.calls.size == 1
+  }
+
+  things = database.state().all()
+  followed = shared_state.read(Shared, audience => audience.followed_by(@id, things))
+  say(edit connection, @conversation.repeat_in_full(followed, Clock.monotonic()))
 }
 
 // Nothing here waits, so the household can't change before every listener's update is queued.
@@ -91,12 +111,33 @@ fn publish(id: Id, message: Message) {
 }
 
 fn Session.send_news(edit self, edit connection: listener.Connection) {
-  while shared_state.change(Shared, (audience, _) => audience.take_news(@id)) is some(news) {
+  // Each piece of news is said once before the next is taken, until there's none left.
+  claim before take_news(id) { id == old @id and say.calls.size == take_news.calls.size }
+  claim if succeeds {
+    last take_news returned none and say.calls.size == take_news.calls.size - 1
+  }
+
+  claim before say(_, sentence) {
+    (last take_news returned some(:update(update))
+        and last Conversation.tell(_, told, _) returned worded
+        and told == update
+        and sentence == worded)
+      or (last take_news returned some(:missed(count))
+        and last Conversation.report_missed(_, reported) returned remark
+        and reported == count
+        and sentence == remark)
+  }
+
+  while take_news(@id) is some(news) {
     say(edit connection, match news {
       :update(update) => @conversation.tell(update, Clock.monotonic())
       :missed(count) => @conversation.report_missed(count)
     })
   }
+}
+
+fn take_news(id: ListenerId) -> News? {
+  shared_state.change(Shared, (audience, _) => audience.take_news(id))
 }
 
 // A sentence isn't held back, since it was worded for this moment.
