@@ -1,127 +1,239 @@
 // Plays random days against the real main, and judges each sentence as a listener would. The model
 // is written from the spec's words, and calls nothing of the broker's.
 import sim
-import server/scenarios { wait, write_bytes }
+import server/scenarios { close, wait, write_bytes }
 import ./main
 
 with scenarios
 
-const kinds = ["lamp", "lamp", "fan"]
-const rooms = ["hall", "study"]
-const features = ["red", "tall", "old"]
+// These share words and numbers, so that one thing's description often fits another.
+const kinds = ["lamp", "lamp", "lamp", "desk lamp", "3d lamp", "lamp timer"]
+const rooms = ["hall", "hall", "bedroom 2", "guest bedroom 2", "bedroom 12"]
+const features = ["red", "desk", "dark red", "60 watt", "1.5 metre", "number 2"]
+const id_count = 6
 
-// Each of its details is one word.
-data Known { kind: Text, room: Text, details: List<Text> }
+data Known { id: Int, kind: Text, room: Text, features: List<Text> }
+type House = Map<Int, Known>
 
-data Device { name: Text, rooms: Set<Text> = Set(), just_heard_of: (Int, Known)? = none }
+data Heard { subject: Known, message: Text, is_one_sentence: Bool }
+
+// `pauses` counts the pauses since the device was last sent a sentence about a thing.
+data Device {
+  name: Text,
+  topics: Set<Text> = Set(),
+  last_update: Heard? = none,
+  it: Known? = none,
+  pauses: Int = 0,
+}
 
 fn exchange(connection: Str, text: Str) -> Text {
   write_bytes(connection, text, 100ms).bytes().utf8_lossy().trim_end()
 }
 
-fn random_thing() -> Known {
-  room = rooms[Sim.below(rooms.size)]
-  chosen = features.filter(_ => Sim.below(2) == 0).map(feature => copy feature)
-  Known { kind: kinds[Sim.below(kinds.size)], room, details: chosen + [room] }
+fn pick(choices: [Str]) -> Text { choices[Sim.below(choices.size)] }
+
+fn words_of(text: Str) -> List<Text> { text.replace(",", "").words().map(word => copy word) }
+
+fn Known.details(self) -> List<Text> { @features + [@room] }
+
+fn Known.in_full(self) -> Text { read_out(@details(), @kind) }
+
+fn read_out(details: [Text], kind: Str) -> Text {
+  var text = Text(kind)
+  for detail in reverse details {
+    numbers_meet = detail[detail.size - 1].is_digit() and text[0].is_digit()
+    text = "{detail}{if numbers_meet { "," } else { "" }} {text}"
+  }
+
+  text
 }
 
-fn ids_fitting(house: Map<Int, Known>, device: Device, kind: Str, details: [Text]) -> List<Int> {
-  house.filter_map((id, thing) => {
-    fits = thing.kind == kind and details.all(detail => thing.details.has(detail))
-    if fits and device.rooms.has(thing.room) { id } else { none }
+fn Known.is_fitted_by(self, said: Str) -> Bool {
+  (heard, own) = (words_of(said), words_of(@in_full()))
+  heard.last() == own.last() and heard.all(word => own.has(word))
+}
+
+fn Device.follows(self, thing: Known) -> Bool {
+  @topics.any(topic => match topic.cut(' ') {
+    ("room", some(room)) => room == thing.room
+    ("kind", some(kind)) => thing.is_fitted_by(kind)
+    ("thing", some(id)) => id == "{thing.id}"
+    else => topic == "all"
   })
 }
 
-fn expect_shortest_description(house: Map<Int, Known>, device: Device, id: Int, said: Str) {
-  words = said.words().map(word => copy word)
-  (kind, details) = (words[words.size - 1], words[..words.size - 1])
-  expect ids_fitting(house, device, kind, details) == [id]
+fn Device.ids_fitting(self, house: House, said: Str) -> List<Int> {
+  house.filter_map((id, thing) => if @follows(thing) and thing.is_fitted_by(said) {
+    id
+  } else {
+    none
+  })
+}
 
-  own = house[id].details
-  for mask in 0..1 << own.size {
-    var fewer = List<Text>()
-    for at, detail in own {
-      if (mask >> at) % 2 == 1 { fewer.push(detail) }
-    }
+fn Device.expect_shortest_description(self, house: House, subject: Known, said: Str) {
+  expect @ids_fitting(house, said) == [subject.id]
 
-    if fewer.size < details.size { expect ids_fitting(house, device, kind, fewer).size > 1 }
+  var choices: List<List<Text>> = [[]]
+  for detail in subject.details() { choices += choices.map(chosen => chosen + [detail]) }
+
+  // It's made of whole phrases, so its numbers are the subject's.
+  used = choices.last_where(chosen => read_out(chosen, subject.kind) == said)
+    else panic("{said} isn't a description of {subject}")
+  for chosen in choices {
+    other = read_out(chosen, subject.kind)
+    saving = words_of(said).size - words_of(other).size
+    is_better =
+      saving > 0 or (saving == 0 and chosen.has(subject.room) and not used.has(subject.room))
+    if is_better { expect @ids_fitting(house, other).size > 1 }
   }
 }
 
-fn expect_update(house: Map<Int, Known>, edit device: Device, id: Int, message: Str) {
-  line = exchange(device.name, "")
-  if not device.rooms.has(house[id].room) {
+fn Device.remember(edit self, heard: Heard) {
+  @last_update = heard
+  @it = if heard.is_one_sentence { heard.subject } else { none }
+  @pauses = 0
+}
+
+fn Device.expect_update(edit self, house: House, heard: Heard) {
+  line = exchange(@name, "")
+  if not @follows(heard.subject) {
     expect line == ""
     return
   }
 
-  if device.just_heard_of == (id, house[id]) {
-    expect line == "SAY It {message}."
+  if @it == heard.subject and @pauses < 2 {
+    expect line == "SAY It {heard.message}."
   } else {
-    said = line.strip_prefix("SAY The ")?.strip_suffix(" {message}.") else panic("heard {line}")
-    expect_shortest_description(house, device, id, said)
+    said =
+      line.strip_prefix("SAY The ")?.strip_suffix(" {heard.message}.") else panic("heard {line}")
+    @expect_shortest_description(house, heard.subject, said)
   }
 
-  device.just_heard_of = (id, house[id])
+  @remember(heard)
 }
 
-fn describe_thing(edit house: Map<Int, Known>, id: Int) {
-  thing = random_thing()
-  parts = [thing.kind, thing.room] + thing.details[..thing.details.size - 1]
-  is_confusable = house.any((other_id, other) => {
-    other_id != id
-      and other.kind == thing.kind
-      and (thing.details.all(word => other.details.has(word))
-        or other.details.all(word => thing.details.has(word)))
+fn Device.ask_in_full(edit self, house: House) {
+  reply = exchange(@name, "FULL\n")
+  @it = none
+  heard = copy @last_update else {
+    expect reply == "SAY There has been no update yet.\nOK"
+    return
+  }
+
+  if @ids_fitting(house, heard.subject.in_full()) == [heard.subject.id] {
+    expect reply == "SAY The {heard.subject.in_full()} {heard.message}.\nOK"
+    @remember(heard)
+  } else {
+    expect reply == "SAY The last update is out of date.\nOK"
+  }
+}
+
+fn Device.follow_something(edit self) {
+  topic = match Sim.below(4) {
+    0 => "all"
+    1 => "room {pick(rooms)}"
+    2 => "kind {pick(kinds)}"
+    else => "thing {Sim.below(id_count)}"
+  }
+
+  expect exchange(@name, "FOLLOW {topic}\n") == "OK"
+  @topics.add(topic)
+}
+
+fn Device.unfollow_something(edit self) {
+  topic = sim.one_of(@topics.keys() + ["room attic"])
+  expect exchange(@name, "UNFOLLOW {topic}\n")
+    == if @topics.has(topic) { "OK" } else { "ERR missing" }
+  @topics.swap_remove(topic)
+}
+
+fn connect(name: Str) -> Device {
+  var device = Device { name }
+  for _ in 0..2 { device.follow_something() }
+
+  device
+}
+
+fn describe_thing(edit house: House, id: Int) {
+  chosen = features.filter(_ => Sim.below(3) == 0).map(feature => copy feature)
+  thing = Known { id, kind: pick(kinds), room: pick(rooms), features: chosen }
+  parts = ([thing.kind, thing.room] + thing.features).join(pick([", ", ", ", ","]))
+  reply = exchange("appliance", "THING {id} {parts}\n")
+  rivals = house.values().filter(other => {
+    other.id != id and (other.is_fitted_by(thing.in_full()) or thing.is_fitted_by(other.in_full()))
   })
 
-  reply = exchange("appliance", "THING {id} {parts.join(",")}\n")
-  expect if is_confusable { reply.starts_with("ERR confusable ") } else { reply == "OK" }
-  if not is_confusable { house[id] = thing }
+  if parts.contains("2,60") or parts.contains("2,1.5") {
+    expect reply == "ERR bad number"
+  } else if rivals.is_empty() {
+    expect reply == "OK"
+    house[id] = thing
+  } else {
+    expect rivals.any(rival => reply == "ERR confusable {rival.id}")
+  }
 }
 
-fn toggle_room(edit device: Device) {
-  room = rooms[Sim.below(rooms.size)]
-  command = if device.rooms.add(room) { "FOLLOW" } else { "UNFOLLOW" }
-  if command == "UNFOLLOW" { device.rooms.swap_remove(room) }
-  expect exchange(device.name, "{command} room {room}\n") == "OK"
+fn publish(house: House, edit devices: [Device], id: Int, step: Int) {
+  is_one_sentence = Sim.below(6) > 0
+  message = "reads 1,0{step}.50{if is_one_sentence { "" } else { "!2 cats are in" }}"
+  reply = exchange("appliance", "EVENT {id} {message}\n")
+  expect reply == if house.has(id) { "OK" } else { "ERR missing" }
+  subject = house.get(id) else return
+  for edit device in devices {
+    device.expect_update(house, Heard { subject, message, is_one_sentence })
+  }
 }
 
-// The steps take under 30 seconds in all, so only a pause ends a pronoun.
-fn play_day() {
-  var house = Map<Int, Known>(), devices = [Device { name: "one" }, Device { name: "two" }]
-  for id in 0..6 { describe_thing(edit house, id) }
-  for edit device in devices { toggle_room(edit device) }
+// The other steps take under 15 seconds in all, so a pronoun outlasts one pause but not two.
+fn pause(edit devices: [Device]) {
+  wait(15s)
+  expect exchange("appliance", "EVENT nothing is on\n") == "ERR missing"  // keeps it connected
+  for edit device in devices { device.pauses += 1 }
+}
 
-  for step in 0..40 {
-    id = Sim.below(6)
-    match Sim.below(12) {
-      0 | 1 => describe_thing(edit house, id)
-      2 => {
+fn play_day(step_count: Int) {
+  var house = House(), devices = [connect("one"), connect("two")], id = 0
+  for each_id in 0..id_count { describe_thing(edit house, each_id) }
+
+  for step in 0..step_count {
+    // Half the steps stay with the same thing, so that there's often an "it" to get wrong.
+    if Sim.below(2) == 0 { id = Sim.below(id_count) }
+    which = Sim.below(devices.size)
+    match Sim.below(24) {
+      0..=2 => describe_thing(edit house, id)
+      3 => {
         reply = exchange("appliance", "REMOVE {id}\n")
         expect reply == if house.swap_remove(id) is none { "ERR missing" } else { "OK" }
       }
-      3 | 4 => toggle_room(edit devices[Sim.below(2)])
-      5 => {
-        wait(30s)
-
-        // keeps it connected
-        expect exchange("appliance", "EVENT nothing is on\n") == "ERR missing"
-        for edit device in devices { device.just_heard_of = none }
+      4 | 5 => devices[which].follow_something()
+      6 => devices[which].unfollow_something()
+      7..=9 => devices[which].ask_in_full(house)
+      10 => pause(edit devices)
+      11 => for _ in 0..2 { pause(edit devices) }
+      12 => {
+        close(devices[which].name)
+        devices[which] = connect(devices[which].name)
       }
-      else => if house.has(id) {
-        message = "reads 0{step}.50"
-        expect exchange("appliance", "EVENT {id} {message}\n") == "OK"
-        for edit device in devices { expect_update(house, edit device, id, message) }
-      }
+      else => publish(house, edit devices, id, step)
     }
   }
+
+  for device in devices { expect exchange(device.name, "") == "" }
 }
 
-test "every sentence of a random day is one that its listener can understand, and no longer" {
-  scenarios.run(
-    main.main,
-    settings: ["--listen", "127.0.0.1:8090"],
-    () => simulate(only: [], play_day),
-  )
+fn with_server(scenario: fn()) {
+  scenarios.run(main.main, settings: ["--listen", "127.0.0.1:8090"], scenario)
+}
+
+// The parameter has Stet run this many times, and Sim.below draws another day for each run.
+test "every sentence of a random day is one that its listener can understand, and no longer" (
+  _day: Int,
+) {
+  set_time_limit(120s)
+  with_server(() => play_day(40))
+}
+
+// A simulation has only so many steps for all of its runs, so these days are shorter.
+test "the same holds whatever order the broker's tasks run in" {
+  with_server(() => simulate(only: [], () => play_day(12)))
 }
