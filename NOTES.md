@@ -43,7 +43,8 @@
   decimal point, as in "1.5" or "-.5".
 - With nothing to repeat, `FULL` says "There has been no update yet."
 - A listener that falls over 1,000 updates behind loses the oldest, and hears "You missed 12
-  updates." in their place.
+  updates." in their place. One whose connection takes none of a waiting sentence for 60 seconds is
+  disconnected.
 - Events aren't saved. `OK` means that the update is queued for those who are connected, and a
   device hears nothing of what happened while it was away.
 - A connection that has never followed anything is closed after 60 seconds of silence. Its things

@@ -163,6 +163,20 @@ test "listeners hear simultaneous events once each, and in the same order" {
   })
 }
 
+test "an event that races a FOLLOW is worded for what's followed when it's heard" {
+  with_server(() => {
+    send_all("appliance", ["THING a lamp, hall", "THING b lamp, study"])
+    send_all("speaker", ["FOLLOW room hall"])
+    requests = [("speaker", "FOLLOW room study"), ("appliance", "EVENT a is on")]
+    replies =
+      simulate(only: [], () => tasks.map(requests, ((from, request)) => send(from, request)))
+
+    expect replies[1] == "OK"
+    expect "{replies[0]}\n{heard("speaker")}".trim() is "SAY The lamp is on.\nOK"
+      | "OK\nSAY The hall lamp is on."
+  })
+}
+
 test "a stalled listener delays nobody, and is told how many updates it missed" {
   with_server(() => {
     furnish()
@@ -186,6 +200,25 @@ test "a stalled listener delays nobody, and is told how many updates it missed" 
     expect lines[gap + 2..]
       == List.filled_by(998, i => "SAY It says {resumed + 1 + i}.")
         + ["SAY The bedroom lamp is on."]
+  })
+}
+
+test "a listener that stays stalled is disconnected, and isn't left with a silent gap" {
+  with_server(() => {
+    furnish()
+    send_all("stalled", ["FOLLOW all"])
+    (total, padding) = (100, "o".repeat(1_500))
+    events = List.filled_by(total, i => "EVENT oven says {i} {padding}")
+    expect send("appliance", events.join("\n")).lines().size == total
+
+    (pause, is_dropped) = each((55s, false), (65s, true))
+    wait(pause)
+    reply = write_bytes("stalled", "", 1s)
+    expect reply.is_closed() == is_dropped
+    if not is_dropped {
+      expect reply.bytes().utf8_lossy().words().filter_map(word => word.to_int())
+        == List.filled_by(total, i => i)
+    }
   })
 }
 
@@ -267,6 +300,17 @@ test "whatever fails, a confirmed thing or removal is kept" {
     }
 
     if removed == "OK" { expect send("after", "REMOVE old") == "ERR missing" }
+  })
+}
+
+test "after a power loss, a thing is still told from the others, with the same numbers" {
+  with_server(() => {
+    send_all("before", ["THING a heater, shed, 1.50 kw", "THING b heater, shed, 1.5 kw"])
+    power_loss()
+    start([])
+    send_all("speaker", ["FOLLOW all"])
+    send_all("after", ["EVENT a is on"])
+    expect heard("speaker") == "SAY The 1.50 kw heater is on."
   })
 }
 
