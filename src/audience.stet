@@ -108,6 +108,7 @@ pub fn Audience.leave(edit self, id: ListenerId) {
 }
 
 pub fn Audience.publish(edit self, edit tx: Tx, publication: Publication) {
+  // Each listener who follows the subject is owed one more update, and nobody else is.
   claim every id: ListenerId {
     is_offered(publication, (old self).listener(id), @listener(id))
   }
@@ -124,7 +125,6 @@ pub fn Audience.publish(edit self, edit tx: Tx, publication: Publication) {
       }
     }
 
-    prove not ids[..at].has(id)
     @offer(edit tx, id, publication)
   }
 }

@@ -66,13 +66,11 @@ pub fn Description.text(self) -> Text {
   for at, phrase in phrases {
     invariant text == joined(phrases[..at])
 
-    prove phrase[0].bytes.is_prefix_of(phrase.join(" "))
     if text.bytes.last() is some(last) {
       text.add(if last.is_digit() and phrase[0][0].is_digit() { ", " } else { " " })
     }
 
     text.add(phrase.join(" "))
-    prove phrases[..at + 1][..at] == phrases[..at]
   }
 
   text
@@ -99,9 +97,6 @@ pub proof fn joining_keeps_numbers(phrases: [Phrase]) {
     joining_keeps_numbers(before)
     numbers.kept_by_join(last)
     numbers.apart(left, ' ', right)
-    numbers.apart([], ' ', right)
     numbers.apart(left, ',', " " + right)
-    prove left + ", " + right == left + [','] + (" " + right)
-    prove phrases == before + [last]
   }
 }

@@ -87,7 +87,6 @@ fn push(edit queue: Queue<Update>, take update: Update, items: ProofOnly<List<Up
   spec size = queue.size()
   prove item(queue, size) is none
   queue.push_back(update)
-  prove queue.size() == size + 1
   prove every at: Int {
     item(queue, at) == if at == size { some(old update) } else { item(old queue, at) }
   }
@@ -98,12 +97,9 @@ fn pop(edit queue: Queue<Update>, items: ProofOnly<List<Update>>) -> Update? {
   claim result == items.first()
   claim holds(queue, if items.is_empty() { items } else { items[1..] })
 
-  prove item(queue, 0) == items.first()
   first = queue.pop_front()
-  prove if first is none {
-    every at: Int { item(queue, at) == item(old queue, at) }
-  }
 
+  // Each item moves up one place. A Queue's positions wrap around, hence the +%.
   prove if first is not none {
     every at: Int {
       item(queue, at) == if at == -1 { none } else { item(old queue, at +% 1) }

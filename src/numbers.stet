@@ -28,6 +28,13 @@ pub spec fn ends_with_digit(text: [u8]) -> Bool { text.size > 0 and text[text.si
 // The numbers in each of the texts, one after another.
 pub spec fn numbers_in_each(texts: [[u8]]) -> [[u8]] { texts.flat_map(text => numbers_in(text)) }
 
+// Whether there's a comma between two digits, as in "1,200".
+pub spec fn has_grouped_digits(text: [u8]) -> Bool {
+  any at in 1..text.size - 1 {
+    text[at] == ',' and text[at - 1].is_digit() and text[at + 1].is_digit()
+  }
+}
+
 // Whether a byte between these two texts is part of no number.
 spec fn separates(left: [u8], byte: u8, right: [u8]) -> Bool {
   not byte.is_digit() and not (is_mark(byte) and ends_with_digit(left) and starts_with_digit(right))
@@ -39,16 +46,8 @@ pub proof fn apart(left: [u8], byte: u8, right: [u8]) {
   decreases left.size
   claim numbers_in(left + [byte] + right) == numbers_in(left) + numbers_in(right)
 
-  whole = left + [byte] + right
   number_ends_at(left, byte, right)
-  if left.is_empty() {
-    prove whole[1..] == right
-  } else {
-    step = max(number_size(left), 1)
-    prove whole[step..] == left[step..] + [byte] + right
-    prove whole[..step] == left[..step]
-    apart(left[step..], byte, right)
-  }
+  if not left.is_empty() { apart(left[max(number_size(left), 1)..], byte, right) }
 }
 
 proof fn number_ends_at(left: [u8], byte: u8, right: [u8]) {
@@ -56,18 +55,11 @@ proof fn number_ends_at(left: [u8], byte: u8, right: [u8]) {
   decreases left.size
   claim number_size(left + [byte] + right) == number_size(left)
 
-  whole = left + [byte] + right
-  if left.size >= 1 {
-    prove whole[1..] == left[1..] + [byte] + right
-    number_ends_at(left[1..], byte, right)
-  }
-
-  if left.size >= 2 {
-    prove whole[2..] == left[2..] + [byte] + right
-    number_ends_at(left[2..], byte, right)
-  }
+  if left.size >= 1 { number_ends_at(left[1..], byte, right) }
+  if left.size >= 2 { number_ends_at(left[2..], byte, right) }
 }
 
+// Each of the lemmas below shows that one step of parsing or wording keeps a text's numbers.
 pub proof fn kept_by_join(words: [[u8]]) {
   decreases words.size
   claim numbers_in(words.join(" ")) == numbers_in_each(words)
@@ -76,7 +68,6 @@ pub proof fn kept_by_join(words: [[u8]]) {
     (before, last) = (words[..words.size - 1], words[words.size - 1])
     kept_by_join(before)
     apart(before.join(" "), ' ', last)
-    prove words == before + [last]
   }
 }
 
@@ -93,7 +84,6 @@ pub proof fn kept_by_words(text: [u8]) {
     if end < text.size {
       apart(text[start..end], text[end], text[end + 1..])
       prove text[start..] == text[start..end] + [text[end]] + text[end + 1..]
-      prove text[end..][1..] == text[end + 1..]
     }
   }
 }
@@ -103,31 +93,10 @@ pub proof fn kept_by_trim(text: [u8]) {
 
   start = spaces_from(text, 0)
   end = spaces_back(text, start, text.size)
-  spaces_before(text, 0)
-  spaces_after(text, start, text.size)
-  prove text.trim() == text[start..end]
-  no_digits_before(text, start)
   if end < text.size {
     apart(text[start..end], text[end], text[end + 1..])
     no_digits_before(text[end + 1..], text.size - end - 1)
-    prove text[start..] == text[start..end] + [text[end]] + text[end + 1..]
   }
-}
-
-proof fn spaces_before(text: [u8], start: Int) {
-  require 0 <= start <= text.size
-  decreases text.size - start
-  claim every at in start..spaces_from(text, start) { text[at] <= ' ' }
-
-  if start < text.size { spaces_before(text, start + 1) }
-}
-
-proof fn spaces_after(text: [u8], start: Int, end: Int) {
-  require 0 <= start <= end <= text.size
-  decreases end
-  claim every at in spaces_back(text, start, end)..end { text[at] <= ' ' }
-
-  if end > start { spaces_after(text, start, end - 1) }
 }
 
 proof fn no_digits_before(text: [u8], start: Int) {
@@ -135,16 +104,7 @@ proof fn no_digits_before(text: [u8], start: Int) {
   decreases start
   claim numbers_in(text[start..]) == numbers_in(text)
 
-  if start > 0 {
-    no_digits_before(text, start - 1)
-    prove text[start - 1..][1..] == text[start..]
-  }
-}
-
-pub spec fn has_grouped_digits(text: [u8]) -> Bool {
-  any at in 1..text.size - 1 {
-    text[at] == ',' and text[at - 1].is_digit() and text[at + 1].is_digit()
-  }
+  if start > 0 { no_digits_before(text, start - 1) }
 }
 
 pub proof fn kept_by_split(text: [u8]) {
@@ -155,8 +115,6 @@ pub proof fn kept_by_split(text: [u8]) {
   end = text.find_or_end(',')
   if end < text.size {
     (left, right) = (text[..end], text[end + 1..])
-    prove text.parts(',') == [left] + right.parts(',')
-    prove text == left + [','] + right
     apart(left, ',', right)
     kept_by_split(right)
   }

@@ -53,9 +53,7 @@ fn first_word(text: Str) -> (Str, Str) {
 
   (word, rest) = text.trim().cut(' ')
   proof numbers.kept_by_trim(text)
-  proof numbers.kept_by_trim(rest else "")
   proof numbers.apart(word, ' ', rest else "")
-  prove if rest is some(after) { text.trim() == word + [' '] + after }
   (word, (rest else "").trim())
 }
 
@@ -116,9 +114,7 @@ fn parse_features(texts: [Str]) -> Features {
   claim if succeeds and lower_case_keeps_numbers() { has_same_numbers(result, texts) }
 
   var features = List<Phrase>()
-  for at, text in texts {
-    invariant if lower_case_keeps_numbers() { has_same_numbers(features, texts[..at]) }
-
+  for text in texts {
     features.push_unique(words.parse_phrase(text) else fail Rejection.bad(:features))
   }
 
