@@ -10,6 +10,9 @@
 - **What if the last update's description has stopped being true of one followed thing?** That
   happens when its subject is removed, moved or unfollowed. Rule 1 wins over the repeat, and the
   listener is told that the update is out of date.
+- **Is the comma in "1,200 watt" part of the number?** In a `THING` line it could also end a room or
+  a feature, so the line is refused. A thing that an older broker saved from such a line keeps its
+  two features, "1" and "200 watt", until it's described again.
 - **Who may connect?** The spec has no sign-in, so anyone who can reach the port may do anything.
 
 ## Rules that must always hold

@@ -65,27 +65,59 @@ number.
 | `ERR unknown`, `ERR long`, `ERR busy` | It isn't a command, it's over 2,048 bytes, or the broker has no room. The connection is closed. |
 
 ## What's proved
-- The description chosen for an event fits its subject, and no other thing that the listener
-  follows. No other choice of the subject's room and features does that in fewer words.
-- It's made of the subject's own kind, room and features, each one whole, so their numbers are
-  unchanged. Joining them into text is only tested.
-- An update begins with "It" exactly when the conversation's last sentence had the same subject,
-  and was less than 30 seconds ago. Spotting a second sentence inside a message is only tested.
-- The event's message follows the subject byte for byte, numbers included, with at most a full stop
-  added.
+**Descriptions**
+- No request leaves two things in the household that can't be told apart. That's also checked before
+  every save. A well-formed thing is accepted exactly when there's room and it can be told from the
+  others.
+- So an event's subject always has a description, and choosing it can't panic. This supposes that
+  the store gives back what was saved.
+- That description fits the subject, and no other thing that the listener follows when the event is
+  published. No other choice of the subject's room and features does that in fewer words. Which one
+  wins a tie is only tested.
+- A listener follows just the things that its topics cover, as NOTES.md defines them. `FOLLOW` and
+  `UNFOLLOW` change just that topic, for just that listener.
+
+**Numbers**
+- A thing has the numbers of its `THING` line, each one whole, and no others. A number is a run of
+  digits, with any points, commas or apostrophes between two of them. This supposes that the
+  library's lower case leaves numbers alone, which is tested on every Unicode character.
+- A description is made of whole phrases of its subject. Its text has their words in order, and
+  their numbers and no others.
+- A message has every number that comes after the id in its `EVENT` line. It's said byte for byte,
+  with a full stop added unless it ends with `.`, `!` or `?`.
+
+**Sentences**
+- An update begins with "It" exactly when the conversation's last sentence had the same subject, was
+  less than 30 seconds ago, and wasn't a message of several sentences, as NOTES.md defines those.
+  Otherwise it begins with "The" and the description.
 - `FULL` repeats the last update with the room and every feature, unless that description no longer
   singles out its subject among the things that are followed.
 
-That no two things are confusable, so that each has a description, is checked before every save.
+**Delivery**
+- An event is queued once for each listener that follows its subject, and for no other.
+- A listener's updates leave its queue once each and in order. They're only dropped when over 1,000
+  are owed, and then the oldest go, and "You missed…" comes in their place with the exact count.
+- A connection says each thing that it takes from its queue once, as its conversation worded it, and
+  empties the queue before it carries out a request.
 
-The rest is only tested. That includes parsing, which things a topic covers, that each connection
-has its own conversation and is sent just its sentences, the order of updates, stalled listeners,
-and that things survive a crash. src/model.tests judges random days against a plain model, and
-test/run.stet tries the built program at its limits.
+## What's only tested
+- The rest of parsing: that a valid line is accepted, and that its words become the right command,
+  kind, room, features, message or topic.
+- That a connection passes the proved functions the right values: its request, its own id and
+  conversation, the current household and the time.
+- That a listener is woken for its updates, that the bytes reach it, and that a stalled one delays
+  nobody and is disconnected in the end.
+- That things survive a crash, and what happens when the disk fails.
+
+src/model.tests judges random days against a plain model, with phrases of several words, numbers,
+every kind of topic and `FULL`. src/main.tests has the races and failures, and test/run.stet tries
+the built program at its limits.
 
 ## The code
 - **talk** handles a connection, and **protocol** parses its lines.
-- **household** saves the things. **audience** has each listener's **topics** and waiting updates.
+- **household** saves the things. **audience** has each listener's **topics**, and its **inbox** of
+  waiting updates.
 - **descriptions** says what a description fits, **lineup** finds the shortest, and **updates** does
   that for each listener when an event is published.
 - **conversation** chooses between that description and "it" as the sentence is sent.
+- **numbers** says what the claims mean by a number, and has the lemmas about them.
