@@ -67,7 +67,7 @@ number.
 ## What's proved
 **Descriptions**
 - No request leaves two things in the household that can't be told apart. That's also checked before
-  every save. A well-formed thing is accepted exactly when there's room and it can be told from the
+  every save. The household takes a thing exactly when there's room and it can be told from the
   others.
 - So an event's subject always has a description, and choosing it can't panic. This supposes that
   the store gives back what was saved.
@@ -78,9 +78,10 @@ number.
   `UNFOLLOW` change just that topic, for just that listener.
 
 **Numbers**
-- A thing has the numbers of its `THING` line, each one whole, and no others. A number is a run of
-  digits, with any points, commas or apostrophes between two of them. This supposes that the
-  library's lower case leaves numbers alone, which is tested on every Unicode character.
+- A thing has the numbers that come after the id in its `THING` line, each one whole, and no others.
+  A number is a run of digits, with any points, commas or apostrophes between two of them. This
+  supposes that the library's lower case leaves numbers alone, which is tested on every Unicode
+  character.
 - A description is made of whole phrases of its subject. Its text has their words in order, and
   their numbers and no others.
 - A message has every number that comes after the id in its `EVENT` line. It's said byte for byte,
@@ -95,8 +96,9 @@ number.
 
 **Delivery**
 - An event is queued once for each listener that follows its subject, and for no other.
-- A listener's updates leave its queue once each and in order. They're only dropped when over 1,000
-  are owed, and then the oldest go, and "You missed…" comes in their place with the exact count.
+- While a listener is connected, its updates leave its queue once each and in order. They're only
+  dropped when over 1,000 are owed, and then the oldest go, and "You missed…" comes in their place
+  with the exact count.
 - A connection says each thing that it takes from its queue once, as its conversation worded it, and
   empties the queue before it carries out a request.
 
