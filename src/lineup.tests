@@ -36,3 +36,11 @@ test "the detail that rules out the most things isn't always part of the shortes
 test "a number is said with its whole phrase" {
   expect describe(["lamp, bedroom 12", "lamp, bedroom 1"]) == "bedroom 12 lamp"
 }
+
+test "leaving out a feature doesn't turn twenty and two into twenty two" {
+  expect describe([
+    "toaster, hall, number twenty, white, two slice",
+    "toaster, hall, number twenty, white, four slice",
+    "toaster, hall, number ten, white, two slice",
+  ]) == "number twenty, two slice toaster"
+}
