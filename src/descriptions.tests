@@ -21,3 +21,35 @@ test "a number is kept apart from the next one" {
   expect full(thing("a 3d printer, bedroom 2, number 2, 100 watt")).text()
     == "number 2, 100 watt bedroom 2, 3d printer"
 }
+
+// The ways of saying a number in several words, which between them use every such word.
+fn long_numbers() -> List<Text> {
+  units = "one two three four five six seven eight nine 7"
+  teens = "ten eleven twelve thirteen fourteen fifteen sixteen seventeen eighteen nineteen"
+  tens = "twenty thirty forty fifty sixty seventy eighty ninety 20"
+  first_places = "first second third fourth fifth sixth seventh eighth ninth 2nd"
+  later_places = """
+    tenth eleventh twelfth thirteenth fourteenth fifteenth sixteenth seventeenth eighteenth
+    nineteenth twentieth thirtieth fortieth fiftieth sixtieth seventieth eightieth ninetieth
+    """
+
+  var found = List<Text>()
+  for (lefts, rights) in [
+    (tens, "{units} {first_places}"),
+    (units, "hundred thousand million billion hundredth thousandth dozen half quarter point"),
+    ("hundred thousand", "{units} {teens} {tens} {first_places} {later_places}"),
+    ("point minus", "zero nought {units}"),
+  ] {
+    for left in lefts.words() { found += rights.words().map(right => "{left} {right}") }
+  }
+
+  found
+}
+
+test "two phrases never make one number, however it's written, and one phrase's stays whole" {
+  for number in long_numbers() {
+    halves = number.replace(" ", ", ")
+    expect full(thing("a fan, hall, size {halves} speed")).text() == "size {halves} speed hall fan"
+    expect full(thing("a fan, hall, size {number}")).text() == "size {number} hall fan"
+  }
+}
