@@ -35,7 +35,7 @@
 - `FOLLOW kind alarm` covers whatever "the alarm" fits, such as a smoke alarm. A room has to match
   exactly. A topic needn't cover anything yet.
 - Kinds, rooms and features are compared and said in lower case. A comma separates two numbers that
-  would otherwise meet in a description.
+  would otherwise meet in a description, whether they're in digits or in English words.
 - Things are singular. There's no "they".
 - An update is described for the things that were followed when it was published, and is sent even
   if its subject is removed right afterward.

@@ -1,7 +1,7 @@
 // Descriptions of things, such as "the tall kitchen lamp", and which things each one fits.
 import ./numbers { ends_with_digit, numbers_in, starts_with_digit }
 import ./things { Id, Kind, Thing }
-import ./words { Phrase }
+import ./words { Phrase, is_number_name }
 
 // The details are features and a room, in the order that they're said.
 pub data Description { details: List<Phrase>, kind: Kind }
@@ -51,7 +51,7 @@ pub fn Description.singles_out(self, id: Id, among: [Frozen<Thing>]) -> Bool {
 }
 
 // Returns the words, without "the". A comma keeps two numbers from running together, since "number
-// 2 100 watt" could be read out as 2,100.
+// 2 100 watt" could be read out as 2,100, and "number twenty two slice" would be heard as 22.
 pub fn Description.text(self) -> Text {
   claim result == @spoken()
 
@@ -67,7 +67,10 @@ pub fn Description.text(self) -> Text {
     invariant text == joined(phrases[..at])
 
     if text.bytes.last() is some(last) {
-      text.add(if last.is_digit() and phrase[0][0].is_digit() { ", " } else { " " })
+      before = phrases[at - 1]
+      ends_with_number = last.is_digit() or is_number_name(before[before.size - 1])
+      starts_with_number = phrase[0][0].is_digit() or is_number_name(phrase[0])
+      text.add(if ends_with_number and starts_with_number { ", " } else { " " })
     }
 
     text.add(phrase.join(" "))
@@ -77,14 +80,17 @@ pub fn Description.text(self) -> Text {
 }
 
 // Every word of the details and then of the kind, with a space between each two, or a comma and a
-// space where one phrase ends with a digit and the next begins with one.
+// space where one phrase ends with a digit or a number's name, and the next begins with one.
 pub spec fn Description.spoken(self) -> [u8] { joined(@details + [@kind]) }
 
 spec fn joined(phrases: [Phrase]) -> [u8] {
   last = phrases.last() else return []
   (left, right) = (joined(phrases[..phrases.size - 1]), last.join(" "))
-  if left.is_empty() { return right }
-  left + (if ends_with_digit(left) and starts_with_digit(right) { ", " } else { " " }) + right
+  if phrases.size == 1 or left.is_empty() { return right }
+  before = phrases[phrases.size - 2]
+  numbers_meet = (ends_with_digit(left) or is_number_name(before[before.size - 1]))
+    and (starts_with_digit(right) or is_number_name(last[0]))
+  left + (if numbers_meet { ", " } else { " " }) + right
 }
 
 pub proof fn joining_keeps_numbers(phrases: [Phrase]) {

@@ -50,3 +50,18 @@ pub fn parse_phrase(text: Str) -> Phrase? {
 pub fn starts_with_letter(text: Str) -> Bool {
   text.bytes.decode_char(0) is some((first, _)) and unicode.is_letter(first)
 }
+
+const number_names = Set.of(
+  """
+    zero nought one two three four five six seven eight nine ten eleven twelve thirteen fourteen
+    fifteen sixteen seventeen eighteen nineteen twenty thirty forty fifty sixty seventy eighty ninety
+    first second third fourth fifth sixth seventh eighth ninth tenth eleventh twelfth thirteenth
+    fourteenth fifteenth sixteenth seventeenth eighteenth nineteenth twentieth thirtieth fortieth
+    fiftieth sixtieth seventieth eightieth ninetieth hundred thousand million billion hundredth
+    thousandth dozen half quarter point minus
+    """.words()
+    .map(name => Text(name))
+)
+
+// Returns whether the word can be part of a number that's spelled out in English.
+pub fn is_number_name(word: Str) -> Bool { number_names.has(word) }
