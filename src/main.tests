@@ -108,6 +108,19 @@ test "a 1,200 watt heater is never called the 200 watt heater" {
   })
 }
 
+test "a 2 kw heater in bedroom 3 isn't taken for the one in bedroom 2" {
+  with_server(() => {
+    send_all("speaker", ["FOLLOW all"])
+    send_all("appliance", [
+      "THING a heater, bedroom 2, 2 kw",
+      "THING b heater, bedroom 3, 2 kw",
+      "EVENT a is on",
+      "EVENT b is off",
+    ])
+    expect heard("speaker") == "SAY The bedroom 2 heater is on.\nSAY The bedroom 3 heater is off."
+  })
+}
+
 test "a device that reconnects starts without a pronoun" {
   with_server(() => {
     furnish()
