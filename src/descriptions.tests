@@ -12,8 +12,28 @@ test "a description fits a thing that has its noun and all of its words" {
     ("lamp, garden", "lamp, shed, garden", true),
     ("door, garage", "door opener, garage", false),
     ("lamp, bedroom 1", "lamp, bedroom 12", false),
+    ("lamp, bedroom 2", "lamp, guest bedroom 2", true),
+    ("lamp, bedroom 2", "lamp, bedroom number 2", true),
+    ("lamp, bedroom 2", "lamp, bedroom 1 and 2", true),
+    ("lamp, bedroom 2", "lamp, bedroom, number 2", true),
+    ("lamp, hall, channel 2", "lamp, hall, channel 1, channel 2", true),
+    ("2 slice toaster, hall", "800 watt toaster, hall, 2 slice", true),
+    ("3d lamp, hall", "60w lamp, hall, 3d", true),
   ] {
     expect full(thing("a {described}")).fits(thing("b {other}")) == fits
+  }
+}
+
+test "a numbered kind, room or feature fits just the things that have that number in that place" {
+  numbers = each("1 2", "1.5 15", "1st 2nd", "one two").words().list()
+  (kind, room, feature) = (numbers[each(0..2)], numbers[each(0..2)], numbers[each(0..2)])
+  guest = each("", "guest ")
+  fan = thing("a {kind} speed fan, {guest}bedroom {room}, number {feature}")
+  for said in numbers {
+    named = thing("b {said} speed fan, bedroom {said}, number {said}")
+    expect Description { details: [], kind: named.kind }.fits(fan) == (said == kind)
+    expect Description { details: [named.room], kind: ["fan"] }.fits(fan) == (said == room)
+    expect Description { details: named.features, kind: ["fan"] }.fits(fan) == (said == feature)
   }
 }
 
