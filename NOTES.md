@@ -32,6 +32,8 @@
 - A description fits a thing that has the same noun and all of its words, wherever they were filed.
   So "the lamp" fits a desk lamp, and a lamp in the "bedroom" is confusable with one in the "guest
   bedroom". Words that only sound alike, such as "2" and "two", count as different.
+- But a phrase doesn't fit a thing that only has it with another number. "The bedroom 2 heater"
+  isn't the 2 kw heater in bedroom 3.
 - `FOLLOW kind alarm` covers whatever "the alarm" fits, such as a smoke alarm. A room has to match
   exactly. A topic needn't cover anything yet.
 - Kinds, rooms and features are compared and said in lower case. A comma separates two numbers that

@@ -17,13 +17,10 @@ pub fn full(thing: Thing) -> Description {
 // match, so "the garage door" doesn't fit a garage door opener.
 pub fn Description.fits(self, thing: Thing) -> Bool {
   claim result
-    == (@kind.last() == thing.kind.last() and every phrase in @details + [@kind] {
-      every word in phrase {
-        any own in thing.features + [thing.room, thing.kind] { own.has(word) }
-      }
-    })
+    == (@kind.last() == thing.kind.last()
+      and every phrase in @details + [@kind] { thing.is_described_by(phrase) })
 
-  thing.is_a(@kind) and @details.all(detail => thing.has_words(detail))
+  thing.is_a(@kind) and @details.all(detail => thing.matches(detail))
 }
 
 // Returns whether either thing's full description fits the other, in which case no description

@@ -28,7 +28,7 @@ pub type Lineup {
 spec fn is_overlap(found: Selection?, full: Description, thing: Thing) -> Bool {
   match found {
     some(shared) => thing.is_a(full.kind)
-      and every at, detail in full.details { shared.has(at) == thing.has_words(detail) }
+      and every at, detail in full.details { shared.has(at) == thing.matches(detail) }
     none => not thing.is_a(full.kind)
   }
 }
@@ -57,7 +57,7 @@ fn overlap(full: Description, thing: Thing) -> Selection? {
   if not thing.is_a(full.kind) { return none }
   var shared = List<Size>()
   for at, detail in full.details {
-    if thing.has_words(detail) { shared.push(at) }
+    if thing.matches(detail) { shared.push(at) }
   }
 
   shared

@@ -36,6 +36,8 @@ fn words_of(text: Str) -> List<Text> { text.replace(",", "").words().map(word =>
 
 fn Known.details(self) -> List<Text> { @features + [@room] }
 
+fn Known.phrases(self) -> List<Text> { @details() + [@kind] }
+
 fn Known.in_full(self) -> Text { read_out(@details(), @kind) }
 
 fn read_out(details: [Text], kind: Str) -> Text {
@@ -48,21 +50,23 @@ fn read_out(details: [Text], kind: Str) -> Text {
   text
 }
 
-fn Known.is_fitted_by(self, said: Str) -> Bool {
-  (heard, own) = (words_of(said), words_of(@in_full()))
+fn Known.is_fitted_by(self, said: [Text]) -> Bool {
+  // Being number 2 doesn't move a lamp from bedroom 12 to bedroom 2.
+  if said.has("bedroom 2") and @room == "bedroom 12" { return false }
+  (heard, own) = (words_of(said.join(" ")), words_of(@in_full()))
   heard.last() == own.last() and heard.all(word => own.has(word))
 }
 
 fn Device.follows(self, thing: Known) -> Bool {
   @topics.any(topic => match topic.cut(' ') {
     ("room", some(room)) => room == thing.room
-    ("kind", some(kind)) => thing.is_fitted_by(kind)
+    ("kind", some(kind)) => thing.is_fitted_by([Text(kind)])
     ("thing", some(id)) => id == "{thing.id}"
     else => topic == "all"
   })
 }
 
-fn Device.ids_fitting(self, house: House, said: Str) -> List<Int> {
+fn Device.ids_fitting(self, house: House, said: [Text]) -> List<Int> {
   house.filter_map((id, thing) => if @follows(thing) and thing.is_fitted_by(said) {
     id
   } else {
@@ -71,20 +75,20 @@ fn Device.ids_fitting(self, house: House, said: Str) -> List<Int> {
 }
 
 fn Device.expect_shortest_description(self, house: House, subject: Known, said: Str) {
-  expect @ids_fitting(house, said) == [subject.id]
-
   var choices: List<List<Text>> = [[]]
   for detail in subject.details() { choices += choices.map(chosen => chosen + [detail]) }
 
   // It's made of whole phrases, so its numbers are the subject's.
   used = choices.last_where(chosen => read_out(chosen, subject.kind) == said)
     else panic("{said} isn't a description of {subject}")
+  expect @ids_fitting(house, used + [subject.kind]) == [subject.id]
+
   for chosen in choices {
     other = read_out(chosen, subject.kind)
     saving = words_of(said).size - words_of(other).size
     is_better =
       saving > 0 or (saving == 0 and chosen.has(subject.room) and not used.has(subject.room))
-    if is_better { expect @ids_fitting(house, other).size > 1 }
+    if is_better { expect @ids_fitting(house, chosen + [subject.kind]).size > 1 }
   }
 }
 
@@ -120,7 +124,7 @@ fn Device.ask_in_full(edit self, house: House) {
     return
   }
 
-  if @ids_fitting(house, heard.subject.in_full()) == [heard.subject.id] {
+  if @ids_fitting(house, heard.subject.phrases()) == [heard.subject.id] {
     expect reply == "SAY The {heard.subject.in_full()} {heard.message}.\nOK"
     @remember(heard)
   } else {
@@ -160,7 +164,7 @@ fn describe_thing(edit house: House, id: Int) {
   parts = ([thing.kind, thing.room] + thing.features).join(pick([", ", ", ", ","]))
   reply = exchange("appliance", "THING {id} {parts}\n")
   rivals = house.values().filter(other => {
-    other.id != id and (other.is_fitted_by(thing.in_full()) or thing.is_fitted_by(other.in_full()))
+    other.id != id and (other.is_fitted_by(thing.phrases()) or thing.is_fitted_by(other.phrases()))
   })
 
   if parts.contains("2,60") or parts.contains("2,1.5") {

@@ -19,33 +19,65 @@ pub data Thing { id: Id, kind: Kind, room: Phrase, features: Features }
 pub fn Thing.is_a(self, kind: Kind) -> Bool {
   claim result == @answers_to(kind)
 
-  noun(kind) == noun(@kind) and @has_words(kind)
+  noun(kind) == noun(@kind) and @matches(kind)
 }
 
 // The claims use the next three in place of the code's helpers, so that one slip can't be in both.
+// They only share is_numbered_otherwise, which has a claim of its own.
 pub spec fn Thing.answers_to(self, kind: Kind) -> Bool {
-  kind.last() == @kind.last() and every word in kind { @is_described_by(word) }
+  kind.last() == @kind.last() and @is_described_by(kind)
 }
 
-// Whether the thing has a different noun from the other, or a word that the other lacks.
+// Whether the thing has a different noun from the other, or a phrase that isn't true of the other.
 pub spec fn Thing.stands_out_from(self, other: Thing) -> Bool {
-  @kind.last() != other.kind.last() or any phrase in @features + [@room, @kind] {
-    any word in phrase { not other.is_described_by(word) }
-  }
+  @kind.last() != other.kind.last()
+    or any phrase in @features + [@room, @kind] { not other.is_described_by(phrase) }
 }
 
-spec fn Thing.is_described_by(self, word: Word) -> Bool {
-  any phrase in @features + [@room, @kind] { phrase.has(word) }
+pub spec fn Thing.is_described_by(self, phrase: Phrase) -> Bool {
+  not @is_numbered_otherwise(phrase) and every word in phrase {
+    any own in @features + [@room, @kind] { own.has(word) }
+  }
 }
 
 pub spec fn Thing.has_number(self, number: [u8]) -> Bool {
   any phrase in @features + [@room, @kind] { numbers_in_each(phrase).has(number) }
 }
 
-pub fn Thing.has_words(self, phrase: Phrase) -> Bool { phrase.all(word => @has_word(word)) }
+// Returns whether a listener would take the phrase to be true of the thing.
+pub fn Thing.matches(self, phrase: Phrase) -> Bool {
+  claim result == @is_described_by(phrase)
+  claim if phrase == @kind or phrase == @room or @features.has(phrase) { result }
 
-fn Thing.has_word(self, word: Word) -> Bool {
-  @kind.has(word) or @room.has(word) or @features.any(feature => feature.has(word))
+  phrase.all(word => @has_word(word)) and not @is_numbered_otherwise(phrase)
+}
+
+// Returns whether the thing only has this phrase with another number. So "bedroom 2" isn't true of
+// a 2 kw heater in bedroom 3, though it has both words.
+fn Thing.is_numbered_otherwise(self, phrase: Phrase) -> Bool {
+  claim never panics
+  claim if result {
+    every own in @features + [@room, @kind] {
+      any word in phrase { not own.has(word) }
+    }
+  }
+
+  @has_phrase_where(own => contains_but_for_numbers(own, phrase))
+    and not @has_phrase_where(own => phrase.all(word => own.has(word)))
+}
+
+fn contains_but_for_numbers(whole: Phrase, part: Phrase) -> Bool {
+  any start in 0..=whole.size - part.size {
+    every at, word in part {
+      word == whole[start + at] or (words.is_number(word) and words.is_number(whole[start + at]))
+    }
+  }
+}
+
+fn Thing.has_word(self, word: Word) -> Bool { @has_phrase_where(own => own.has(word)) }
+
+fn Thing.has_phrase_where(self, is_wanted: fn(Phrase) -> Bool) -> Bool {
+  is_wanted(@kind) or is_wanted(@room) or @features.any(feature => is_wanted(feature))
 }
 
 fn noun(kind: Kind) -> Str { kind[kind.size - 1] }
