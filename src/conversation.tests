@@ -38,6 +38,7 @@ test "a message that goes on to another sentence ends the pronoun, but a decimal
     ("is at 180?2 cats are in", "The oven is off."),
     ("is open… The cat is in", "The oven is off."),
     ("is open。The cat is in", "The oven is off."),
+    ("is open‼ The cat is in", "The oven is off."),
     ("is at 180.5 degrees.", "It is off."),
     ("is between -.5 and .5 bar", "It is off."),
     ("is warming…", "It is off."),
