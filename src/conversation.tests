@@ -1,3 +1,4 @@
+import unicode
 import ./helpers { everything, thing }
 import ./updates
 
@@ -46,6 +47,20 @@ test "a message that goes on to another sentence ends the pronoun, but a decimal
     var conversation = Conversation()
     _ = conversation.tell(update(oven, message), after(0s))
     expect conversation.tell(update(oven, "is off"), after(1s)) == next
+  }
+}
+
+test "whatever Unicode says can end a sentence ends the pronoun" {
+  stops = unicode.property_ranges("Sentence_Terminal") else panic("Unicode has that property")
+  for range in stops.chunks(2) {
+    for code in range[0]..=range[1] {
+      stop = Char.of(u32(code)) else panic("a stop is a character")
+      var conversation = Conversation()
+      _ = conversation.tell(update(oven, "is open{stop} The cat is in"), after(0s))
+      expect conversation.tell(update(oven, "is off{stop}"), after(1s)).starts_with("The oven ")
+      expect conversation.tell(update(oven, "is at 20 °C, or so"), after(2s)).starts_with("It ")
+      expect conversation.tell(update(oven, "is cold"), after(3s)) == "It is cold."
+    }
   }
 }
 
