@@ -44,8 +44,8 @@
 - Each sentence about a thing starts the 30 seconds again, including one with "it" or from `FULL`.
   There's no "it" after the thing's description changes, after a message of several sentences, or
   after one of the broker's own remarks.
-- A message has several sentences if it has one of `. ! ? … 。 ！ ？` before its end, other than a
-  decimal point, as in "1.5" or "-.5".
+- A message has several sentences if it has a stop before its end, other than a decimal point, as in
+  "1.5" or "-.5". A stop is `…` or one of Unicode's sentence terminals, such as `. ! ? ‼ 。`.
 - With nothing to repeat, `FULL` says "There has been no update yet."
 - A listener that falls over 1,000 updates behind loses the oldest, and hears "You missed 12
   updates." in their place. One whose connection takes none of a waiting sentence for 60 seconds is

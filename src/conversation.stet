@@ -1,10 +1,15 @@
 // What one listener has just been told, and the wording of the next sentence. Every sentence that's
 // sent to a listener comes from here, or "it" could refer to the wrong one.
+import unicode
 import ./descriptions { Description }
 import ./things { Thing }
 import ./updates { Event, Message, Update }
 
 const pronoun_lifetime = 30s
+
+// The first and last code point of each range of characters that can end a sentence.
+const sentence_terminals =
+  unicode.property_ranges("Sentence_Terminal") else panic("Unicode has that property")
 
 // The subject of the last sentence. It's the whole thing and not just its id, since the listener
 // wouldn't know a thing that has been described again as "it".
@@ -32,7 +37,7 @@ spec fn is_one_sentence(message: Str) -> Bool {
     match chars[at] {
       '.' => (chars[at - 1] is '0'..='9' | ' ' | '-' | '+') and chars[at + 1] is '0'..='9'
       '!' | '?' | '…' | '。' | '！' | '？' => false
-      else => true
+      else => not is_sentence_terminal(chars[at])
     }
   }
 }
@@ -133,7 +138,16 @@ fn has_several_sentences(message: Message) -> Bool {
   }
 }
 
-fn is_stop(c: Char) -> Bool { c is '.' | '!' | '?' | '…' | '。' | '！' | '？' }
+// The commonest stops are listed, so that the proofs about them don't rest on the library's table.
+fn is_stop(c: Char) -> Bool {
+  c is '.' | '!' | '?' | '…' | '。' | '！' | '？' or (Int(c) > 127 and is_sentence_terminal(c))
+}
+
+fn is_sentence_terminal(c: Char) -> Bool {
+  any at in 0..sentence_terminals.size / 2 {
+    sentence_terminals[2 * at] <= Int(c) <= sentence_terminals[2 * at + 1]
+  }
+}
 
 // The point in "1.5" or "-.5" is one, but not the point in "is open.2 cats are in".
 fn is_decimal_point(before: Char, c: Char, after: Char) -> Bool {
