@@ -20,6 +20,7 @@ test "a request that can't be read is told which part is wrong" {
     ("THING a lamp", "ERR bad room"),
     ("THING a lamp, living-room", "ERR bad room"),
     ("THING a lamp, hall,", "ERR bad features"),
+    ("THING a lamp, hall, \u{3164}", "ERR bad features"),
     ("THING a lamp, hall, a, b, c, d, e, f, g", "ERR bad features"),
     ("EVENT", "ERR bad id"),
     ("EVENT a", "ERR bad message"),
