@@ -1,3 +1,5 @@
+import unicode
+
 test "a thing has an id, a kind, a room and any features" {
   expect parse("THING Lamp-1  Desk Lamp , study,tall, 60 watt, tall ") == :thing(Thing {
     id: "Lamp-1",
@@ -50,6 +52,17 @@ test "a comma may be beside a number, or inside an id" {
     room: ["2nd", "bedroom", "2"],
     features: [["1200", "watt"], ["1.5", "metre", "3"], ["red"]],
   })
+}
+
+test "no invisible character can tell two things apart, or stand for a message's first letter" {
+  for code in 0..=0x10ffff {
+    c = Char.of(u32(code)) else continue
+    if not unicode.is_default_ignorable(c) { continue }
+    expect rejection_of("THING a lamp{c}, hall") == "ERR bad kind"
+    expect rejection_of("THING a lamp, ha{c}ll") == "ERR bad room"
+    expect rejection_of("THING a lamp, hall, {c}") == "ERR bad features"
+    expect rejection_of("EVENT a {c}100 watts") == "ERR bad message"
+  }
 }
 
 fn rejection_of(line: [u8]) -> Text? {
