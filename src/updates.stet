@@ -9,7 +9,7 @@ import ./words
 // The rest of the sentence after its subject, such as "has reached 180 degrees". It's passed on
 // exactly as it came. It begins with a letter, so that it can't run into a number before it.
 pub type Message = Text
-  where words.starts_with_letter(it) and not it.chars.any(c => c.is_unsafe_to_print())
+  where words.starts_with_visible_letter(it) and not it.chars.any(c => c.is_unsafe_to_print())
 
 pub data Event { subject: Thing, message: Message }
 

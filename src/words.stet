@@ -35,6 +35,8 @@ pub fn parse_phrase(text: Str) -> Phrase? {
     numbers_in_each(phrase) == numbers_in(text)
   }
 
+  // A few letters are blanks. Word has to allow them, or a household saved with one wouldn't load.
+  if text.chars.any(c => unicode.is_default_ignorable(c)) { return none }
   key = unicode.name_key(text)
   var words = List<Word>()
   for word in key.words() {
@@ -49,6 +51,12 @@ pub fn parse_phrase(text: Str) -> Phrase? {
 
 pub fn starts_with_letter(text: Str) -> Bool {
   text.bytes.decode_char(0) is some((first, _)) and unicode.is_letter(first)
+}
+
+pub fn starts_with_visible_letter(text: Str) -> Bool {
+  text.bytes.decode_char(0) is some((first, _))
+    and unicode.is_letter(first)
+    and not unicode.is_default_ignorable(first)
 }
 
 const number_names = Set.of(
