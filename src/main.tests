@@ -1,5 +1,7 @@
 // These tests run the real main on a simulated network, disk and clock.
+import net
 import tasks
+import server/listener
 import server/scenarios {
   checkpoint, move_clock, power_loss, send_sigterm, set_disk_fault, start, wait, write_bytes, close,
 }
@@ -232,6 +234,42 @@ test "a listener that stays stalled is disconnected, and isn't left with a silen
       expect reply.bytes().utf8_lossy().words().filter_map(word => word.to_int())
         == List.filled_by(total, i => i)
     }
+  })
+}
+
+// Sends a request from a listener that never catches up, since the red lamp's events come faster
+// than it reads them. Returns the first 600 lines that it gets, without their padding.
+fn send_while_behind(request: Str) -> List<Text> {
+  padding = " {"o".repeat(1_900)}"
+  chatter = List.filled(60, "EVENT red is on. Look{padding}").join("\n")
+  var lines = List<Text>()
+  {
+    socket = net.connect("127.0.0.1", 8090)
+    var device = listener.wrap_outgoing(socket.id(), 1s)
+    device.send("FOLLOW thing red\n")
+    expect device.read_line(4_096) == "OK"
+    for round in 0..20 {
+      _ = send("appliance", chatter)
+      if round == 3 {
+        device.send("{request}\n")
+        device.flush()
+      }
+
+      for _ in 0..30 {
+        lines.push(device.read_line(4_096).utf8_lossy().replace(padding, ""))
+      }
+    }
+  } catch e {
+    expect e is listener.EndReason(:idle)
+  }
+
+  lines
+}
+
+test "a listener that can't keep up with a thing can still unfollow it" {
+  with_server(() => {
+    furnish()
+    expect send_while_behind("UNFOLLOW thing red").last() == "OK"
   })
 }
 
