@@ -273,6 +273,24 @@ test "a listener that can't keep up with a thing can still unfollow it" {
   })
 }
 
+test "each request of a listener that's behind is answered, and a FOLLOW rewords what comes after" {
+  (request, answer, later) = each(
+    ("FULL", "SAY The red kitchen lamp is on. Look.\nOK", "lamp"),
+    ("FOLLOW room kitchen", "OK", "red lamp"),
+    ("UNFOLLOW all", "ERR missing", "lamp"),
+    ("THING fan fan, hall", "OK", "lamp"),
+    ("REMOVE oven", "OK", "lamp"),
+    ("EVENT oven is on", "OK", "lamp"),
+  )
+  with_server(() => {
+    furnish()
+    lines = send_while_behind(request)
+    expect lines.size == 600
+    expect lines.chunks_by(line => line[..]).map(same => same[0]).join("\n")
+      == "SAY The lamp is on. Look.\n{answer}\nSAY The {later} is on. Look."
+  })
+}
+
 test "a listener may be silent for hours" {
   with_server(() => {
     furnish()
