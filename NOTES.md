@@ -50,6 +50,8 @@
 - A listener that falls over 1,000 updates behind loses the oldest, and hears "You missed 12
   updates." in their place. One whose connection takes none of a waiting sentence for 60 seconds is
   disconnected.
+- A listener that's behind is still answered. `FULL` repeats the last update that it was sent, and
+  the `OK` of a `FOLLOW` or an `UNFOLLOW` comes after the updates that were queued before it.
 - Events aren't saved. `OK` means that the update is queued for those who are connected, and a
   device hears nothing of what happened while it was away.
 - A connection that has never followed anything is closed after 60 seconds of silence. Its things

@@ -99,8 +99,9 @@ number.
 - While a listener is connected, its updates leave its queue once each and in order. They're only
   dropped when over 1,000 are owed, and then the oldest go, and "You missed…" comes in their place
   with the exact count.
-- A connection says each thing that it takes from its queue once, as its conversation worded it, and
-  empties the queue before it carries out a request.
+- A connection says each thing that it takes from its queue once, as its conversation worded it. It
+  sends them in rounds, each of which covers what was owed when it began, and ends however fast
+  more arrive. A round follows each `FOLLOW` and `UNFOLLOW`.
 
 ## What's only tested
 - The rest of parsing: that a valid line is accepted, and that its words become the right command,
@@ -109,6 +110,8 @@ number.
   conversation, the current household and the time.
 - That a listener is woken for its updates, that the bytes reach it, and that a stalled one delays
   nobody and is disconnected in the end.
+- That a listener that's behind has its requests read between rounds, and gets the updates that were
+  worded for its old topics before the `OK` that changes them.
 - That things survive a crash, and what happens when the disk fails.
 
 src/model.tests judges random days against a plain model, with phrases of several words, numbers,

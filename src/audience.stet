@@ -158,6 +158,12 @@ pub fn Audience.has_news(self, id: ListenerId) -> Bool {
   @listeners.get(id) is some(listener) and listener.inbox.has_news()
 }
 
+pub fn Audience.owed_count(self, id: ListenerId) -> Int {
+  claim result == @owed(id).size
+
+  @listeners.get(id)?.inbox.owed_count() else 0
+}
+
 pub fn Audience.take_news(edit self, id: ListenerId) -> News? {
   claim inbox.is_next(result, (old self).owed(id), @owed(id))
   claim @differs_only_at(old self, id) and @topics(id) == (old self).topics(id)

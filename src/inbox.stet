@@ -6,6 +6,10 @@ const max_waiting_updates = 1_000
 
 pub type News = update(Update) | missed(count: Size)
 
+pub fn News.update_count(self) -> Size {
+  if self is :missed(count) { count } else { 1 }
+}
+
 // `owed` is every update that was added, and that the listener has neither been given nor been told
 // that it missed. The first `missed` of them have been dropped, and the rest are waiting.
 pub type Inbox {
@@ -32,6 +36,12 @@ pub fn Inbox.has_news(self) -> Bool {
   claim result == (@owed.size > 0)
 
   not @waiting.is_empty()
+}
+
+pub fn Inbox.owed_count(self) -> Int {
+  claim result == @owed.size
+
+  @missed + @waiting.size()
 }
 
 // A listener that's too far behind loses its oldest update, since the newest may be an alarm.

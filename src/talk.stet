@@ -37,13 +37,9 @@ pub fn handle_connection(edit connection: listener.Connection) {
   claim never uses Conversation.tell except [Session.send_news]
   claim never uses audience.Audience.take_news except [Session.send_news]
 
-  // The waiting updates go first, since they were worded for what the listener follows now.
-  claim before Session.carry_out(_, _, _) {
-    Session.send_news.calls.size == listener.Connection.read_line_or.calls.size
-  }
-
   var session = Session { id: shared_state.change(Shared, (audience, _) => audience.new_id()) }
   loop {
+    session.send_news(edit connection)
     connection.mark_idle()  // A shutdown doesn't wait for a connection that is between requests.
     next_line = connection.read_line_or(
       max_line_size,
@@ -51,7 +47,6 @@ pub fn handle_connection(edit connection: listener.Connection) {
       () => shared_state.read(Shared, audience => audience.has_news(session.id)),
     )
 
-    session.send_news(edit connection)
     line = next_line else continue
     reply = {
       session.carry_out(edit connection, protocol.parse(line))
@@ -74,6 +69,12 @@ pub fn handle_connection(edit connection: listener.Connection) {
 }
 
 fn Session.carry_out(edit self, edit connection: listener.Connection, request: Request) {
+  // The updates that were worded for the old topics are said before the OK.
+  claim if succeeds {
+    (after audience.Audience.follow(_, _, _) returned _ { Session.send_news called })
+      and (after audience.Audience.unfollow(_, _, _) returned _ { Session.send_news called })
+  }
+
   match request {
     :thing(thing) => database.change(rules.no_caller(), (household, _) => household.put(thing))
     :remove(id) => database.change(rules.no_caller(), (household, tx) => {
@@ -84,8 +85,12 @@ fn Session.carry_out(edit self, edit connection: listener.Connection, request: R
     :follow(topic) => {
       shared_state.change(Shared, (audience, _) => audience.follow(@id, topic))
       connection.idle_timeout = forever  // It may only listen. TCP keepalive drops a dead one.
+      @send_news(edit connection)
     }
-    :unfollow(topic) => shared_state.change(Shared, (audience, _) => audience.unfollow(@id, topic))
+    :unfollow(topic) => {
+      shared_state.change(Shared, (audience, _) => audience.unfollow(@id, topic))
+      @send_news(edit connection)
+    }
     :repeat_in_full => @repeat_in_full(edit connection)
   }
 }
@@ -110,25 +115,38 @@ fn publish(id: Id, message: Message) {
   shared_state.change(Shared, (audience, tx) => audience.publish(edit tx, publication))
 }
 
+// Sends what's owed now. Later updates wait for the next call, or a listener that never catches up
+// would never have a request read.
 fn Session.send_news(edit self, edit connection: listener.Connection) {
-  // Each piece of news is said once before the next is taken, until there's none left.
+  // Each piece of news is said once before the next is taken, until all that was owed is said.
   claim before take_news(id) { id == old @id and say.calls.size == take_news.calls.size }
   claim if succeeds {
-    last take_news returned none and say.calls.size == take_news.calls.size - 1
+    say.calls.size == take_news.calls.size
+      and last owed_count returned owed
+      and take_news.calls.sum(call => call.result?.update_count() else 0) >= owed
+  }
+
+  claim before take_news(_) {
+    last owed_count returned owed and take_news.calls.size < owed
   }
 
   claim before say(_, sentence) {
-    (last take_news returned some(:update(update))
+    (last take_news returned :update(update)
         and last Conversation.tell(_, told, _) returned worded
         and told == update
         and sentence == worded)
-      or (last take_news returned some(:missed(count))
+      or (last take_news returned :missed(count)
         and last Conversation.report_missed(_, reported) returned remark
         and reported == count
         and sentence == remark)
   }
 
-  while take_news(@id) is some(news) {
+  var left = owed_count(@id)
+  while left > 0 {
+    invariant last owed_count returned owed and take_news.calls.size + left <= owed
+
+    news = take_news(@id)
+    left -= news.update_count()
     say(edit connection, match news {
       :update(update) => @conversation.tell(update, Clock.monotonic())
       :missed(count) => @conversation.report_missed(count)
@@ -136,8 +154,15 @@ fn Session.send_news(edit self, edit connection: listener.Connection) {
   }
 }
 
-fn take_news(id: ListenerId) -> News? {
+fn owed_count(id: ListenerId) -> Int {
+  shared_state.read(Shared, audience => audience.owed_count(id))
+}
+
+fn take_news(id: ListenerId) -> News {
+  claim result.update_count() >= 1
+
   shared_state.change(Shared, (audience, _) => audience.take_news(id))
+    else panic("only a listener's own task takes the news that it has counted")
 }
 
 // A sentence isn't held back, since it was worded for this moment.
