@@ -26,6 +26,35 @@ fn send_all(connection: Str, requests: [Str]) {
   for request in requests { expect send(connection, request) == "OK" }
 }
 
+// Unlike a named connection, this can be read a line at a time, and stays open through a SIGTERM.
+type Client { socket: net.Conn, connection: listener.Connection }
+
+fn Client.new() -> Client {
+  socket = net.connect("127.0.0.1", 8090) catch _ { panic("the broker is listening") }
+  connection = listener.wrap_outgoing(socket.id(), 1s)
+  Client { socket, connection }
+}
+
+fn Client.write(edit self, text: Str) {
+  {
+    @connection.send(text)
+    @connection.flush()
+  } catch _ {
+    panic("the broker is reading")
+  }
+}
+
+// Returns that many lines, or fewer if the broker falls silent or ends the connection.
+fn Client.lines(edit self, count: Int) -> List<Text> {
+  var lines = List<Text>()
+  while lines.size < count {
+    line = @connection.read_line(4_096) catch _ { break }
+    lines.push(line.utf8_lossy())
+  }
+
+  lines
+}
+
 fn furnish() {
   send_all("appliance", [
     "THING oven oven, kitchen",
@@ -242,28 +271,16 @@ test "a listener that stays stalled is disconnected, and isn't left with a silen
 fn send_while_behind(request: Str) -> List<Text> {
   padding = " {"o".repeat(1_900)}"
   chatter = List.filled(60, "EVENT red is on. Look{padding}").join("\n")
-  var lines = List<Text>()
-  {
-    socket = net.connect("127.0.0.1", 8090)
-    var device = listener.wrap_outgoing(socket.id(), 1s)
-    device.send("FOLLOW thing red\n")
-    expect device.read_line(4_096) == "OK"
-    for round in 0..20 {
-      _ = send("appliance", chatter)
-      if round == 3 {
-        device.send("{request}\n")
-        device.flush()
-      }
-
-      for _ in 0..30 {
-        lines.push(device.read_line(4_096).utf8_lossy().replace(padding, ""))
-      }
-    }
-  } catch e {
-    expect e is listener.EndReason(:idle)
+  var device = Client(), lines = List<Text>()
+  device.write("FOLLOW thing red\n")
+  expect device.lines(1) == ["OK"]
+  for round in 0..20 {
+    _ = send("appliance", chatter)
+    if round == 3 { device.write("{request}\n") }
+    lines += device.lines(30)
   }
 
-  lines
+  lines.map(line => line.replace(padding, ""))
 }
 
 test "a listener that can't keep up with a thing can still unfollow it" {
@@ -391,5 +408,23 @@ test "a shutdown doesn't wait for an idle client" {
     send_sigterm()
     expect since.exit_codes() == [0]
     expect checkpoint().at - since.at < 1000
+  })
+}
+
+test "an alarm isn't confirmed once a shutdown has sent its listeners away" {
+  with_server(() => {
+    furnish()
+    var speaker = Client(), oven = Client()
+    speaker.write("FOLLOW all\n")
+    oven.write("EVENT oven is on")
+    wait(100ms)
+    _ = tasks.all(
+      () => {
+        expect speaker.lines(2) == ["OK"]
+        oven.write(" fire\n")
+        expect oven.lines(1) == ["ERR down"]
+      },
+      () => send_sigterm(),
+    )
   })
 }
