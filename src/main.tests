@@ -428,3 +428,31 @@ test "an alarm isn't confirmed once a shutdown has sent its listeners away" {
     )
   })
 }
+
+test "wherever a shutdown falls among the events, just those that were confirmed are heard" {
+  (is_behind, delay) = (each(false, true), each(0ms, 10ms))
+  with_server(() => {
+    furnish()
+    var speaker = Client(), oven = Client()
+    speaker.write("FOLLOW all\n")
+    expect speaker.lines(1) == ["OK"]
+
+    backlog = if is_behind { 40 } else { 0 }
+    oven.write("EVENT oven says {"o".repeat(1_900)}\n".repeat(backlog) + "EVENT oven")
+    expect oven.lines(backlog).size == backlog
+    wait(100ms)
+
+    simulate(only: [], () => {
+      _ = tasks.all(
+        () => {
+          if delay > 0ms { wait(delay) }
+          oven.write(" is on\nEVENT oven is hot\nEVENT oven is on fire\n")
+          replies = oven.lines(3)
+          expect replies.size == 3 and replies.all(reply => reply is "OK" | "ERR down")
+          expect speaker.lines(100).size == backlog + replies.count(reply => reply == "OK")
+        },
+        () => send_sigterm(),
+      )
+    })
+  })
+}
