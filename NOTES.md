@@ -54,5 +54,7 @@
   the `OK` of a `FOLLOW` or an `UNFOLLOW` comes after the updates that were queued before it.
 - Events aren't saved. `OK` means that the update is queued for those who are connected, and a
   device hears nothing of what happened while it was away.
+- Once a shutdown begins, events are refused, and the listeners have half a second to take what's
+  queued for them.
 - A connection that has never followed anything is closed after 60 seconds of silence. Its things
   stay.

@@ -61,7 +61,7 @@ number.
 | `ERR missing` | There's no such thing, or that topic isn't followed. |
 | `ERR confusable ID` | The thing couldn't be told from that one. Give each a feature that the other lacks. |
 | `ERR full` | There are already 1,000 things, 100 listeners, or 100 topics for this listener. |
-| `ERR down` | The disk failed, and the change may not have been saved. Send it again. |
+| `ERR down` | The disk failed, and the change may not have been saved. Or the broker is shutting down, and the event wasn't published. Send it again. |
 | `ERR unknown`, `ERR long`, `ERR busy` | It isn't a command, it's over 2,048 bytes, or the broker has no room. The connection is closed. |
 
 ## What's proved

@@ -7,6 +7,7 @@ pub type Rejection =
   | missing         // No thing has that id, or the listener doesn't follow that topic.
   | confusable(Id)  // A listener couldn't tell the thing from the one with this id.
   | full            // There's no room for another thing, listener or topic.
+  | stopping        // The broker is shutting down.
 
 pub type Part = id | kind | room | features | number | message | topic
 
@@ -17,5 +18,6 @@ pub fn Rejection.reply(self) -> Text {
     :missing => "ERR missing"
     :confusable(id) => "ERR confusable {id}"
     :full => "ERR full"
+    :stopping => "ERR down"
   }
 }

@@ -18,6 +18,7 @@ const max_line_size = 2_048
 
 pub const options: listener.Options = listener.Options {
   read_timeout: 30s,
+  shutdown_delay: 500ms,  // for the queued updates, since the drain doesn't wait for a listener
   shutdown_timeout: 4s,
   files_per_connection: 0,
   memory_per_connection: 128 << 10,  // to compare an event's subject with a full household
@@ -111,6 +112,8 @@ fn Session.repeat_in_full(edit self, edit connection: listener.Connection) {
 
 // Nothing here waits, so the household can't change before every listener's update is queued.
 fn publish(id: Id, message: Message) {
+  // A shutdown closes the idle listeners first, so there may be nobody left to hear it.
+  if listener.is_stopping() { fail Rejection.stopping }
   publication = database.state().publication(id, message)
   shared_state.change(Shared, (audience, tx) => audience.publish(edit tx, publication))
 }
