@@ -62,7 +62,8 @@ fn Thing.is_numbered_otherwise(self, phrase: Phrase) -> Bool {
     }
   }
 
-  @has_phrase_where(own => contains_but_for_numbers(own, phrase))
+  phrase.any(word => words.is_number(word))
+    and @has_phrase_where(own => contains_but_for_numbers(own, phrase))
     and not @has_phrase_where(own => phrase.all(word => own.has(word)))
 }
 
