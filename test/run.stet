@@ -30,6 +30,12 @@ fn Client.request(edit self, line: Str) {
   @await_line("OK")
 }
 
+// Has the broker end the connection, and waits for that, so that its listener's place is free.
+fn Client.leave(edit self) {
+  @connection.send("BYE\n")
+  while @next_line() != "ERR unknown" {}
+}
+
 fn timed<E>(name: Str, work: fn() fails E) fails E {
   began = Clock.monotonic()
   work()
@@ -84,6 +90,46 @@ fn announce_hardest_event(edit appliance: Client, edit devices: [Client]) {
   }
 }
 
+// A kind that covers nothing, though every thing has all but one of its words.
+fn near_miss_kind(number: Int, word_count: Int) -> Text {
+  (shared, noun) = (long_phrase("d5"), long_phrase("kind").last_bytes(40))
+  "kind {shared.last_bytes(41 * (word_count - 2))} {"n{number}".pad_start(40, 'x')} {noun}"
+}
+
+// Returns how long an event holds up the broker, once each listener has asked for 99 such topics.
+fn event_time(port: net.Port, topic: fn(Int) -> Text) -> Duration {
+  var devices = List<Client>()
+  while devices.size < listener_count {
+    var device = Client(port)
+    device.request("FOLLOW thing {id_of(0)}")
+    for i in 1..100 {
+      device.connection.send("FOLLOW {topic(100 * devices.size + i)}\n")
+      if device.next_line() is not "OK" | "ERR full" { panic("the topic is malformed") }
+    }
+
+    devices.push(device)
+  }
+
+  var appliance = Client(port), times = List<Duration>()
+  for _ in 0..3 {
+    began = Clock.monotonic()
+    appliance.request("EVENT {id_of(0)} is on")
+    times.push(Clock.monotonic() - began)
+  }
+
+  for edit device in devices { device.leave() }
+
+  times.min() else panic("there were three events")
+}
+
+// The times are compared with each other, so that a slow machine passes too.
+fn compare_topics(port: net.Port) {
+  plain = event_time(port, number => "room {long_phrase("r{number}")}")
+  time = event_time(port, number => near_miss_kind(number, 6))
+  Console.print("an event takes {time} with kinds, and {plain} with rooms")
+  if time > plain * 30 { panic("kinds make an event too slow") }
+}
+
 // Many appliances send their events without waiting, and a listener that keeps up misses none.
 fn announce_burst(port: net.Port) {
   (appliance_count, event_count) = (200, 100)
@@ -121,6 +167,8 @@ fn main() {
   timed("a full household", () => furnish(edit appliance))
   while devices.size < listener_count { devices.push(new_listener(port)) }
   timed("the hardest event", () => announce_hardest_event(edit appliance, edit devices))
+  for edit device in devices { device.leave() }
+  compare_topics(port)
 
   if exec.stop(server, :term, 10s) is not :exited(0) { panic("the broker didn't stop cleanly") }
 }
