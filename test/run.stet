@@ -111,7 +111,7 @@ fn event_time(port: net.Port, topic: fn(Int) -> Text) -> Duration {
   }
 
   var appliance = Client(port), times = List<Duration>()
-  for _ in 0..3 {
+  for _ in 0..2 {
     began = Clock.monotonic()
     appliance.request("EVENT {id_of(0)} is on")
     times.push(Clock.monotonic() - began)
@@ -119,15 +119,17 @@ fn event_time(port: net.Port, topic: fn(Int) -> Text) -> Duration {
 
   for edit device in devices { device.leave() }
 
-  times.min() else panic("there were three events")
+  times.min() else panic("there were two events")
 }
 
 // The times are compared with each other, so that a slow machine passes too.
 fn compare_topics(port: net.Port) {
   plain = event_time(port, number => "room {long_phrase("r{number}")}")
-  time = event_time(port, number => near_miss_kind(number, 6))
-  Console.print("an event takes {time} with kinds, and {plain} with rooms")
-  if time > plain * 30 { panic("kinds make an event too slow") }
+  for word_count in 2..=6 {
+    time = event_time(port, number => near_miss_kind(number, word_count))
+    Console.print("an event takes {time} with kinds of {word_count} words, and {plain} with rooms")
+    if time > plain * 30 { panic("kinds of {word_count} words make an event too slow") }
+  }
 }
 
 // Many appliances send their events without waiting, and a listener that keeps up misses none.
