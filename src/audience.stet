@@ -72,9 +72,8 @@ pub fn Audience.follow(edit self, id: ListenerId, topic: Topic) {
     @topics(id).has(other) == ((old self).topics(id).has(other) or (succeeds and other == topic))
   }
 
-  claim if fails {
-    old @listeners.size() >= 100 or (old self).topics(id).size >= 100
-  }
+  spec has_place = old @listeners.size() < 100 or (old self).listener(id) is not none
+  claim succeeds == (has_place and topics.has_room((old self).topics(id), topic))
 
   if @listeners.size() >= max_listeners and not @listeners.has(id) { fail Rejection.full }
   @listeners.get_or_insert(id, Listener {}).topics.add(topic)

@@ -5,6 +5,10 @@ import ./words { Phrase }
 
 const max_topics = 100
 
+// An event looks for each word of these kinds in every thing that has their noun, for each
+// listener.
+const max_kind_words_per_noun = 60
+
 pub type Topic = all | room(Phrase) | kind(Kind) | thing(Id)
 
 fn Topic.covers(self, thing: Thing) -> Bool {
@@ -14,6 +18,10 @@ fn Topic.covers(self, thing: Thing) -> Bool {
     :kind(kind) => thing.is_a(kind)
     :thing(id) => thing.id == id
   }
+}
+
+fn Topic.words_sharing_noun(self, kind: Kind) -> Size {
+  if self is :kind(own) and own.last() == kind.last() { own.size } else { 0 }
 }
 
 pub type Topics { pub readonly list: List<Topic> = [] }
@@ -26,14 +34,27 @@ pub fn Topics.new() -> Topics {
   Topics {}
 }
 
+pub spec fn has_room(list: [Topic], topic: Topic) -> Bool {
+  list.has(topic)
+    or (list.size < 100
+      and if topic is :kind(kind) {
+        list.sum(other => other.words_sharing_noun(kind)) + kind.size <= 60
+      })
+}
+
 pub fn Topics.add(edit self, topic: Topic) {
-  claim fails == (old @list.size >= 100 and not (old @list).has(topic))
+  claim succeeds == has_room(old @list, topic)
   claim every other: Topic {
     @list.has(other) == ((old @list).has(other) or (succeeds and other == topic))
   }
 
   if @list.has(topic) { return }
   if @list.size >= max_topics { fail Rejection.full }
+  if topic is :kind(kind)
+      and @list.sum(other => other.words_sharing_noun(kind)) + kind.size > max_kind_words_per_noun {
+    fail Rejection.full
+  }
+
   @list.push(topic)
 }
 

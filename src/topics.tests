@@ -41,3 +41,17 @@ test "a listener has a limited number of topics" {
   topics.add(:thing("0"))
   expect topics.add(:all) fails :full
 }
+
+test "a listener can follow 30 kinds of alarm, and as many of any other noun" {
+  var topics = Topics()
+  nouns: List<words.Word> = ["alarm", "sensor", "lamp"]
+  for noun in nouns {
+    for i in 0..30 { topics.add(:kind(["type{i}", noun])) }
+    expect topics.add(:kind(["smoke", noun])) fails :full
+    topics.add(:kind(["type0", noun]))
+  }
+
+  topics.add(:room(["hall"]))
+  topics.remove(:kind(["type0", "alarm"]))
+  topics.add(:kind(["smoke", "alarm"]))
+}
