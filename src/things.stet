@@ -62,22 +62,25 @@ fn Thing.is_numbered_otherwise(self, phrase: Phrase) -> Bool {
     }
   }
 
-  phrase.any(word => words.is_number(word))
-    and @has_phrase_where(own => contains_but_for_numbers(own, phrase))
+  is_number = phrase.map(word => words.is_number(word))
+  is_number.has(true)
+    and @has_phrase_where(own => contains_but_for_numbers(own, phrase, is_number))
     and not @has_phrase_where(own => phrase.all(word => own.has(word)))
 }
 
-fn contains_but_for_numbers(whole: Phrase, part: Phrase) -> Bool {
+// `is_number` has an entry for each word of the part. Its other words go first, as they're quicker.
+fn contains_but_for_numbers(whole: Phrase, part: Phrase, is_number: [Bool]) -> Bool {
+  proved require is_number.size == part.size
+
   any start in 0..=whole.size - part.size {
-    every at, word in part {
-      word == whole[start + at] or (words.is_number(word) and words.is_number(whole[start + at]))
-    }
+    (every at, word in part { is_number[at] or word == whole[start + at] })
+      and every at in 0..part.size { not is_number[at] or words.is_number(whole[start + at]) }
   }
 }
 
 fn Thing.has_word(self, word: Word) -> Bool { @has_phrase_where(own => own.has(word)) }
 
-fn Thing.has_phrase_where(self, is_wanted: fn(Phrase) -> Bool) -> Bool {
+inline fn Thing.has_phrase_where(self, is_wanted: fn(Phrase) -> Bool) -> Bool {
   is_wanted(@kind) or is_wanted(@room) or @features.any(feature => is_wanted(feature))
 }
 

@@ -74,10 +74,8 @@ const number_names = Set.of(
 // Returns whether the word can be part of a number that's spelled out in English.
 pub fn is_number_name(word: Str) -> Bool { number_names.has(word) }
 
-// Returns whether the word is a number and no more, as "1.5", "2nd" and "two" are, but not "3d".
+// Returns whether the word is a number with no unit, as "1.5", "2nd" and "two" are, but not "3d".
 pub fn is_number(word: Word) -> Bool {
   if word.get(0) is not some('0'..='9') { return is_number_name(word) }
-  word.trim_chars(numeral_bytes) is "" | "st" | "nd" | "rd" | "th"
+  word.bytes.last() is some('0'..='9') or ["st", "nd", "rd", "th"].any(end => word.ends_with(end))
 }
-
-const numeral_bytes = ascii_set("0123456789'.")
