@@ -85,6 +85,8 @@ pub fn Audience.unfollow(edit self, id: ListenerId, topic: Topic) {
     @topics(id).has(other) == ((old self).topics(id).has(other) and other != topic)
   }
 
+  claim succeeds == (old self).topics(id).has(topic)
+
   edit listener = @listeners.get_to_edit(id) else fail Rejection.missing
   listener.topics.remove(topic)
 }

@@ -112,6 +112,12 @@ fn Session.repeat_in_full(edit self, edit connection: listener.Connection) {
 
 // Nothing here waits, so the household can't change before every listener's update is queued.
 fn publish(id: Id, message: Message) {
+  // An event is only confirmed once it has been offered to the listeners, with its own message.
+  claim if succeeds { audience.Audience.publish called }
+  claim before household.Household.publication(_, subject, text) {
+    subject == id and text == message
+  }
+
   // A shutdown closes the idle listeners first, so there may be nobody left to hear it.
   if listener.is_stopping() { fail Rejection.stopping }
   publication = database.state().publication(id, message)
@@ -170,6 +176,12 @@ fn take_news(id: ListenerId) -> News {
 
 // A sentence isn't held back, since it was worded for this moment.
 fn say(edit connection: listener.Connection, sentence: Str) {
+  claim before listener.Connection.send(_, line) { line == "SAY " + sentence + "\n" }
+  claim if succeeds {
+    listener.Connection.send.calls.size == 1
+      and after listener.Connection.send(_, _) returned _ { listener.Connection.flush returned _ }
+  }
+
   connection.send("SAY {sentence}\n")
   connection.flush()
 }
