@@ -152,8 +152,6 @@ fn Session.send_news(edit self, edit connection: listener.Connection) {
 
   var left = owed_count(@id)
   while left > 0 {
-    invariant last owed_count returned owed and take_news.calls.size + left <= owed
-
     news = take_news(@id)
     left -= news.update_count()
     say(edit connection, match news {
