@@ -38,6 +38,12 @@ pub fn handle_connection(edit connection: listener.Connection) {
   claim never uses Conversation.tell except [Session.send_news]
   claim never uses audience.Audience.take_news except [Session.send_news]
 
+  // A stream of requests can't keep the updates waiting.
+  claim before listener.Connection.read_line_or(_, _, _, _) {
+    Session.send_news called
+      and after listener.Connection.read_line_or(_, _, _, _) returned _ { Session.send_news called }
+  }
+
   var session = Session { id: shared_state.change(Shared, (audience, _) => audience.new_id()) }
   loop {
     session.send_news(edit connection)
