@@ -3,8 +3,17 @@
 ## Open questions
 - **What if no description can single a thing out?** "The kitchen lamp" also fits a red kitchen
   lamp, so a plain one beside it could never be named. The broker refuses whichever comes second,
-  and names the other, so that one of them can be given a feature.
-- **How recent is recent?** Less than 30 seconds.
+  and names the other, so that one of them can be given a feature. Until then that thing's events
+  aren't heard, even for a smoke alarm in the "guest bedroom" beside one in the "bedroom". The
+  alternative is to match rooms whole, and trust that "the bedroom alarm" is understood.
+- **May a kind be cut to its noun?** It never is, so the only smoke alarm is "the smoke alarm",
+  though "the alarm" is shorter and singles it out. Cutting would also give "the machine" for a
+  washing machine.
+- **When does a description have to fit just one thing?** When its event is published. A listener
+  that's behind may hear "the lamp" after a second lamp has been added. The alternative is to word
+  it as it's sent, when its subject may be gone.
+- **How recent is recent?** Less than 30 seconds, from the wording of one sentence to that of the
+  next. The broker can't tell when a device speaks them.
 - **Is a listener a person or a device?** It's one connection. Devices may be in different rooms, so
   nothing that one of them said is taken as heard from another.
 - **What if the last update's description has stopped being true of one followed thing?** That
@@ -13,6 +22,11 @@
 - **Is the comma in "1,200 watt" part of the number?** In a `THING` line it could also end a room or
   a feature, so the line is refused. A thing that an older broker saved from such a line keeps its
   two features, "1" and "200 watt", until it's described again.
+- **Are words that sound alike the same?** No, so "2" and "two", or "anns" and "ann's", are enough
+  to tell two things apart, though a listener can't. The alternative needs their pronunciations.
+- **May a quiet appliance stay connected?** A connection that has never followed anything is closed
+  after 60 seconds of silence, and its things stay. So an appliance has to reconnect, and send again
+  until it gets `OK`. The alternative is to keep it for as long as a listener.
 - **Who may connect?** The spec has no sign-in, so anyone who can reach the port may do anything.
 
 ## Rules that must always hold
@@ -31,16 +45,16 @@
   A tie goes to the one with the room, and then to the features that were given first.
 - A description fits a thing that has the same noun and all of its words, wherever they were filed.
   So "the lamp" fits a desk lamp, and a lamp in the "bedroom" is confusable with one in the "guest
-  bedroom". Words that only sound alike, such as "2" and "two", count as different.
+  bedroom".
 - But a phrase doesn't fit a thing that only has it with another number. "The bedroom 2 heater"
   isn't the 2 kw heater in bedroom 3.
 - `FOLLOW kind alarm` covers whatever "the alarm" fits, such as a smoke alarm. A room has to match
   exactly. A topic needn't cover anything yet.
-- Kinds, rooms and features are compared and said in lower case. A comma separates two numbers that
-  would otherwise meet in a description, whether they're in digits or in English words.
+- Kinds, rooms and features are compared and said with their case folded, so "Straße" is "strasse".
+- A comma separates two numbers that would otherwise meet in a description, whether they're in
+  digits or in English words.
 - Things are singular. There's no "they".
-- An update is described for the things that were followed when it was published, and is sent even
-  if its subject is removed right afterward.
+- An update is sent even if its subject is removed right afterward.
 - Each sentence about a thing starts the 30 seconds again, including one with "it" or from `FULL`.
   There's no "it" after the thing's description changes, after a message of several sentences, or
   after one of the broker's own remarks.
@@ -56,5 +70,5 @@
   device hears nothing of what happened while it was away.
 - Once a shutdown begins, events are refused, and the listeners have half a second to take what's
   queued for them.
-- A connection that has never followed anything is closed after 60 seconds of silence. Its things
-  stay.
+- A connection is one of the 100 listeners from its first `FOLLOW` until it ends, even if it
+  unfollows everything.

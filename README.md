@@ -47,8 +47,8 @@ begin with `SAY`, at any time, and should read out the rest of each.
 | `FULL` | Says this listener's last update again, with the thing's whole description. |
 
 An id is up to 64 visible ASCII characters, and is never spoken. A kind, a room or a feature is up
-to six words of up to 40 bytes, made of visible letters and digits, with `'` or `.` allowed inside. A
-thing has up to six features. A message, and the last word of a kind, begin with a letter.
+to six words of up to 40 bytes, made of visible letters and digits, with `'` or `.` allowed inside.
+A thing has up to six features. A message, and the last word of a kind, begin with a letter.
 
 A number in a `THING` can't contain a comma, so write `1200 watt` or `1.5 litre`. Where a comma
 separates two numbers, put a space after it, as in `bedroom 2, 100 watt`. A message may have any
@@ -73,7 +73,10 @@ number.
   the store gives back what was saved.
 - That description fits the subject, and no other thing that the listener follows when the event is
   published. No other choice of the subject's room and features does that in fewer words. Which one
-  wins a tie is only tested.
+  wins a tie is only tested. The kind is always said whole.
+- "Fits" is as NOTES.md defines it. The rule that sets "bedroom 2" apart from "bedroom 3" is shared
+  by the claims and the code. It's proved never to rule out a thing that has all of those words in
+  one phrase, and the rest of it is only tested.
 - A listener follows just the things that its topics cover, as NOTES.md defines them. `FOLLOW` and
   `UNFOLLOW` change just that topic, for just that listener.
 
@@ -83,14 +86,15 @@ number.
   supposes that the library's lower case leaves numbers alone, which is tested on every Unicode
   character.
 - A description is made of whole phrases of its subject. Its text has their words in order, and
-  their numbers and no others.
+  their numbers and no others. That numbers in words are kept apart is only tested.
 - A message has every number that comes after the id in its `EVENT` line. It's said byte for byte,
   with a full stop added unless it ends with `.`, `!` or `?`.
 
 **Sentences**
 - An update begins with "It" exactly when the conversation's last sentence had the same subject, was
   less than 30 seconds ago, and wasn't a message of several sentences, as NOTES.md defines those.
-  Otherwise it begins with "The" and the description.
+  Otherwise it begins with "The" and the description. That stops other than `. ! ? … 。 ！ ？` are
+  noticed is only tested.
 - `FULL` repeats the last update with the room and every feature, unless that description no longer
   singles out its subject among the things that are followed.
 
@@ -99,9 +103,9 @@ number.
 - While a listener is connected, its updates leave its queue once each and in order. They're only
   dropped when over 1,000 are owed, and then the oldest go, and "You missed…" comes in their place
   with the exact count.
-- A connection says each thing that it takes from its queue once, as its conversation worded it. It
-  sends them in rounds, each of which covers what was owed when it began, and ends however fast
-  more arrive. A round follows each `FOLLOW` and `UNFOLLOW`.
+- A connection says each thing that it takes from its queue once, as its conversation worded it.
+  It sends them in rounds, each of which covers what was owed when it began, and ends however fast
+  more arrive. A round comes before each read, and after each `FOLLOW` and `UNFOLLOW`.
 
 ## What's only tested
 - The rest of parsing: that a valid line is accepted, and that its words become the right command,
@@ -112,7 +116,7 @@ number.
   nobody and is disconnected in the end.
 - That a listener that's behind has its requests read between rounds, and gets the updates that were
   worded for its old topics before the `OK` that changes them.
-- That things survive a crash, and what happens when the disk fails.
+- That things survive a crash, and what happens in a shutdown or when the disk fails.
 
 src/model.tests judges random days against a plain model, with phrases of several words, numbers,
 every kind of topic and `FULL`. src/main.tests has the races and failures, and test/run.stet tries
