@@ -152,6 +152,52 @@ test "a 2 kw heater in bedroom 3 isn't taken for the one in bedroom 2" {
   })
 }
 
+test "smoke alarms in the bedroom and the guest bedroom are both heard, even after a restart" {
+  (a, b) = ("THING a smoke alarm, bedroom", "THING b smoke alarm, guest bedroom")
+  alarms = each([a, b], [b, a])
+  with_server(() => {
+    send_all("installer", alarms)
+    for run in 0..2 {
+      send_all("everywhere {run}", ["FOLLOW all"])
+      send_all("bedside {run}", ["FOLLOW room bedroom"])
+      send_all("appliance {run}", ["EVENT b has detected smoke", "EVENT a is quiet"])
+      expect heard("everywhere {run}").lines() == [
+        "SAY The guest bedroom smoke alarm has detected smoke.",
+        "SAY The bedroom smoke alarm is quiet.",
+      ]
+      expect send("everywhere {run}", "FULL") == "SAY The bedroom smoke alarm is quiet.\nOK"
+      expect heard("bedside {run}") == "SAY The smoke alarm is quiet."
+      power_loss()
+      start([])
+    }
+  })
+}
+
+test "the hall lamp isn't the one in the upstairs hall" {
+  with_server(() => {
+    send_all("speaker", ["FOLLOW all"])
+    send_all("appliance", [
+      "THING a lamp, hall, very tall",
+      "THING b lamp, upstairs hall, red",
+      "EVENT a is on",
+      "EVENT b is on",
+    ])
+    expect heard("speaker") == "SAY The hall lamp is on.\nSAY The red lamp is on."
+  })
+}
+
+test "a thing is still refused if its other words make up for its room" {
+  (first, second) = each(
+    ("lamp, guest bedroom, red", "lamp, bedroom, guest"),
+    ("door, bedroom", "bedroom door, guest bedroom"),
+    ("fan, study, red", "fan, study"),
+  )
+  with_server(() => {
+    send_all("appliance", ["THING a {first}"])
+    expect send("appliance", "THING b {second}") == "ERR confusable a"
+  })
+}
+
 test "a device that reconnects starts without a pronoun" {
   with_server(() => {
     furnish()
