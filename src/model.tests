@@ -6,16 +6,31 @@ import ./main
 
 with scenarios
 
-// These share words and numbers, so that one thing's description often fits another.
-const kinds = ["lamp", "lamp", "lamp", "desk lamp", "3d lamp", "lamp timer"]
-const rooms = ["hall", "hall", "bedroom 2", "guest bedroom 2", "bedroom 12"]
-const features = ["red", "desk", "dark red", "60 watt", "1.5 metre", "number 2"]
+// What a day's things are made from. Each has words or numbers in common, so that one thing's
+// description often fits another.
+data Vocabulary { kinds: List<Text>, rooms: List<Text>, features: List<Text> }
+
+const shared_numbers = Vocabulary {
+  kinds: ["lamp", "lamp", "lamp", "desk lamp", "3d lamp", "lamp timer"],
+  rooms: ["hall", "hall", "bedroom 2", "guest bedroom 2", "bedroom 12"],
+  features: ["red", "desk", "dark red", "60 watt", "1.5 metre", "number 2"],
+}
+
+const nested_rooms = Vocabulary {
+  kinds: ["door", "door", "door", "garage door", "back door", "garage back door"],
+  rooms: ["garage", "garage", "back garage", "garage back", "old back garage", "old garage"],
+  features: ["red", "back", "old", "garage", "back garage"],
+}
+
 const id_count = 6
 
 data Known { id: Int, kind: Text, room: Text, features: List<Text> }
 type House = Map<Int, Known>
 
 data Heard { subject: Known, message: Text, is_one_sentence: Bool }
+
+// The room and features that a description names, and its kind.
+data Named { features: List<Text> = [], room: Text? = none, kind: Text }
 
 // `pauses` counts the pauses since the device was last sent a sentence about a thing.
 data Device {
@@ -30,18 +45,24 @@ fn exchange(connection: Str, text: Str) -> Text {
   write_bytes(connection, text, 100ms).bytes().utf8_lossy().trim_end()
 }
 
-fn pick(choices: [Str]) -> Text { choices[Sim.below(choices.size)] }
+fn pick(choices: [Text]) -> Text { choices[Sim.below(choices.size)] }
 
 fn words_of(text: Str) -> List<Text> { text.replace(",", "").words().map(word => copy word) }
 
-fn Known.details(self) -> List<Text> { @features + [@room] }
+fn Known.in_full(self) -> Named { Named { features: @features, room: @room, kind: @kind } }
 
-fn Known.phrases(self) -> List<Text> { @details() + [@kind] }
+fn Known.choices(self) -> List<Named> {
+  var found = List.filled(1, Named { kind: @kind })
+  for feature in @features {
+    found += found.map(named => Named { ..named, features: named.features + [feature] })
+  }
 
-fn Known.in_full(self) -> Text { read_out(@details(), @kind) }
+  found + found.map(named => Named { ..named, room: @room })
+}
 
-fn read_out(details: [Text], kind: Str) -> Text {
-  var text = Text(kind)
+fn Named.read_out(self) -> Text {
+  var text = copy @kind, details = copy @features
+  if @room is some(room) { details.push(room) }
   for detail in reverse details {
     numbers_meet = detail[detail.size - 1].is_digit() and text[0].is_digit()
     text = "{detail}{if numbers_meet { "," } else { "" }} {text}"
@@ -50,24 +71,37 @@ fn read_out(details: [Text], kind: Str) -> Text {
   text
 }
 
-fn Known.is_fitted_by(self, said: [Text]) -> Bool {
+fn has_every_word(text: Str, of: Str) -> Bool {
+  own = words_of(text)
+  words_of(of).all(word => own.has(word))
+}
+
+fn Known.is_fitted_by(self, named: Named) -> Bool {
   // Being number 2 doesn't move a lamp from bedroom 12 to bedroom 2.
-  if said.has("bedroom 2") and @room == "bedroom 12" { return false }
-  (heard, own) = (words_of(said.join(" ")), words_of(@in_full()))
-  heard.last() == own.last() and heard.all(word => own.has(word))
+  if named.room == "bedroom 2" and @room == "bedroom 12" { return false }
+  (heard, own) = (named.read_out(), @in_full().read_out())
+  if named.room is some(shorter)
+      and has_every_word(@room, shorter)
+      and not has_every_word(shorter, @room)
+      and not has_every_word(heard, @room)
+      and not has_every_word("{@kind} {@features.join(" ")}", shorter) {
+    return false
+  }
+
+  words_of(heard).last() == words_of(own).last() and has_every_word(own, heard)
 }
 
 fn Device.follows(self, thing: Known) -> Bool {
   @topics.any(topic => match topic.cut(' ') {
     ("room", some(room)) => room == thing.room
-    ("kind", some(kind)) => thing.is_fitted_by([Text(kind)])
+    ("kind", some(kind)) => thing.is_fitted_by(Named { kind })
     ("thing", some(id)) => id == "{thing.id}"
     else => topic == "all"
   })
 }
 
-fn Device.ids_fitting(self, house: House, said: [Text]) -> List<Int> {
-  house.filter_map((id, thing) => if @follows(thing) and thing.is_fitted_by(said) {
+fn Device.ids_fitting(self, house: House, named: Named) -> List<Int> {
+  house.filter_map((id, thing) => if @follows(thing) and thing.is_fitted_by(named) {
     id
   } else {
     none
@@ -75,20 +109,16 @@ fn Device.ids_fitting(self, house: House, said: [Text]) -> List<Int> {
 }
 
 fn Device.expect_shortest_description(self, house: House, subject: Known, said: Str) {
-  var choices: List<List<Text>> = [[]]
-  for detail in subject.details() { choices += choices.map(chosen => chosen + [detail]) }
-
   // It's made of whole phrases, so its numbers are the subject's.
-  used = choices.last_where(chosen => read_out(chosen, subject.kind) == said)
+  choices = subject.choices()
+  used = choices.last_where(named => named.read_out() == said)
     else panic("{said} isn't a description of {subject}")
-  expect @ids_fitting(house, used + [subject.kind]) == [subject.id]
+  expect @ids_fitting(house, used) == [subject.id]
 
-  for chosen in choices {
-    other = read_out(chosen, subject.kind)
-    saving = words_of(said).size - words_of(other).size
-    is_better =
-      saving > 0 or (saving == 0 and chosen.has(subject.room) and not used.has(subject.room))
-    if is_better { expect @ids_fitting(house, chosen + [subject.kind]).size > 1 }
+  for other in choices {
+    saving = words_of(said).size - words_of(other.read_out()).size
+    is_better = saving > 0 or (saving == 0 and other.room is not none and used.room is none)
+    if is_better { expect @ids_fitting(house, other).size > 1 }
   }
 }
 
@@ -124,19 +154,19 @@ fn Device.ask_in_full(edit self, house: House) {
     return
   }
 
-  if @ids_fitting(house, heard.subject.phrases()) == [heard.subject.id] {
-    expect reply == "SAY The {heard.subject.in_full()} {heard.message}.\nOK"
+  if @ids_fitting(house, heard.subject.in_full()) == [heard.subject.id] {
+    expect reply == "SAY The {heard.subject.in_full().read_out()} {heard.message}.\nOK"
     @remember(heard)
   } else {
     expect reply == "SAY The last update is out of date.\nOK"
   }
 }
 
-fn Device.follow_something(edit self) {
+fn Device.follow_something(edit self, vocabulary: Vocabulary) {
   topic = match Sim.below(4) {
     0 => "all"
-    1 => "room {pick(rooms)}"
-    2 => "kind {pick(kinds)}"
+    1 => "room {pick(vocabulary.rooms)}"
+    2 => "kind {pick(vocabulary.kinds)}"
     else => "thing {Sim.below(id_count)}"
   }
 
@@ -151,20 +181,20 @@ fn Device.unfollow_something(edit self) {
   @topics.swap_remove(topic)
 }
 
-fn connect(name: Str) -> Device {
+fn connect(name: Str, vocabulary: Vocabulary) -> Device {
   var device = Device { name }
-  for _ in 0..2 { device.follow_something() }
+  for _ in 0..2 { device.follow_something(vocabulary) }
 
   device
 }
 
-fn describe_thing(edit house: House, id: Int) {
-  chosen = features.filter(_ => Sim.below(3) == 0).map(feature => copy feature)
-  thing = Known { id, kind: pick(kinds), room: pick(rooms), features: chosen }
+fn describe_thing(edit house: House, id: Int, vocabulary: Vocabulary) {
+  chosen = vocabulary.features.filter(_ => Sim.below(3) == 0)
+  thing = Known { id, kind: pick(vocabulary.kinds), room: pick(vocabulary.rooms), features: chosen }
   parts = ([thing.kind, thing.room] + thing.features).join(pick([", ", ", ", ","]))
   reply = exchange("appliance", "THING {id} {parts}\n")
   rivals = house.values().filter(other => {
-    other.id != id and (other.is_fitted_by(thing.phrases()) or thing.is_fitted_by(other.phrases()))
+    other.id != id and (other.is_fitted_by(thing.in_full()) or thing.is_fitted_by(other.in_full()))
   })
 
   if parts.contains("2,60") or parts.contains("2,1.5") {
@@ -195,28 +225,28 @@ fn pause(edit devices: [Device]) {
   for edit device in devices { device.pauses += 1 }
 }
 
-fn play_day(step_count: Int) {
-  var house = House(), devices = [connect("one"), connect("two")], id = 0
-  for each_id in 0..id_count { describe_thing(edit house, each_id) }
+fn play_day(step_count: Int, vocabulary: Vocabulary) {
+  var house = House(), devices = [connect("one", vocabulary), connect("two", vocabulary)], id = 0
+  for each_id in 0..id_count { describe_thing(edit house, each_id, vocabulary) }
 
   for step in 0..step_count {
     // Half the steps stay with the same thing, so that there's often an "it" to get wrong.
     if Sim.below(2) == 0 { id = Sim.below(id_count) }
     which = Sim.below(devices.size)
     match Sim.below(24) {
-      0..=2 => describe_thing(edit house, id)
+      0..=2 => describe_thing(edit house, id, vocabulary)
       3 => {
         reply = exchange("appliance", "REMOVE {id}\n")
         expect reply == if house.swap_remove(id) is none { "ERR missing" } else { "OK" }
       }
-      4 | 5 => devices[which].follow_something()
+      4 | 5 => devices[which].follow_something(vocabulary)
       6 => devices[which].unfollow_something()
       7..=9 => devices[which].ask_in_full(house)
       10 => pause(edit devices)
       11 => for _ in 0..2 { pause(edit devices) }
       12 => {
         close(devices[which].name)
-        devices[which] = connect(devices[which].name)
+        devices[which] = connect(devices[which].name, vocabulary)
       }
       else => publish(house, edit devices, id, step)
     }
@@ -234,10 +264,15 @@ test "every sentence of a random day is one that its listener can understand, an
   _day: Int,
 ) {
   set_time_limit(120s)
-  with_server(() => play_day(40))
+  with_server(() => play_day(40, shared_numbers))
+}
+
+test "the same holds where one room's name is part of another's" (_day: Int) {
+  set_time_limit(120s)
+  with_server(() => play_day(40, nested_rooms))
 }
 
 // A simulation has only so many steps for all of its runs, so these days are shorter.
 test "the same holds whatever order the broker's tasks run in" {
-  with_server(() => simulate(only: [], () => play_day(12)))
+  with_server(() => simulate(only: [], () => play_day(12, shared_numbers)))
 }
