@@ -4,8 +4,7 @@
 - **What if no description can single a thing out?** "The kitchen lamp" also fits a red kitchen
   lamp, so a plain one beside it could never be named. The broker refuses whichever comes second,
   and names the other, so that one of them can be given a feature. Until then that thing's events
-  aren't heard, even for a smoke alarm in the "guest bedroom" beside one in the "bedroom". The
-  alternative is to match rooms whole, and trust that "the bedroom alarm" is understood.
+  aren't heard.
 - **May a kind be cut to its noun?** It never is, so the only smoke alarm is "the smoke alarm",
   though "the alarm" is shorter and singles it out. Cutting would also give "the machine" for a
   washing machine.
@@ -44,10 +43,13 @@
 - A description is the kind, after any of the features and the room. Its length is counted in words.
   A tie goes to the one with the room, and then to the features that were given first.
 - A description fits a thing that has the same noun and all of its words, wherever they were filed.
-  So "the lamp" fits a desk lamp, and a lamp in the "bedroom" is confusable with one in the "guest
-  bedroom".
+  So "the lamp" fits a desk lamp.
 - But a phrase doesn't fit a thing that only has it with another number. "The bedroom 2 heater"
   isn't the 2 kw heater in bedroom 3.
+- Nor does a description that names its subject's room fit a thing in a room with a longer name,
+  which has all of those words and another. "The bedroom lamp" isn't in the guest bedroom. That
+  doesn't apply if the description has every word of the longer name, or if the other thing's kind
+  and features have every word of the shorter one.
 - `FOLLOW kind alarm` covers whatever "the alarm" fits, such as a smoke alarm. A room has to match
   exactly. A topic needn't cover anything yet.
 - Kinds, rooms and features are compared and said with their case folded, so "Straße" is "strasse".

@@ -90,6 +90,7 @@ test "an update isn't repeated once its description has stopped singling out its
   cases: List<List<Text>> = [
     [],
     ["a lamp, study, tall, 60 watt"],
+    ["a lamp, upstairs hall, tall, 60 watt"],
     ["b lamp, hall, tall, 60 watt"],
     ["{lamp}, red", "b lamp, hall, tall, 60 watt, blue"],
   ]

@@ -1,30 +1,42 @@
 // Descriptions of things, such as "the tall kitchen lamp", and which things each one fits.
 import ./numbers { ends_with_digit, numbers_in, starts_with_digit }
-import ./things { Id, Kind, Thing }
+import ./things { Id, Kind, Thing, have_words }
 import ./words { Phrase, is_number_name }
 
-// The details are features and a room, in the order that they're said.
-pub data Description { details: List<Phrase>, kind: Kind }
+// The details are features and a room, in the order that they're said. `room` is the subject's, if
+// the description names it.
+pub data Description { details: List<Phrase>, kind: Kind, room: Phrase? = none }
 
 pub fn full(thing: Thing) -> Description {
-  claim result.kind == thing.kind and result.details == thing.features + [thing.room]
+  claim result.kind == thing.kind and result.room == thing.room
+  claim result.details == thing.features + [thing.room]
 
-  Description { details: thing.features + [thing.room], kind: thing.kind }
+  Description { details: thing.features + [thing.room], kind: thing.kind, room: thing.room }
 }
 
 // A listener hears words, and not whether each was filed as a kind, a room or a feature. So "the
-// lamp" fits a desk lamp, and "the bedroom lamp" fits one in the guest bedroom. But the noun has to
-// match, so "the garage door" doesn't fit a garage door opener.
+// lamp" fits a desk lamp. But the noun has to match, so "the garage door" doesn't fit a garage door
+// opener. And they know the rooms, so "the bedroom lamp" doesn't fit one in the guest bedroom.
 pub fn Description.fits(self, thing: Thing) -> Bool {
   claim result
     == (@kind.last() == thing.kind.last()
-      and every phrase in @details + [@kind] { thing.is_described_by(phrase) })
+      and (every phrase in @details + [@kind] { thing.is_described_by(phrase) })
+      and not (@room is some(room) and thing.is_ruled_out_by(room, @details + [@kind])))
 
-  thing.is_a(@kind) and @details.all(detail => thing.matches(detail))
+  thing.is_a(@kind)
+    and @details.all(detail => thing.matches(detail))
+    and not (@room is some(room)
+      and thing.is_only_in_longer_room(room)
+      and not @has_words(thing.room))
 }
 
-// Returns whether either thing's full description fits the other, in which case no description
-// could single that one out.
+pub fn Description.has_words(self, wanted: Phrase) -> Bool {
+  claim result == have_words(@details + [@kind], wanted)
+
+  wanted.all(word => @kind.has(word) or @details.any(detail => detail.has(word)))
+}
+
+// Returns whether either thing's full description fits the other.
 pub fn are_confusable(a: Thing, b: Thing) -> Bool {
   claim result == not (a.stands_out_from(b) and b.stands_out_from(a))
 

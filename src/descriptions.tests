@@ -8,17 +8,34 @@ test "a description fits a thing that has its noun and all of its words" {
     ("lamp, study", "desk lamp, study", true),
     ("desk lamp, study", "floor lamp, study", false),
     ("desk lamp, study", "lamp, study, desk", true),
-    ("lamp, bedroom", "lamp, guest bedroom", true),
     ("lamp, garden", "lamp, shed, garden", true),
     ("door, garage", "door opener, garage", false),
     ("lamp, bedroom 1", "lamp, bedroom 12", false),
-    ("lamp, bedroom 2", "lamp, guest bedroom 2", true),
-    ("lamp, bedroom 2", "lamp, bedroom number 2", true),
-    ("lamp, bedroom 2", "lamp, bedroom 1 and 2", true),
+    ("lamp, hall, bedroom 2", "lamp, hall, guest bedroom 2", true),
+    ("lamp, hall, bedroom 2", "lamp, hall, bedroom number 2", true),
+    ("lamp, hall, bedroom 2", "lamp, hall, bedroom 1 and 2", true),
     ("lamp, bedroom 2", "lamp, bedroom, number 2", true),
     ("lamp, hall, channel 2", "lamp, hall, channel 1, channel 2", true),
     ("2 slice toaster, hall", "800 watt toaster, hall, 2 slice", true),
     ("3d lamp, hall", "60w lamp, hall, 3d", true),
+  ] {
+    expect full(thing("a {described}")).fits(thing("b {other}")) == fits
+  }
+}
+
+test "a room rules out one with a longer name, unless either thing's other words make up for it" {
+  for (described, other, fits) in [
+    ("lamp, bedroom", "lamp, guest bedroom", false),
+    ("lamp, bedroom 2", "lamp, guest bedroom 2", false),
+    ("lamp, bedroom 2", "lamp, bedroom number 2", false),
+    ("lamp, bedroom 2", "lamp, bedroom 1 and 2", false),
+    ("lamp, back hall", "lamp, hall back", true),
+    ("lamp, hall", "lamp, hall hall", true),
+    ("lamp, bedroom, guest", "lamp, guest bedroom", true),
+    ("guest lamp, bedroom, back", "lamp, back guest bedroom", true),
+    ("guest lamp, bedroom", "lamp, back guest bedroom", false),
+    ("door, back hall", "hall door, old back hall, back", true),
+    ("door, back hall", "hall door, old back hall", false),
   ] {
     expect full(thing("a {described}")).fits(thing("b {other}")) == fits
   }

@@ -8,29 +8,47 @@ import ./topics { Topics }
 type Selection = List<Size>
 
 // A subject beside all the things in the household. `overlaps` has an entry for each thing, which
-// is the subject's details that fit it too, or none if it's the subject or of another kind.
+// says whether each of the candidates fits it too, or is none if it's the subject or of another
+// kind.
 pub type Lineup {
   pub readonly subject: Thing,
   pub readonly things: List<Frozen<Thing>>,
   full: Description,
-  overlaps: List<Selection?>,
+  candidates: List<Selection>,
+  overlaps: List<List<Bool>?>,
 }
-  claim @full.kind == @subject.kind and @full.details == @subject.features + [@subject.room]
+  claim @full.kind == @subject.kind and @full.room == @subject.room
+  claim @full.details == @subject.features + [@subject.room]
+  claim are_all_selections(@candidates, @full.details.size)
   claim @overlaps.size == @things.size
   claim every at, thing in @things {
     if thing.id == @subject.id {
       @overlaps[at] is none
     } else {
-      is_overlap(@overlaps[at], @full, thing)
+      is_overlap(@overlaps[at], @full, @candidates, thing)
     }
   }
 
-spec fn is_overlap(found: Selection?, full: Description, thing: Thing) -> Bool {
-  match found {
-    some(shared) => thing.is_a(full.kind)
-      and every at, detail in full.details { shared.has(at) == thing.matches(detail) }
-    none => not thing.is_a(full.kind)
+spec fn is_overlap(
+  found: List<Bool>?,
+  full: Description,
+  candidates: [Selection],
+  thing: Thing,
+) -> Bool {
+  fitting = found else return not thing.is_a(full.kind)
+  fitting.size == candidates.size and every i, chosen in candidates {
+    is_selection(chosen, full.details.size) and fitting[i] == shorten(full, chosen).fits(thing)
   }
+}
+
+spec fn are_all_selections(found: [Selection], count: Int) -> Bool {
+  (every chosen in found { is_selection(chosen, count) })
+    and (any chosen in found {
+      every at in 0..count { chosen.has(at) }
+    })
+    and every positions: Selection {
+      if is_selection(positions, count) { found.has(positions) }
+    }
 }
 
 // Whether the positions rise, and are all below `count`.
@@ -47,24 +65,33 @@ pub fn Lineup.new(subject: Thing, take things: List<Frozen<Thing>>) -> Lineup {
   claim result.subject == subject and result.things == old things
 
   full = descriptions.full(subject)
-  overlaps = things.map(thing => if thing.id == subject.id { none } else { overlap(full, thing) })
-  Lineup { subject, things, full, overlaps }
+  candidates = selections(full.details.size)
+  overlaps = things.map(thing => if thing.id == subject.id {
+    none
+  } else {
+    overlap(full, candidates, thing)
+  })
+
+  Lineup { subject, things, full, candidates, overlaps }
 }
 
-fn overlap(full: Description, thing: Thing) -> Selection? {
-  claim is_overlap(result, full, thing)
+fn overlap(full: Description, candidates: [Selection], thing: Thing) -> List<Bool>? {
+  proved require every chosen in candidates { is_selection(chosen, full.details.size) }
+  claim is_overlap(result, full, candidates, thing)
 
   if not thing.is_a(full.kind) { return none }
-  var shared = List<Size>()
-  for at, detail in full.details {
-    if thing.matches(detail) { shared.push(at) }
-  }
-
-  shared
+  is_shared = full.details.map(detail => thing.matches(detail))
+  is_elsewhere = full.room is some(room) and thing.is_only_in_longer_room(room)
+  candidates.map(chosen => {
+    chosen.all(at => is_shared[at])
+      and not (is_elsewhere
+        and names_room(full, chosen)
+        and not shorten(full, chosen).has_words(thing.room))
+  })
 }
 
 // Returns the description with the fewest words that fits no other thing under these topics, or
-// none if even the full one does. A tie goes to one with the room, which helps someone who can't
+// none if they all do. A tie goes to one with the room, which helps someone who can't
 // see a color, and then to the earlier features.
 pub fn Lineup.shortest(self, topics: Topics) -> Description? {
   // It fits the subject, and no other thing that's followed.
@@ -77,65 +104,93 @@ pub fn Lineup.shortest(self, topics: Topics) -> Description? {
   }
 
   // There's always one, unless the full description is ambiguous.
-  claim (result is none) == @is_ambiguous(@full, topics)
+  claim if result is none { @is_ambiguous(@full, topics) }
 
   // No choice of the subject's details would do in fewer words.
   claim every other: Selection {
-    if is_selection(other, @full.details.size) and not @is_ambiguous(@describe(other), topics) {
-      result is some(found) and detail_words(found) <= detail_words(@describe(other))
+    if is_selection(other, @full.details.size)
+        and not @is_ambiguous(shorten(@full, other), topics) {
+      result is some(found) and detail_words(found) <= detail_words(shorten(@full, other))
     }
   }
 
-  rivals = @followed_overlaps(topics)
-  room = Size(@full.details.size - 1)
-  candidates = selections(@full.details.size)
-  prove every chosen in candidates {
-    is_clear(chosen, rivals) == not @is_ambiguous(@describe(chosen), topics)
-  } by {
-    @clear_means_unambiguous(chosen, topics)
-  }
-
-  prove if not @is_ambiguous(@full, topics) {
-    candidates.any(chosen => is_clear(chosen, rivals))
-  } by {
-    prove every shared in rivals {
-      any at in 0..@full.details.size { not shared.has(at) }
+  clear = @clear_candidates(topics)
+  prove every chosen in @candidates {
+    if (every at in 0..@full.details.size { chosen.has(at) })
+        and @is_ambiguous(shorten(@full, chosen), topics) {
+      @is_ambiguous(@full, topics)
     }
+  } by {
+    all_details_fit_as_full(@full, chosen)
   }
 
-  clear = candidates.filter(chosen => is_clear(chosen, rivals))
-  best = try clear.min_by(chosen => (@word_count(chosen), not chosen.has(room)))
-  @describe(best)
+  best = try clear.min_by(chosen => (@word_count(chosen), not names_room(@full, chosen)))
+  shorten(@full, best)
 }
 
-fn is_clear(chosen: Selection, rivals: [Selection]) -> Bool {
-  not rivals.any(shared => chosen.all(at => shared.has(at)))
+fn Lineup.clear_candidates(self, topics: Topics) -> List<Selection> {
+  claim every chosen in result {
+    @candidates.has(chosen) and not @is_ambiguous(shorten(@full, chosen), topics)
+  }
+
+  claim every chosen in @candidates {
+    result.has(chosen) or @is_ambiguous(shorten(@full, chosen), topics)
+  }
+
+  rivals = @followed_rivals(topics)
+  var clear = List<Selection>()
+  for i, chosen in @candidates {
+    if not @fits_a_rival(i, rivals) { clear.push(chosen) }
+    proof @rivals_make_ambiguous(i, topics)
+  }
+
+  clear
 }
 
-fn Lineup.describe(self, chosen: Selection) -> Description {
-  proved require every at in chosen { at < @full.details.size }
+fn Lineup.fits_a_rival(self, candidate: Size, rivals: [Size]) -> Bool {
+  proved require candidate < @candidates.size and every at in rivals { at < @things.size }
   claim never panics
-  claim result.kind == @full.kind and result.details.size == chosen.size
-  claim every i, at in chosen { result.details[i] == @full.details[at] }
 
-  Description { details: chosen.map(at => @full.details[at]), kind: @full.kind }
+  rivals.any(at => @overlaps[at] is some(fitting) and fitting[candidate])
+}
+
+// Looking in the overlaps gives the same answer as comparing words.
+proof fn Lineup.rivals_make_ambiguous(self, candidate: Size, topics: Topics) {
+  require candidate < @candidates.size
+  claim @fits_a_rival(candidate, @followed_rivals(topics))
+    == @is_ambiguous(shorten(@full, @candidates[candidate]), topics)
+}
+
+fn shorten(full: Description, chosen: Selection) -> Description {
+  proved require every at in chosen { at < full.details.size }
+  claim never panics
+  claim result.kind == full.kind and result.details.size == chosen.size
+  claim every i, at in chosen { result.details[i] == full.details[at] }
+
+  Description {
+    details: chosen.map(at => full.details[at]),
+    kind: full.kind,
+    room: if names_room(full, chosen) { full.room } else { none },
+  }
+}
+
+proof fn all_details_fit_as_full(full: Description, chosen: Selection) {
+  require every at in chosen { at < full.details.size }
+  require every at in 0..full.details.size { chosen.has(at) }
+  require full.details.size > 0
+  claim every thing: Thing { shorten(full, chosen).fits(thing) == full.fits(thing) }
+
+  prove shorten(full, chosen).room == full.room
+  prove every detail in full.details { shorten(full, chosen).details.has(detail) }
+  prove every detail in shorten(full, chosen).details { full.details.has(detail) }
+}
+
+fn names_room(full: Description, chosen: Selection) -> Bool {
+  chosen.any(at => at == full.details.size - 1)
 }
 
 spec fn detail_words(description: Description) -> Int {
   description.details.sum(detail => detail.size)
-}
-
-// Comparing positions gives the same answer as comparing words.
-proof fn Lineup.clear_means_unambiguous(self, chosen: Selection, topics: Topics) {
-  require every at in chosen { at < @full.details.size }
-  claim is_clear(chosen, @followed_overlaps(topics)) == not @is_ambiguous(@describe(chosen), topics)
-
-  prove every at, thing in @things {
-    if thing.id != @subject.id {
-      @describe(chosen).fits(thing)
-        == (@overlaps[at] is some(shared) and chosen.all(i => shared.has(i)))
-    }
-  }
 }
 
 pub spec fn Lineup.is_ambiguous(self, description: Description, topics: Topics) -> Bool {
@@ -144,19 +199,16 @@ pub spec fn Lineup.is_ambiguous(self, description: Description, topics: Topics) 
   }
 }
 
-// Each overlap is listed once, so there are few of them however many things there are.
-fn Lineup.followed_overlaps(self, topics: Topics) -> List<Selection> {
+// Returns the positions of the other things of the subject's kind that are followed.
+fn Lineup.followed_rivals(self, topics: Topics) -> List<Size> {
+  claim every at in result { at < @things.size }
   claim every at, thing in @things {
-    if @overlaps[at] is some(shared) and topics.covers(thing) { result.has(shared) }
+    result.has(at) == (@overlaps[at] is not none and topics.covers(thing))
   }
 
-  claim every shared in result {
-    any at, thing in @things { @overlaps[at] == shared and topics.covers(thing) }
-  }
-
-  var found = List<Selection>()
+  var found = List<Size>()
   for at, thing in @things {
-    if @overlaps[at] is some(shared) and topics.covers(thing) { found.push_unique(shared) }
+    if @overlaps[at] is not none and topics.covers(thing) { found.push(at) }
   }
 
   found
@@ -165,24 +217,14 @@ fn Lineup.followed_overlaps(self, topics: Topics) -> List<Selection> {
 fn Lineup.word_count(self, chosen: Selection) -> Int {
   proved require every at in chosen { at < @full.details.size }
   claim never panics
-  claim result == detail_words(@describe(chosen))
+  claim result == detail_words(shorten(@full, chosen))
 
   chosen.sum(at => @full.details[at].size)
 }
 
 // Returns every way of leaving out some of that many details.
 fn selections(count: Size) -> List<Selection> {
-  claim every chosen in result {
-    every at in chosen { at < count }
-  }
-
-  claim any chosen in result {
-    every at in 0..count { chosen.has(at) }
-  }
-
-  claim every positions: Selection {
-    if is_selection(positions, count) { result.has(positions) }
-  }
+  claim are_all_selections(result, count)
 
   var found: List<Selection> = [[]]
   for at in 0..count { found += found.map(chosen => chosen + [at]) }

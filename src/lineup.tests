@@ -33,6 +33,14 @@ test "the detail that rules out the most things isn't always part of the shortes
   ]) == "tall red lamp"
 }
 
+test "a feature isn't chosen if it would spell out another thing's room" {
+  expect describe([
+    "lamp, bedroom, guest, very tall",
+    "lamp, bedroom, short",
+    "lamp, guest bedroom, red",
+  ]) == "very tall lamp"
+}
+
 test "a number is said with its whole phrase" {
   expect describe(["lamp, bedroom 12", "lamp, bedroom 1"]) == "bedroom 12 lamp"
 }

@@ -22,21 +22,38 @@ pub fn Thing.is_a(self, kind: Kind) -> Bool {
   noun(kind) == noun(@kind) and @matches(kind)
 }
 
-// The claims use the next three in place of the code's helpers, so that one slip can't be in both.
-// They only share is_numbered_otherwise, which has a claim of its own.
+// The claims use the spec functions in place of the code's helpers, so that one slip can't be in
+// both. They only share is_numbered_otherwise, which has a claim of its own.
 pub spec fn Thing.answers_to(self, kind: Kind) -> Bool {
   kind.last() == @kind.last() and @is_described_by(kind)
 }
 
-// Whether the thing has a different noun from the other, or a phrase that isn't true of the other.
+// Whether the thing has a different noun from the other, a phrase that isn't true of the other, or
+// a room that rules the other out.
 pub spec fn Thing.stands_out_from(self, other: Thing) -> Bool {
   @kind.last() != other.kind.last()
     or any phrase in @features + [@room, @kind] { not other.is_described_by(phrase) }
+    or other.is_ruled_out_by(@room, @features + [@room, @kind])
 }
 
 pub spec fn Thing.is_described_by(self, phrase: Phrase) -> Bool {
   not @is_numbered_otherwise(phrase) and every word in phrase {
     any own in @features + [@room, @kind] { own.has(word) }
+  }
+}
+
+// Whether a description with these phrases, which names that room, can't mean the thing, because
+// its room has a longer name.
+pub spec fn Thing.is_ruled_out_by(self, room: Phrase, said: [Phrase]) -> Bool {
+  have_words([@room], room)
+    and not have_words([room], @room)
+    and not have_words(said, @room)
+    and not have_words(@features + [@kind], room)
+}
+
+pub spec fn have_words(phrases: [Phrase], wanted: Phrase) -> Bool {
+  every word in wanted {
+    any phrase in phrases { phrase.has(word) }
   }
 }
 
@@ -50,6 +67,19 @@ pub fn Thing.matches(self, phrase: Phrase) -> Bool {
   claim if phrase == @kind or phrase == @room or @features.has(phrase) { result }
 
   phrase.all(word => @has_word(word)) and not @is_numbered_otherwise(phrase)
+}
+
+// Returns whether the thing only has a room's words because its own room has a longer name. A lamp
+// in the guest bedroom has "bedroom" in that way, but a bedroom door there doesn't.
+pub fn Thing.is_only_in_longer_room(self, room: Phrase) -> Bool {
+  claim result
+    == (have_words([@room], room)
+      and not have_words([room], @room)
+      and not have_words(@features + [@kind], room))
+
+  room.all(word => @room.has(word))
+    and @room.any(word => not room.has(word))
+    and not room.all(word => @kind.has(word) or @features.any(feature => feature.has(word)))
 }
 
 // Returns whether the thing only has this phrase with another number. So "bedroom 2" isn't true of
