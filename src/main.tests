@@ -22,6 +22,8 @@ fn heard(connection: Str) -> Text {
   write_bytes(connection, "", 1s).bytes().utf8_lossy().trim_end()
 }
 
+fn is_closed(connection: Str) -> Bool { write_bytes(connection, "", 1s).is_closed() }
+
 fn send_all(connection: Str, requests: [Str]) {
   for request in requests { expect send(connection, request) == "OK" }
 }
@@ -361,6 +363,22 @@ test "a listener may be silent for hours" {
     wait(3h, jumps: 10)
     send_all("oven", ["EVENT oven is on"])
     expect heard("speaker") == "SAY The oven is on."
+  })
+}
+
+test "an appliance that's quiet for over a minute is still heard" {
+  with_server(() => {
+    send_all("speaker", ["FOLLOW all"])
+    send_all("first", ["THING a smoke alarm, hall"])
+    send_all("second", ["EVENT a is ready"])
+    expect not is_closed("third")
+    expect heard("speaker") == "SAY The smoke alarm is ready."
+
+    wait(65s)
+    expect is_closed("third")
+    send_all("first", ["EVENT a has detected smoke"])
+    send_all("second", ["EVENT a is sounding"])
+    expect heard("speaker") == "SAY The smoke alarm has detected smoke.\nSAY It is sounding."
   })
 }
 
