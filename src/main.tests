@@ -382,6 +382,42 @@ test "an appliance that's quiet for over a minute is still heard" {
   })
 }
 
+test "silence closes just the connections that have had no OK for a THING, an EVENT or a FOLLOW" {
+  pause = each(65s, 24h * 90)
+  cases = [
+    ("THING fan fan, hall\n", "OK\n", true),
+    ("THING oven oven, kitchen\n", "OK\n", true),
+    ("EVENT oven is on\n", "OK\n", true),
+    ("EVENT oven is on\nEVENT toaster is on\n", "OK\nERR missing\n", true),
+    ("EVENT oven is on\nEVENT oven is", "OK\n", true),
+    ("THING tv tv, hall\nREMOVE tv\n", "OK\nOK\n", true),
+    ("FOLLOW room attic\nUNFOLLOW room attic\n", "OK\nOK\n", true),
+    ("THING twin oven, kitchen\n", "ERR confusable oven\n", false),
+    ("THING kettle kettle\n", "ERR bad room\n", false),
+    ("EVENT toaster is on\n", "ERR missing\n", false),
+    ("EVENT oven is", "", false),
+    ("REMOVE bed\n", "OK\n", false),
+    ("UNFOLLOW all\n", "ERR missing\n", false),
+    ("FULL\n", "SAY There has been no update yet.\nOK\n", false),
+  ]
+  with_server(() => {
+    furnish()
+    for at, (sent, reply, _) in cases { expect write_bytes("{at}", sent, 1s).bytes() == reply }
+
+    wait(pause, jumps: 10)
+    for at, (_, _, stays_open) in cases { expect is_closed("{at}") != stays_open }
+  })
+}
+
+test "appliances that stay connected take none of the listeners' places" {
+  with_server(() => {
+    furnish()
+    for at in 0..100 { send_all("appliance {at}", ["EVENT oven is on"]) }
+    for at in 0..100 { send_all("speaker {at}", ["FOLLOW all"]) }
+    expect send("appliance 0", "FOLLOW all") == "ERR full"
+  })
+}
+
 test "a listener's place is freed when it disconnects" {
   with_server(() => {
     for _ in 0..101 {

@@ -221,7 +221,6 @@ fn publish(house: House, edit devices: [Device], id: Int, step: Int) {
 // The other steps take under 15 seconds in all, so a pronoun outlasts one pause but not two.
 fn pause(edit devices: [Device]) {
   wait(15s)
-  expect exchange("appliance", "EVENT nothing is on\n") == "ERR missing"  // keeps it connected
   for edit device in devices { device.pauses += 1 }
 }
 

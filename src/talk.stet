@@ -82,6 +82,11 @@ fn Session.carry_out(edit self, edit connection: listener.Connection, request: R
       and (after audience.Audience.unfollow(_, _, _) returned _ { Session.send_news called })
   }
 
+  // An appliance that has been accepted is never disconnected for being quiet.
+  claim if has_no_deadline(old connection) or (succeeds and request is :thing(_) | :event(_, _)) {
+    has_no_deadline(connection)
+  }
+
   match request {
     :thing(thing) => database.change(rules.no_caller(), (household, _) => household.put(thing))
     :remove(id) => database.change(rules.no_caller(), (household, tx) => {
@@ -100,6 +105,10 @@ fn Session.carry_out(edit self, edit connection: listener.Connection, request: R
     }
     :repeat_in_full => @repeat_in_full(edit connection)
   }
+}
+
+spec fn has_no_deadline(connection: listener.Connection) -> Bool {
+  connection.idle_timeout == forever and connection.read_timeout == forever
 }
 
 fn Session.repeat_in_full(edit self, edit connection: listener.Connection) {
