@@ -23,9 +23,6 @@
   two features, "1" and "200 watt", until it's described again.
 - **Are words that sound alike the same?** No, so "2" and "two", or "anns" and "ann's", are enough
   to tell two things apart, though a listener can't. The alternative needs their pronunciations.
-- **May a quiet appliance stay connected?** A connection that has never followed anything is closed
-  after 60 seconds of silence, and its things stay. So an appliance has to reconnect, and send again
-  until it gets `OK`. The alternative is to keep it for as long as a listener.
 - **Who may connect?** The spec has no sign-in, so anyone who can reach the port may do anything.
 
 ## Rules that must always hold
@@ -38,6 +35,7 @@
 5. I hear every update about what I follow, once and in order, or I'm told that I missed some. I
    hear no others.
 6. When I ask for the last update in full, I get that update with nothing left out.
+7. An appliance that has been accepted is never disconnected for being quiet.
 
 ## Other rules
 - A description is the kind, after any of the features and the room. Its length is counted in words.
@@ -74,3 +72,5 @@
   queued for them.
 - A connection is one of the 100 listeners from its first `FOLLOW` until it ends, even if it
   unfollows everything.
+- A connection that has had no `OK` for a `THING` or an `EVENT` is closed if it stops for 30 seconds
+  in the middle of a line. Unless it's a listener, it's also closed after 60 seconds of silence.

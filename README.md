@@ -64,6 +64,14 @@ number.
 | `ERR down` | The disk failed, and the change may not have been saved. Or the broker is shutting down, and the event wasn't published. Send it again. |
 | `ERR unknown`, `ERR long`, `ERR busy` | It isn't a command, it's over 2,048 bytes, or the broker has no room. The connection is closed. |
 
+## Writing an appliance
+Send your `THING` whenever you connect. It does no harm to repeat it. Once a connection has had `OK`
+for a `THING` or an `EVENT`, it stays open through any silence, and it isn't one of the 100
+listeners.
+
+A connection can still be lost, as when the broker restarts. If no reply comes to a request,
+reconnect and send it again. An event whose `OK` was lost is then heard twice.
+
 ## What's proved
 **Descriptions**
 - No request leaves two things in the household that can't be told apart. That's also checked before
@@ -106,6 +114,8 @@ number.
 - A connection says each thing that it takes from its queue once, as its conversation worded it.
   It sends them in rounds, each of which covers what was owed when it began, and ends however fast
   more arrive. A round comes before each read, and after each `FOLLOW` and `UNFOLLOW`.
+- An accepted `THING` or `EVENT` turns off its connection's limits on silence, and carrying out
+  another request never turns them on. That the connection then stays open is only tested.
 
 ## What's only tested
 - The rest of parsing: that a valid line is accepted, and that its words become the right command,

@@ -88,12 +88,18 @@ fn Session.carry_out(edit self, edit connection: listener.Connection, request: R
   }
 
   match request {
-    :thing(thing) => database.change(rules.no_caller(), (household, _) => household.put(thing))
+    :thing(thing) => {
+      database.change(rules.no_caller(), (household, _) => household.put(thing))
+      allow_any_silence(edit connection)
+    }
     :remove(id) => database.change(rules.no_caller(), (household, tx) => {
       tx.allow_when_full()
       household.remove(id)
     })
-    :event(id, message) => publish(id, message)
+    :event(id, message) => {
+      publish(id, message)
+      allow_any_silence(edit connection)
+    }
     :follow(topic) => {
       shared_state.change(Shared, (audience, _) => audience.follow(@id, topic))
       connection.idle_timeout = forever  // It may only listen. TCP keepalive drops a dead one.
@@ -105,6 +111,12 @@ fn Session.carry_out(edit self, edit connection: listener.Connection, request: R
     }
     :repeat_in_full => @repeat_in_full(edit connection)
   }
+}
+
+// A smoke alarm is quiet for months. TCP keepalive drops a dead one.
+fn allow_any_silence(edit connection: listener.Connection) {
+  connection.idle_timeout = forever
+  connection.read_timeout = forever
 }
 
 spec fn has_no_deadline(connection: listener.Connection) -> Bool {
