@@ -200,6 +200,35 @@ test "a thing is still refused if its other words make up for its room" {
   })
 }
 
+test "FULL doesn't say 'garage garage door', but does say every number" {
+  with_server(() => {
+    send_all("speaker", ["FOLLOW all"])
+    send_all("appliance", ["THING g garage door, garage, white", "EVENT g is open"])
+    expect heard("speaker") == "SAY The garage door is open."
+    expect send("speaker", "FULL") == "SAY The white garage door is open.\nOK"
+
+    send_all("appliance", ["THING s 3 way switch, hall, 3", "EVENT s is on"])
+    expect heard("speaker") == "SAY The 3 way switch is on."
+    expect send("speaker", "FULL") == "SAY The 3 hall 3 way switch is on.\nOK"
+  })
+}
+
+test "'the garage door' names the garage, so it isn't the door in the back garage" {
+  with_server(() => {
+    send_all("speaker", ["FOLLOW all"])
+    send_all("appliance", [
+      "THING g garage door, garage",
+      "THING d door, back garage",
+      "EVENT g is open",
+    ])
+    expect heard("speaker") == "SAY The garage door is open."
+    expect send("speaker", "FULL") == "SAY The garage door is open.\nOK"
+
+    send_all("appliance", ["EVENT d is open"])
+    expect heard("speaker") == "SAY The back garage door is open."
+  })
+}
+
 test "a device that reconnects starts without a pronoun" {
   with_server(() => {
     furnish()
