@@ -54,6 +54,27 @@ test "a numbered kind, room or feature fits just the things that have that numbe
   }
 }
 
+test "a room or a feature is left out just when the kind says it, and it has no number" {
+  kind = "side two car mp3 garage door"
+  vocabulary = "{kind} gar".words().map(word => copy word)
+  var details = copy vocabulary
+  for _ in 0..2 {
+    details = vocabulary + details.flat_map(start => vocabulary.map(word => "{start} {word}"))
+  }
+
+  for detail in details {
+    has_number = detail.contains("two") or detail.contains("3")
+    said = if " {kind} ".contains(" {detail} ") and not has_number { "" } else { "{detail} " }
+    expect full(thing("a {kind}, {detail}, red")).text() == "red {said}{kind}"
+    expect full(thing("a {kind}, hall, {detail}")).text() == "{said}hall {kind}"
+  }
+}
+
+test "leaving out a room doesn't run two numbers together" {
+  expect full(thing("a 2 car garage door, garage, number 1")).text()
+    == "number 1, 2 car garage door"
+}
+
 test "a number is kept apart from the next one" {
   expect full(thing("a 3d printer, bedroom 2, number 2, 100 watt")).text()
     == "number 2, 100 watt bedroom 2, 3d printer"

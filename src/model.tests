@@ -11,7 +11,7 @@ with scenarios
 data Vocabulary { kinds: List<Text>, rooms: List<Text>, features: List<Text> }
 
 const shared_numbers = Vocabulary {
-  kinds: ["lamp", "lamp", "lamp", "desk lamp", "3d lamp", "lamp timer"],
+  kinds: ["lamp", "lamp", "lamp", "desk lamp", "3d lamp", "60 watt lamp", "lamp timer"],
   rooms: ["hall", "hall", "bedroom 2", "guest bedroom 2", "bedroom 12"],
   features: ["red", "desk", "dark red", "60 watt", "1.5 metre", "number 2"],
 }
@@ -64,6 +64,7 @@ fn Named.read_out(self) -> Text {
   var text = copy @kind, details = copy @features
   if @room is some(room) { details.push(room) }
   for detail in reverse details {
+    if " {@kind} ".contains(" {detail} ") and not detail.bytes.any(c => c.is_digit()) { continue }
     numbers_meet = detail[detail.size - 1].is_digit() and text[0].is_digit()
     text = "{detail}{if numbers_meet { "," } else { "" }} {text}"
   }
