@@ -40,6 +40,9 @@
 ## Other rules
 - A description is the kind, after any of the features and the room. Its length is counted in words.
   A tie goes to the one with the room, and then to the features that were given first.
+- A room or a feature isn't said, even by `FULL`, if its words stand together and in order in the
+  kind, unless it has a digit or a number word. It still counts as named, and adds no length. So a
+  garage door in the garage is "the garage door", which names its room.
 - A description fits a thing that has the same noun and all of its words, wherever they were filed.
   So "the lamp" fits a desk lamp.
 - But a phrase doesn't fit a thing that only has it with another number. "The bedroom 2 heater"

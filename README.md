@@ -82,6 +82,8 @@ reconnect and send it again. An event whose `OK` was lost is then heard twice.
 - That description fits the subject, and no other thing that the listener follows when the event is
   published. No other choice of the subject's room and features does that in fewer words. Which one
   wins a tie is only tested. The kind is always said whole.
+- No description says a room or a feature that its kind says already, unless that has a digit or a
+  number word. Which words are number words is only tested.
 - "Fits" is as NOTES.md defines it. The rule that sets "bedroom 2" apart from "bedroom 3" is shared
   by the claims and the code. It's proved never to rule out a thing that has all of those words in
   one phrase, and the rest of it is only tested.
@@ -103,8 +105,9 @@ reconnect and send it again. An event whose `OK` was lost is then heard twice.
   less than 30 seconds ago, and wasn't a message of several sentences, as NOTES.md defines those.
   Otherwise it begins with "The" and the description. That stops other than `. ! ? … 。 ！ ？` are
   noticed is only tested.
-- `FULL` repeats the last update with the room and every feature, unless that description no longer
-  singles out its subject among the things that are followed.
+- `FULL` repeats the last update with the room and every feature, other than those that the kind
+  says, unless that description no longer singles out its subject among the things that are
+  followed.
 
 **Delivery**
 - An event is queued once for each listener that follows its subject, and for no other.

@@ -4,14 +4,19 @@ import ./things { Id, Kind, Thing, have_words }
 import ./words { Phrase, is_number_name }
 
 // The details are features and a room, in the order that they're said. `room` is the subject's, if
-// the description names it.
+// the description names it, which the kind may do without it being a detail.
 pub data Description { details: List<Phrase>, kind: Kind, room: Phrase? = none }
 
 pub fn full(thing: Thing) -> Description {
   claim result.kind == thing.kind and result.room == thing.room
-  claim result.details == thing.features + [thing.room]
+  claim result.details == details_of(thing)
 
-  Description { details: thing.features + [thing.room], kind: thing.kind, room: thing.room }
+  details = (thing.features + [thing.room]).filter(detail => not thing.kind_says(detail))
+  Description { details, kind: thing.kind, room: thing.room }
+}
+
+pub spec fn details_of(thing: Thing) -> [Phrase] {
+  (thing.features + [thing.room]).filter(detail => not thing.goes_without_saying(detail))
 }
 
 // A listener hears words, and not whether each was filed as a kind, a room or a feature. So "the
@@ -40,7 +45,24 @@ pub fn Description.has_words(self, wanted: Phrase) -> Bool {
 pub fn are_confusable(a: Thing, b: Thing) -> Bool {
   claim result == not (a.stands_out_from(b) and b.stands_out_from(a))
 
+  proof full_loses_nothing(a, b)
+  proof full_loses_nothing(b, a)
   full(a).fits(b) or full(b).fits(a)
+}
+
+// Leaving out what the kind says doesn't change which things a full description fits.
+pub proof fn full_loses_nothing(thing: Thing, other: Thing) {
+  claim full(thing).fits(other) == not thing.stands_out_from(other)
+
+  (said, all) = (full(thing).details + [thing.kind], thing.features + [thing.room, thing.kind])
+  prove every phrase in said { all.has(phrase) }
+  prove every phrase in all { said.has(phrase) or thing.kind_says(phrase) }
+  prove have_words(said, other.room) == have_words(all, other.room)
+  prove every phrase in all {
+    if thing.kind_says(phrase) and other.is_described_by(thing.kind) {
+      other.is_described_by(phrase)
+    }
+  }
 }
 
 // Returns whether the description fits the thing with that id, and none of the others.

@@ -18,7 +18,7 @@ pub type Lineup {
   overlaps: List<List<Bool>?>,
 }
   claim @full.kind == @subject.kind and @full.room == @subject.room
-  claim @full.details == @subject.features + [@subject.room]
+  claim @full.details == descriptions.details_of(@subject)
   claim are_all_selections(@candidates, @full.details.size)
   claim @overlaps.size == @things.size
   claim every at, thing in @things {
@@ -103,6 +103,11 @@ pub fn Lineup.shortest(self, topics: Topics) -> Description? {
       and every detail in found.details { detail == @subject.room or @subject.features.has(detail) }
   }
 
+  // It doesn't repeat what the kind says.
+  claim if result is some(found) {
+    every detail in found.details { not @subject.goes_without_saying(detail) }
+  }
+
   // There's always one, unless the full description is ambiguous.
   claim if result is none { @is_ambiguous(@full, topics) }
 
@@ -177,7 +182,6 @@ fn shorten(full: Description, chosen: Selection) -> Description {
 proof fn all_details_fit_as_full(full: Description, chosen: Selection) {
   require every at in chosen { at < full.details.size }
   require every at in 0..full.details.size { chosen.has(at) }
-  require full.details.size > 0
   claim every thing: Thing { shorten(full, chosen).fits(thing) == full.fits(thing) }
 
   prove shorten(full, chosen).room == full.room
@@ -185,8 +189,9 @@ proof fn all_details_fit_as_full(full: Description, chosen: Selection) {
   prove every detail in shorten(full, chosen).details { full.details.has(detail) }
 }
 
+// The room is the last detail, unless the kind says it, and then every description names it.
 fn names_room(full: Description, chosen: Selection) -> Bool {
-  chosen.any(at => at == full.details.size - 1)
+  chosen.any(at => at == full.details.size - 1) or full.details.last() != full.room
 }
 
 spec fn detail_words(description: Description) -> Int {

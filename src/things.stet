@@ -23,7 +23,7 @@ pub fn Thing.is_a(self, kind: Kind) -> Bool {
 }
 
 // The claims use the spec functions in place of the code's helpers, so that one slip can't be in
-// both. They only share is_numbered_otherwise, which has a claim of its own.
+// both. They only share is_numbered_otherwise and has_digit_or_number, which have their own claims.
 pub spec fn Thing.answers_to(self, kind: Kind) -> Bool {
   kind.last() == @kind.last() and @is_described_by(kind)
 }
@@ -57,8 +57,26 @@ pub spec fn have_words(phrases: [Phrase], wanted: Phrase) -> Bool {
   }
 }
 
+// Whether the detail has no number, and its words stand together in the kind.
+pub spec fn Thing.goes_without_saying(self, detail: Phrase) -> Bool {
+  not words.has_digit_or_number(detail)
+    and any start in 0..=@kind.size - detail.size { @kind[start..start + detail.size] == detail }
+}
+
 pub spec fn Thing.has_number(self, number: [u8]) -> Bool {
   any phrase in @features + [@room, @kind] { numbers_in_each(phrase).has(number) }
+}
+
+// Returns whether the kind says the detail already, as "garage door" says "garage". A number is
+// never taken as said, since switch number 3 may also be a 3 way switch.
+pub fn Thing.kind_says(self, detail: Phrase) -> Bool {
+  claim result == @goes_without_saying(detail)
+  claim if result {
+    every word in detail { @kind.has(word) and not words.is_number(word) }
+  }
+
+  (any start in 0..@kind.size { @kind[start..].first_items(detail.size) == detail })
+    and not words.has_digit_or_number(detail)
 }
 
 // Returns whether a listener would take the phrase to be true of the thing.
@@ -86,6 +104,10 @@ pub fn Thing.is_only_in_longer_room(self, room: Phrase) -> Bool {
 // a 2 kw heater in bedroom 3, though it has both words.
 fn Thing.is_numbered_otherwise(self, phrase: Phrase) -> Bool {
   claim never panics
+  claim if result {
+    any word in phrase { words.is_number(word) }
+  }
+
   claim if result {
     every own in @features + [@room, @kind] {
       any word in phrase { not own.has(word) }

@@ -79,3 +79,12 @@ pub fn is_number(word: Word) -> Bool {
   if word.get(0) is not some('0'..='9') { return is_number_name(word) }
   word.bytes.last() is some('0'..='9') or ["st", "nd", "rd", "th"].any(end => word.ends_with(end))
 }
+
+// Returns whether the phrase has a number word, or a digit anywhere, as "mp3" does.
+pub fn has_digit_or_number(phrase: Phrase) -> Bool {
+  claim if not result {
+    every word in phrase { not is_number(word) }
+  }
+
+  phrase.any(word => word.bytes.any(c => c.is_digit()) or is_number_name(word))
+}
