@@ -229,6 +229,22 @@ test "'the garage door' names the garage, so it isn't the door in the back garag
   })
 }
 
+test "Ann’s room is Ann's room, and a message keeps its own apostrophe" {
+  with_server(() => {
+    send_all("everywhere", ["FOLLOW all"])
+    send_all("straight", ["FOLLOW room Ann's room"])
+    send_all("curly", ["FOLLOW room Ann’s room"])
+    send_all("appliance", [
+      "THING r radio, Ann’s room",
+      "THING k radio, kitchen",
+      "EVENT r isn’t on",
+    ])
+    expect heard("everywhere") == "SAY The ann's room radio isn’t on."
+    for device in ["straight", "curly"] { expect heard(device) == "SAY The radio isn’t on." }
+    expect send("appliance", "THING q radio, ann's room") == "ERR confusable r"
+  })
+}
+
 test "a device that reconnects starts without a pronoun" {
   with_server(() => {
     furnish()
