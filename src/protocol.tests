@@ -65,6 +65,48 @@ test "no invisible character can tell two things apart, or stand for a message's
   }
 }
 
+// Every place where a request has a phrase, marked by a *.
+const phrase_places = [
+  "THING a * lamp, hall",
+  "THING a lamp, * room",
+  "THING a lamp, hall, red, *",
+  "FOLLOW room *",
+  "FOLLOW kind * lamp",
+  "UNFOLLOW room *",
+  "UNFOLLOW kind * lamp",
+]
+
+test "between two letters of any phrase, a curly apostrophe is a straight one" {
+  longest = "{"a".repeat(38)}’s"
+  for place in phrase_places {
+    for word in [
+      "Ann’s",
+      "ANN’S",
+      "rock’n’roll",
+      "o'neil’s",
+      "l’été",
+      "Jose\u{301}’s",
+      "сім’я",
+      "1a’b2",
+      longest,
+    ] {
+      line = place.replace("*", word)
+      expect parse(line) == parse(line.replace("’", "'"))
+    }
+  }
+}
+
+test "anywhere else in a phrase, a curly apostrophe is refused" {
+  for place in phrase_places {
+    for word in [
+      "’", "’tis", "kids’", "kids’ den", "a ’b", "a’’b", "a'’b", "a.’b", "5’6", "80’s", "a’1",
+      "ann‘s",
+    ] {
+      expect rejection_of(place.replace("*", word)) == rejection_of(place.replace("*", "-"))
+    }
+  }
+}
+
 fn rejection_of(line: [u8]) -> Text? {
   _ = parse(line) catch reason { return reason.reply() }
   none
