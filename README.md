@@ -48,7 +48,8 @@ begin with `SAY`, at any time, and should read out the rest of each.
 
 An id is up to 64 visible ASCII characters, and is never spoken. A kind, a room or a feature is up
 to six words of up to 40 bytes, made of visible letters and digits, with `'` or `.` allowed inside.
-A thing has up to six features. A message, and the last word of a kind, begin with a letter.
+Between two letters, `’` is taken as `'`. A thing has up to six features. A message, and the last
+word of a kind, begin with a letter.
 
 A number in a `THING` can't contain a comma, so write `1200 watt` or `1.5 litre`. Where a comma
 separates two numbers, put a space after it, as in `bedroom 2, 100 watt`. A message may have any

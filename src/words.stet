@@ -37,7 +37,7 @@ pub fn parse_phrase(text: Str) -> Phrase? {
 
   // A few letters are blanks. Word has to allow them, or a household saved with one wouldn't load.
   if text.chars.any(c => unicode.is_default_ignorable(c)) { return none }
-  key = unicode.name_key(text)
+  key = try straighten_apostrophes(unicode.name_key(text))
   var words = List<Word>()
   for word in key.words() {
     invariant words + _rest.remaining() == key.word_list()
@@ -47,6 +47,30 @@ pub fn parse_phrase(text: Str) -> Phrase? {
 
   proof numbers.kept_by_words(key)
   Phrase.of(words)
+}
+
+// Phones type ’ for an apostrophe. Returns none if there's one that isn't between two letters.
+fn straighten_apostrophes(text: Str) -> Text? {
+  decreases text.size
+  claim if result is some(straight) {
+    numbers_in(straight) == numbers_in(text)
+      and numbers.starts_with_digit(straight) == numbers.starts_with_digit(text)
+  }
+
+  (before, rest) = text.cut_text("’")
+  after = rest else return text
+  if not (ends_with_letter(before) and starts_with_letter(after)) { return none }
+
+  // allow(deep-input): a request's line has room for only some 500 of these.
+  ending = try straighten_apostrophes(after)
+  prove not numbers.starts_with_digit(after)
+  proof numbers.apart(before, '\'', ending)
+  proof numbers.apart_at_curly_apostrophe(before, after)
+  "{before}'{ending}"
+}
+
+fn ends_with_letter(text: Str) -> Bool {
+  text.chars.last() is some(last) and unicode.is_letter(last)
 }
 
 pub fn starts_with_letter(text: Str) -> Bool {
