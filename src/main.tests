@@ -245,6 +245,29 @@ test "Ann’s room is Ann's room, and a message keeps its own apostrophe" {
   })
 }
 
+test "two things whose phrases run into the same words aren't shortened to them" {
+  with_server(() => {
+    send_all("speaker", ["FOLLOW all"])
+    send_all("appliance", [
+      "THING a bar heater, bedroom 2, 3 bar",
+      "THING b heater, bedroom 3, bedroom, 2 bar",
+      "THING c heater, hall, 2 bar",
+      "THING d heater, bedroom 3, red",
+      "EVENT a is on",
+      "EVENT b is on",
+    ])
+    expect heard("speaker")
+      == "SAY The 3 bar bar heater is on.\nSAY The 2 bar bedroom 3 heater is on."
+  })
+}
+
+test "a thing is refused if its full description is another's, word for word" {
+  with_server(() => {
+    send_all("appliance", ["THING a heater, hall, zone 2, kw, zone, 3 kw"])
+    expect send("appliance", "THING b heater, hall, zone, 2 kw, zone 3, kw") == "ERR confusable a"
+  })
+}
+
 test "a device that reconnects starts without a pronoun" {
   with_server(() => {
     furnish()
