@@ -114,6 +114,14 @@ pub fn Description.text(self) -> Text {
 // space where one phrase ends with a digit or a number's name, and the next begins with one.
 pub spec fn Description.spoken(self) -> [u8] { joined(@details + [@kind]) }
 
+// Whether the two have the same words, with the same pauses.
+pub spec fn Description.sounds_like(self, other: Description) -> Bool {
+  @spoken() == other.spoken()
+    and @kind.last() == other.kind.last()
+    and (every phrase in @details + [@kind] { have_words(other.details + [other.kind], phrase) })
+    and every phrase in other.details + [other.kind] { have_words(@details + [@kind], phrase) }
+}
+
 spec fn joined(phrases: [Phrase]) -> [u8] {
   last = phrases.last() else return []
   (left, right) = (joined(phrases[..phrases.size - 1]), last.join(" "))

@@ -65,3 +65,30 @@ test "an event is set beside the whole household, if its subject is in it" {
   expect update?.description.text() == "study lamp"
   expect household.publication("c", "is on") fails :missing
 }
+
+// Returns every way of cutting the text into features.
+fn cuts_of(text: Str) -> List<Text> {
+  (first, rest) = text.cut(' ')
+  later = rest else return [Text(text)]
+  cuts_of(later).flat_map(cut => [" ", ", "].map(gap => "{first}{gap}{cut}"))
+}
+
+test "however two things cut the same words into features, they're never called the same" {
+  cuts = cuts_of("zone 2 kw zone 3 kw")
+  for first in cuts {
+    for second in cuts {
+      var household = Household {}, said = Map<Text, Text>()
+      for at, features in [first[..], second, "zone 2, zone 3, red", "2 kw, 3 kw, red"] {
+        household.put(thing("{at} heater, hall, {features}")) catch :confusable(_) {}
+      }
+
+      for subject in household.all() {
+        update = household.publication(subject.id, "is on").for_listener(everything())
+          else panic("everything is followed")
+        for description in [update.description, descriptions.full(subject)] {
+          expect said.get_or_insert(description.text(), subject.id) == subject.id
+        }
+      }
+    }
+  }
+}

@@ -133,6 +133,18 @@ pub fn Lineup.shortest(self, topics: Topics) -> Description? {
   shorten(@full, best)
 }
 
+// Two things that a listener follows are never called the same, in an update or in full.
+pub proof fn never_sound_alike(a: Lineup, b: Lineup, topics: Topics) {
+  require a.subject.id != b.subject.id and not descriptions.are_confusable(a.subject, b.subject)
+  require a.things.any(thing => thing == b.subject) and b.things.any(thing => thing == a.subject)
+  require topics.covers(a.subject) and topics.covers(b.subject)
+  claim if a.shortest(topics) is some(short_a) and b.shortest(topics) is some(short_b) {
+    not short_a.sounds_like(short_b)
+      and not short_a.sounds_like(b.full)
+      and not a.full.sounds_like(b.full)
+  }
+}
+
 fn Lineup.clear_candidates(self, topics: Topics) -> List<Selection> {
   claim every chosen in result {
     @candidates.has(chosen) and not @is_ambiguous(shorten(@full, chosen), topics)
