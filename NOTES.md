@@ -1,6 +1,12 @@
 # Notes
 
 ## Open questions
+- **What if two things could be called the same, though neither description fits the other?** The
+  rule about numbers allows it: "the bedroom 2 bar heater" may be a bar heater in "bedroom 2", or a
+  "bedroom" heater with "2 bar". Rule 8 wins over rule 2, so neither is shortened to those words for
+  a listener that follows both. If that's both things' full description, the second gets
+  `ERR confusable`. Such a pair that an older broker saved is still heard, and may sound the same
+  until one of them is described differently.
 - **What if no description can single a thing out?** "The kitchen lamp" also fits a red kitchen
   lamp, so a plain one beside it could never be named. The broker refuses whichever comes second,
   and names the other, so that one of them can be given a feature. Until then that thing's events
@@ -36,6 +42,7 @@
    hear no others.
 6. When I ask for the last update in full, I get that update with nothing left out.
 7. An appliance that has been accepted is never disconnected for being quiet.
+8. Two things that I follow at the same moment never get the same spoken description.
 
 ## Other rules
 - A description is the kind, after any of the features and the room. Its length is counted in words.

@@ -81,8 +81,12 @@ reconnect and send it again. An event whose `OK` was lost is then heard twice.
 - So an event's subject always has a description, and choosing it can't panic. This supposes that
   the store gives back what was saved.
 - That description fits the subject, and no other thing that the listener follows when the event is
-  published. No other choice of the subject's room and features does that in fewer words. Which one
-  wins a tie is only tested. The kind is always said whole.
+  published. No other choice of the subject's room and features does that in fewer words, apart from
+  one that another followed thing could be given too. Which one wins a tie is only tested. The kind
+  is always said whole.
+- Two followed things, as they're described at one moment, never get the same words with the same
+  commas, whether shortened or in full. That leaves out a pair that an older broker saved with the
+  same full description. That a household with such a pair is still heard is only tested.
 - No description says a room or a feature that its kind says already, unless that has a digit or a
   number word. Which words are number words is only tested.
 - "Fits" is as NOTES.md defines it. The rule that sets "bedroom 2" apart from "bedroom 3" is shared

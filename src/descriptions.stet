@@ -1,6 +1,6 @@
 // Descriptions of things, such as "the tall kitchen lamp", and which things each one fits.
 import ./numbers { ends_with_digit, numbers_in, starts_with_digit }
-import ./things { Id, Kind, Thing, have_words }
+import ./things { Id, Kind, Thing, have_words, may_sound_alike }
 import ./words { Phrase, is_number_name }
 
 // The details are features and a room, in the order that they're said. `room` is the subject's, if
@@ -11,7 +11,8 @@ pub fn full(thing: Thing) -> Description {
   claim result.kind == thing.kind and result.room == thing.room
   claim result.details == details_of(thing)
 
-  details = (thing.features + [thing.room]).filter(detail => not thing.kind_says(detail))
+  var details = thing.features + [thing.room]
+  details.retain(detail => not thing.kind_says(detail))
   Description { details, kind: thing.kind, room: thing.room }
 }
 
@@ -41,14 +42,24 @@ pub fn Description.has_words(self, wanted: Phrase) -> Bool {
   wanted.all(word => @kind.has(word) or @details.any(detail => detail.has(word)))
 }
 
-// Returns whether either thing's full description fits the other.
+// Returns whether either thing's full description fits the other, or is the other's word for word.
 pub fn are_confusable(a: Thing, b: Thing) -> Bool {
-  claim result == not (a.stands_out_from(b) and b.stands_out_from(a))
+  claim result == not can_be_told_apart(a, b)
 
   proof full_loses_nothing(a, b)
   proof full_loses_nothing(b, a)
-  full(a).fits(b) or full(b).fits(a)
+  full(a).fits(b) or full(b).fits(a) or (may_sound_alike(a, b) and full(a).text() == full(b).text())
 }
+
+pub spec fn can_be_told_apart(a: Thing, b: Thing) -> Bool {
+  a.stands_out_from(b)
+    and b.stands_out_from(a)
+    and not (a.narrowly_misses(b)
+      and b.narrowly_misses(a)
+      and spoken_in_full(a) == spoken_in_full(b))
+}
+
+pub spec fn spoken_in_full(thing: Thing) -> [u8] { joined(details_of(thing) + [thing.kind]) }
 
 // Leaving out what the kind says doesn't change which things a full description fits.
 pub proof fn full_loses_nothing(thing: Thing, other: Thing) {
@@ -120,6 +131,38 @@ pub spec fn Description.sounds_like(self, other: Description) -> Bool {
     and @kind.last() == other.kind.last()
     and (every phrase in @details + [@kind] { have_words(other.details + [other.kind], phrase) })
     and every phrase in other.details + [other.kind] { have_words(@details + [@kind], phrase) }
+}
+
+// Whether it's made of the thing's own phrases, and has the words of any room that it names.
+pub spec fn Description.is_of(self, thing: Thing) -> Bool {
+  @kind == thing.kind
+    and (every detail in @details { detail == thing.room or thing.features.has(detail) })
+    and if @room is some(room) { have_words(@details + [@kind], room) }
+}
+
+// Only the rule about numbers can keep a description from fitting a thing that's called the same.
+// The exceptions to the rule about rooms see to it that a room can't.
+pub proof fn same_words_fit(own: Description, subject: Thing, theirs: Description, other: Thing) {
+  require own.is_of(subject) and theirs.is_of(other)
+  claim if own.sounds_like(theirs) { own.fits(other) or other.narrowly_misses(subject) }
+
+  if own.sounds_like(theirs) {
+    said = own.details + [own.kind]
+    prove every phrase in said {
+      have_words(other.features + [other.room, other.kind], phrase)
+    }
+
+    prove every phrase in said {
+      (subject.features + [subject.room, subject.kind]).has(phrase)
+    }
+
+    if own.room is some(room) {
+      prove have_words(theirs.details + [theirs.kind], room)
+      prove have_words(said, other.room) or have_words(other.features + [other.kind], room) by {
+        cases theirs.details.has(other.room)
+      }
+    }
+  }
 }
 
 spec fn joined(phrases: [Phrase]) -> [u8] {

@@ -41,7 +41,7 @@ pub spec fn Household.is_valid(self) -> Bool {
 spec fn Household.is_distinct(self, thing: Thing) -> Bool {
   every id: Id {
     if @things.row(id) is some(other) and other.id != thing.id {
-      thing.stands_out_from(other) and other.stands_out_from(thing)
+      descriptions.can_be_told_apart(thing, other)
     }
   }
 }

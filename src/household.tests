@@ -92,3 +92,12 @@ test "however two things cut the same words into features, they're never called 
     }
   }
 }
+
+test "two things that an older broker saved with the same full description are still heard" {
+  var household = Household {}
+  household.things.put("a", thing("a heater, hall, zone 2, kw, zone, 3 kw"))
+  household.things.put("b", thing("b heater, hall, zone, 2 kw, zone 3, kw"))
+  for (id, said) in [("a", "zone 2 heater"), ("b", "2 kw heater")] {
+    expect household.publication(id, "is on").for_listener(everything())?.description.text() == said
+  }
+}

@@ -1,14 +1,14 @@
 // Finds the shortest description of an event's subject. Comparing words is the slow part, so it's
 // done once for each event, and each listener's search uses only the positions of the details.
 import ./descriptions { Description }
-import ./things { Thing }
+import ./things { Thing, may_sound_alike }
 import ./topics { Topics }
 
 // Some of the subject's details, given by their positions in its full description.
 type Selection = List<Size>
 
 // A subject beside all the things in the household. `overlaps` has an entry for each thing, which
-// says whether each of the candidates fits it too, or is none if it's the subject or of another
+// says whether each of the candidates could mean it, or is none if it's the subject or of another
 // kind.
 pub type Lineup {
   pub readonly subject: Thing,
@@ -25,26 +25,46 @@ pub type Lineup {
     if thing.id == @subject.id {
       @overlaps[at] is none
     } else {
-      is_overlap(@overlaps[at], @full, @candidates, thing)
+      is_overlap(@overlaps[at], @subject, @full, @candidates, thing)
     }
   }
 
 spec fn is_overlap(
   found: List<Bool>?,
+  subject: Thing,
   full: Description,
   candidates: [Selection],
   thing: Thing,
 ) -> Bool {
-  fitting = found else return not thing.is_a(full.kind)
-  fitting.size == candidates.size and every i, chosen in candidates {
-    is_selection(chosen, full.details.size) and fitting[i] == shorten(full, chosen).fits(thing)
+  (if found is some(flags) { flags.size == candidates.size }) and every i, chosen in candidates {
+    is_selection(chosen, full.details.size)
+      and (found is some(flags) and flags[i]) == could_mean(shorten(full, chosen), subject, thing)
+  }
+}
+
+// Whether a description of the subject fits the other thing, or has been shortened to what the
+// other could be called.
+spec fn could_mean(description: Description, subject: Thing, other: Thing) -> Bool {
+  description.fits(other)
+    or (description.details.size < descriptions.details_of(subject).size
+      and is_rival_name(description.spoken(), subject, other))
+}
+
+// Whether the text is a description of the other thing that doesn't fit the subject, and the two
+// may sound alike.
+spec fn is_rival_name(text: [u8], subject: Thing, other: Thing) -> Bool {
+  full = descriptions.full(other)
+  subject.narrowly_misses(other) and other.narrowly_misses(subject) and any chosen: Selection {
+    is_selection(chosen, full.details.size)
+      and shorten(full, chosen).spoken() == text
+      and not shorten(full, chosen).fits(subject)
   }
 }
 
 spec fn are_all_selections(found: [Selection], count: Int) -> Bool {
   (every chosen in found { is_selection(chosen, count) })
     and (any chosen in found {
-      every at in 0..count { chosen.has(at) }
+      chosen.size == count and every i, at in chosen { at == i }
     })
     and every positions: Selection {
       if is_selection(positions, count) { found.has(positions) }
@@ -55,6 +75,11 @@ spec fn are_all_selections(found: [Selection], count: Int) -> Bool {
 spec fn is_selection(positions: [Size], count: Int) -> Bool {
   claim if result {
     every at in positions { at < count }
+  }
+
+  claim if result and count >= 0 { positions.size <= count }
+  claim if result and positions.size == count {
+    every i, at in positions { at == i }
   }
 
   last = positions.last() else return true
@@ -69,15 +94,64 @@ pub fn Lineup.new(subject: Thing, take things: List<Frozen<Thing>>) -> Lineup {
   overlaps = things.map(thing => if thing.id == subject.id {
     none
   } else {
-    overlap(full, candidates, thing)
+    overlap(subject, full, candidates, thing)
   })
 
   Lineup { subject, things, full, candidates, overlaps }
 }
 
-fn overlap(full: Description, candidates: [Selection], thing: Thing) -> List<Bool>? {
+fn overlap(
+  subject: Thing,
+  full: Description,
+  candidates: [Selection],
+  thing: Thing,
+) -> List<Bool>? {
+  proved require full.details == descriptions.details_of(subject)
   proved require every chosen in candidates { is_selection(chosen, full.details.size) }
-  claim is_overlap(result, full, candidates, thing)
+  claim is_overlap(result, subject, full, candidates, thing)
+
+  fitting = which_fit(full, candidates, thing)
+  taken = rival_names(subject, thing)
+  if taken.is_empty() { return fitting }
+  List.filled_by(candidates.size, i => {
+    (fitting is some(flags) and flags[i])
+      or (candidates[i].size < full.details.size and taken.has(shorten(full, candidates[i]).text()))
+  })
+}
+
+// Returns what the other thing could be called beside the subject, unless they can't sound alike.
+fn rival_names(subject: Thing, other: Thing) -> List<Text> {
+  claim every name in result { is_rival_name(name, subject, other) }
+  claim every description: Description {
+    if is_rival_name(description.spoken(), subject, other) {
+      result.any(name => name == description.spoken())
+    }
+  }
+
+  if not may_sound_alike(subject, other) { return [] }
+  full = descriptions.full(other)
+  candidates = selections(full.details.size)
+  fitting = which_fit(full, candidates, subject)
+  var names = List<Text>()
+  for i, chosen in candidates {
+    invariant every name in names { is_rival_name(name, subject, other) }
+    invariant every done in candidates[..i] {
+      shorten(full, done).fits(subject) or names.any(name => name == shorten(full, done).spoken())
+    }
+
+    if not (fitting is some(flags) and flags[i]) { names.push(shorten(full, chosen).text()) }
+  }
+
+  names
+}
+
+// Returns whether each of the candidates fits the thing, or none if it's of another kind.
+fn which_fit(full: Description, candidates: [Selection], thing: Thing) -> List<Bool>? {
+  proved require every chosen in candidates { is_selection(chosen, full.details.size) }
+  claim if result is some(flags) { flags.size == candidates.size }
+  claim every i, chosen in candidates {
+    (result is some(flags) and flags[i]) == shorten(full, chosen).fits(thing)
+  }
 
   if not thing.is_a(full.kind) { return none }
   is_shared = full.details.map(detail => thing.matches(detail))
@@ -90,16 +164,17 @@ fn overlap(full: Description, candidates: [Selection], thing: Thing) -> List<Boo
   })
 }
 
-// Returns the description with the fewest words that fits no other thing under these topics, or
-// none if they all do. A tie goes to one with the room, which helps someone who can't
-// see a color, and then to the earlier features.
+// Returns the description with the fewest words that could mean no other thing under these topics,
+// or none if they all could. A tie goes to one with the room, which helps someone who can't see a
+// color, and then to the earlier features.
 pub fn Lineup.shortest(self, topics: Topics) -> Description? {
   // It fits the subject, and no other thing that's followed.
   claim if result is some(found) { found.fits(@subject) and not @is_ambiguous(found, topics) }
 
   // It's made of the subject's own phrases, each one whole, so no number in them is changed.
   claim if result is some(found) {
-    found.kind == @subject.kind
+    @has_candidate(found)
+      and found.kind == @subject.kind
       and every detail in found.details { detail == @subject.room or @subject.features.has(detail) }
   }
 
@@ -120,16 +195,16 @@ pub fn Lineup.shortest(self, topics: Topics) -> Description? {
   }
 
   clear = @clear_candidates(topics)
-  prove every chosen in @candidates {
-    if (every at in 0..@full.details.size { chosen.has(at) })
-        and @is_ambiguous(shorten(@full, chosen), topics) {
-      @is_ambiguous(@full, topics)
+  prove @has_candidate(@full)
+  prove every other: Selection {
+    if is_selection(other, @full.details.size)
+        and not @is_ambiguous(shorten(@full, other), topics) {
+      clear.has(other)
     }
-  } by {
-    all_details_fit_as_full(@full, chosen)
   }
 
   best = try clear.min_by(chosen => (@word_count(chosen), not names_room(@full, chosen)))
+  prove every chosen in clear { @word_count(best) <= @word_count(chosen) }
   shorten(@full, best)
 }
 
@@ -143,6 +218,51 @@ pub proof fn never_sound_alike(a: Lineup, b: Lineup, topics: Topics) {
       and not short_a.sounds_like(b.full)
       and not a.full.sounds_like(b.full)
   }
+
+  descriptions.full_loses_nothing(a.subject, b.subject)
+  descriptions.full_loses_nothing(b.subject, a.subject)
+  prove a.full == descriptions.full(a.subject) and b.full == descriptions.full(b.subject)
+  prove a.has_candidate(a.full) and b.has_candidate(b.full)
+  clear_ones_differ(a, a.full, b, b.full)
+  if a.shortest(topics) is some(short_a) and b.shortest(topics) is some(short_b) {
+    clear_ones_differ(a, short_a, b, short_b)
+    clear_ones_differ(a, short_a, b, b.full)
+  }
+}
+
+proof fn clear_ones_differ(a: Lineup, of_a: Description, b: Lineup, of_b: Description) {
+  require descriptions.can_be_told_apart(a.subject, b.subject)
+  require a.has_candidate(of_a) and not could_mean(of_a, a.subject, b.subject)
+  require b.has_candidate(of_b) and not could_mean(of_b, b.subject, a.subject)
+  claim not of_a.sounds_like(of_b)
+
+  prove a.full == descriptions.full(a.subject) and b.full == descriptions.full(b.subject)
+
+  a.candidate_is_of_subject(of_a)
+  b.candidate_is_of_subject(of_b)
+  descriptions.same_words_fit(of_a, a.subject, of_b, b.subject)
+  descriptions.same_words_fit(of_b, b.subject, of_a, a.subject)
+  if of_a.sounds_like(of_b) {
+    prove of_b.sounds_like(of_a)
+    prove is_rival_name(of_a.spoken(), a.subject, b.subject)
+    prove is_rival_name(of_b.spoken(), b.subject, a.subject)
+    prove of_a == a.full and of_b == b.full
+  }
+}
+
+proof fn Lineup.candidate_is_of_subject(self, description: Description) {
+  require @has_candidate(description)
+  claim description.is_of(@subject)
+  claim description.details.size < @full.details.size or description == @full
+
+  prove @subject.goes_without_saying(@subject.room) or @full.details.last() == @subject.room
+  prove description.room is none
+    or @subject.kind_says(@subject.room)
+    or description.details.has(@subject.room)
+}
+
+pub spec fn Lineup.has_candidate(self, description: Description) -> Bool {
+  any chosen in @candidates { shorten(@full, chosen) == description }
 }
 
 fn Lineup.clear_candidates(self, topics: Topics) -> List<Selection> {
@@ -157,14 +277,14 @@ fn Lineup.clear_candidates(self, topics: Topics) -> List<Selection> {
   rivals = @followed_rivals(topics)
   var clear = List<Selection>()
   for i, chosen in @candidates {
-    if not @fits_a_rival(i, rivals) { clear.push(chosen) }
+    if not @could_mean_a_rival(i, rivals) { clear.push(chosen) }
     proof @rivals_make_ambiguous(i, topics)
   }
 
   clear
 }
 
-fn Lineup.fits_a_rival(self, candidate: Size, rivals: [Size]) -> Bool {
+fn Lineup.could_mean_a_rival(self, candidate: Size, rivals: [Size]) -> Bool {
   proved require candidate < @candidates.size and every at in rivals { at < @things.size }
   claim never panics
 
@@ -174,7 +294,7 @@ fn Lineup.fits_a_rival(self, candidate: Size, rivals: [Size]) -> Bool {
 // Looking in the overlaps gives the same answer as comparing words.
 proof fn Lineup.rivals_make_ambiguous(self, candidate: Size, topics: Topics) {
   require candidate < @candidates.size
-  claim @fits_a_rival(candidate, @followed_rivals(topics))
+  claim @could_mean_a_rival(candidate, @followed_rivals(topics))
     == @is_ambiguous(shorten(@full, @candidates[candidate]), topics)
 }
 
@@ -183,22 +303,15 @@ fn shorten(full: Description, chosen: Selection) -> Description {
   claim never panics
   claim result.kind == full.kind and result.details.size == chosen.size
   claim every i, at in chosen { result.details[i] == full.details[at] }
+  claim if chosen.size == full.details.size and (every i, at in chosen { at == i }) {
+    result == full
+  }
 
   Description {
     details: chosen.map(at => full.details[at]),
     kind: full.kind,
     room: if names_room(full, chosen) { full.room } else { none },
   }
-}
-
-proof fn all_details_fit_as_full(full: Description, chosen: Selection) {
-  require every at in chosen { at < full.details.size }
-  require every at in 0..full.details.size { chosen.has(at) }
-  claim every thing: Thing { shorten(full, chosen).fits(thing) == full.fits(thing) }
-
-  prove shorten(full, chosen).room == full.room
-  prove every detail in full.details { shorten(full, chosen).details.has(detail) }
-  prove every detail in shorten(full, chosen).details { full.details.has(detail) }
 }
 
 // The room is the last detail, unless the kind says it, and then every description names it.
@@ -212,7 +325,7 @@ spec fn detail_words(description: Description) -> Int {
 
 pub spec fn Lineup.is_ambiguous(self, description: Description, topics: Topics) -> Bool {
   any other in @things {
-    other.id != @subject.id and topics.covers(other) and description.fits(other)
+    other.id != @subject.id and topics.covers(other) and could_mean(description, @subject, other)
   }
 }
 

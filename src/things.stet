@@ -57,6 +57,13 @@ pub spec fn have_words(phrases: [Phrase], wanted: Phrase) -> Bool {
   }
 }
 
+// Whether the thing has every word of a phrase of the other's, and yet that isn't true of it.
+pub spec fn Thing.narrowly_misses(self, other: Thing) -> Bool {
+  @kind.last() == other.kind.last() and any phrase in other.features + [other.room, other.kind] {
+    have_words(@features + [@room, @kind], phrase) and not @is_described_by(phrase)
+  }
+}
+
 // Whether the detail has no number, and its words stand together in the kind.
 pub spec fn Thing.goes_without_saying(self, detail: Phrase) -> Bool {
   not words.has_digit_or_number(detail)
@@ -98,6 +105,28 @@ pub fn Thing.is_only_in_longer_room(self, room: Phrase) -> Bool {
   room.all(word => @room.has(word))
     and @room.any(word => not room.has(word))
     and not room.all(word => @kind.has(word) or @features.any(feature => feature.has(word)))
+}
+
+// Returns whether the same words might fit just one thing or just the other, depending on where the
+// phrases end. "The bedroom 2 bar heater" may be in bedroom 2, or have 2 bars.
+pub fn may_sound_alike(a: Thing, b: Thing) -> Bool {
+  claim result == (a.narrowly_misses(b) and b.narrowly_misses(a))
+
+  noun(a.kind) == noun(b.kind) and a.renumbers_phrase_of(b) and b.renumbers_phrase_of(a)
+}
+
+fn Thing.renumbers_phrase_of(self, other: Thing) -> Bool {
+  claim if @kind.last() == other.kind.last() { result == @narrowly_misses(other) }
+
+  @renumbers(other.kind)
+    or @renumbers(other.room)
+    or other.features.any(feature => @renumbers(feature))
+}
+
+fn Thing.renumbers(self, phrase: Phrase) -> Bool {
+  claim result == (have_words(@features + [@room, @kind], phrase) and not @is_described_by(phrase))
+
+  @is_numbered_otherwise(phrase) and phrase.all(word => @has_word(word))
 }
 
 // Returns whether the thing only has this phrase with another number. So "bedroom 2" isn't true of

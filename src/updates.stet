@@ -69,5 +69,12 @@ pub fn wording_never_panics(publication: Publication, topics: Topics) -> Update?
   proved require publication.can_be_worded()
   claim never panics
 
+  prove every other in publication.lineup.things {
+    other.id == publication.event.subject.id
+      or not descriptions.full(publication.event.subject).fits(other)
+  } by {
+    descriptions.full_loses_nothing(publication.event.subject, other)
+  }
+
   publication.for_listener(topics)
 }
