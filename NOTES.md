@@ -7,29 +7,6 @@
   a listener that follows both. If that's both things' full description, the second gets
   `ERR confusable`. Such a pair that an older broker saved is still heard, and may sound the same
   until one of them is described differently.
-- **What if no description can single a thing out?** "The kitchen lamp" also fits a red kitchen
-  lamp, so a plain one beside it could never be named. The broker refuses whichever comes second,
-  and names the other, so that one of them can be given a feature. Until then that thing's events
-  aren't heard.
-- **May a kind be cut to its noun?** It never is, so the only smoke alarm is "the smoke alarm",
-  though "the alarm" is shorter and singles it out. Cutting would also give "the machine" for a
-  washing machine.
-- **When does a description have to fit just one thing?** When its event is published. A listener
-  that's behind may hear "the lamp" after a second lamp has been added. The alternative is to word
-  it as it's sent, when its subject may be gone.
-- **How recent is recent?** Less than 30 seconds, from the wording of one sentence to that of the
-  next. The broker can't tell when a device speaks them.
-- **Is a listener a person or a device?** It's one connection. Devices may be in different rooms, so
-  nothing that one of them said is taken as heard from another.
-- **What if the last update's description has stopped being true of one followed thing?** That
-  happens when its subject is removed, moved or unfollowed. Rule 1 wins over the repeat, and the
-  listener is told that the update is out of date.
-- **Is the comma in "1,200 watt" part of the number?** In a `THING` line it could also end a room or
-  a feature, so the line is refused. A thing that an older broker saved from such a line keeps its
-  two features, "1" and "200 watt", until it's described again.
-- **Are words that sound alike the same?** No, so "2" and "two", or "anns" and "ann's", are enough
-  to tell two things apart, though a listener can't. The alternative needs their pronunciations.
-- **Who may connect?** The spec has no sign-in, so anyone who can reach the port may do anything.
 
 ## Rules that must always hold
 1. A description fits exactly one of the things that I follow, and it's the one that the update is
@@ -43,10 +20,12 @@
 6. When I ask for the last update in full, I get that update with nothing left out.
 7. An appliance that has been accepted is never disconnected for being quiet.
 8. Two things that I follow at the same moment never get the same spoken description.
+9. Things that an older broker saved still load, and their events are heard.
 
 ## Other rules
 - A description is the kind, after any of the features and the room. Its length is counted in words.
   A tie goes to the one with the room, and then to the features that were given first.
+- A kind is never cut to its noun, so the only smoke alarm is still "the smoke alarm".
 - A room or a feature isn't said, even by `FULL`, if its words stand together and in order in the
   kind, unless it has a digit or a number word. It still counts as named, and adds no length. So a
   garage door in the garage is "the garage door", which names its room.
@@ -58,6 +37,11 @@
   which has all of those words and another. "The bedroom lamp" isn't in the guest bedroom. That
   doesn't apply if the description has every word of the longer name, or if the other thing's kind
   and features have every word of the shorter one.
+- If either of two things' full descriptions fits the other, the one that comes second is refused,
+  and its events aren't heard. So a plain kitchen lamp can't be beside a red one.
+- Words that only sound alike are different, as "2" and "two" are, or "anns" and "ann's".
+- A description has to fit just one thing when its event is published. A listener that's behind may
+  hear "the lamp" after a second lamp has been added.
 - `FOLLOW kind alarm` covers whatever "the alarm" fits, such as a smoke alarm. A room has to match
   exactly. A topic needn't cover anything yet.
 - Kinds, rooms and features are compared and said with their case folded, so "Straße" is "strasse".
@@ -65,14 +49,20 @@
   counting a word's 40 bytes. Anywhere else in one it's refused. A message keeps its own.
 - A comma separates two numbers that would otherwise meet in a description, whether they're in
   digits or in English words.
+- A thing that an older broker saved from a line with "1,200 watt" keeps its two features, "1" and
+  "200 watt", until it's described again.
 - Things are singular. There's no "they".
 - An update is sent even if its subject is removed right afterward.
+- A listener is one connection. Nothing that one device said is taken as heard from another.
+- "Recent" is less than 30 seconds, from the wording of one sentence to that of the next.
 - Each sentence about a thing starts the 30 seconds again, including one with "it" or from `FULL`.
   There's no "it" after the thing's description changes, after a message of several sentences, or
   after one of the broker's own remarks.
 - A message has several sentences if it has a stop before its end, other than a decimal point, as in
   "1.5" or "-.5". A stop is `…` or one of Unicode's sentence terminals, such as `. ! ? ‼ 。`.
-- With nothing to repeat, `FULL` says "There has been no update yet."
+- With nothing to repeat, `FULL` says "There has been no update yet." If the last update's full
+  description no longer singles out its subject, as when that's removed, moved or unfollowed, it
+  says "The last update is out of date."
 - A listener that falls over 1,000 updates behind loses the oldest, and hears "You missed 12
   updates." in their place. One whose connection takes none of a waiting sentence for 60 seconds is
   disconnected.

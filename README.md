@@ -63,7 +63,7 @@ number.
 | `ERR confusable ID` | The thing couldn't be told from that one. Give each a feature that the other lacks. |
 | `ERR full` | There are already 1,000 things, 100 listeners, or 100 topics for this listener. Or its `kind` topics with that noun would have over 60 words in all, which is enough for 30 such as `smoke alarm`. |
 | `ERR down` | The disk failed, and the change may not have been saved. Or the broker is shutting down, and the event wasn't published. Send it again. |
-| `ERR unknown`, `ERR long`, `ERR busy` | It isn't a command, it's over 2,048 bytes, or the broker has no room. The connection is closed. |
+| `ERR unknown`, `ERR long`, `ERR busy` | It's blank or isn't a command, it's over 2,048 bytes, or the broker has no room. The connection is closed. |
 
 ## Writing an appliance
 Send your `THING` whenever you connect. It does no harm to repeat it. Once a connection has had `OK`
