@@ -144,7 +144,8 @@ the built program at its limits.
 - **talk** handles a connection, and **protocol** parses its lines.
 - **household** saves the things. **audience** has each listener's **topics**, and its **inbox** of
   waiting updates.
-- **descriptions** says what a description fits, **lineup** finds the shortest, and **updates** does
-  that for each listener when an event is published.
+- **descriptions** says what a description fits, and **shortening** lists the shorter ones.
+  **lineup** finds the shortest, and **updates** does that for each listener when an event is
+  published.
 - **conversation** chooses between that description and "it" as the sentence is sent.
 - **numbers** says what the claims mean by a number, and has the lemmas about them.

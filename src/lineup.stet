@@ -1,11 +1,12 @@
 // Finds the shortest description of an event's subject. Comparing words is the slow part, so it's
 // done once for each event, and each listener's search uses only the positions of the details.
 import ./descriptions { Description }
-import ./things { Thing, may_sound_alike }
+import ./things { Thing }
 import ./topics { Topics }
-
-// Some of the subject's details, given by their positions in its full description.
-type Selection = List<Size>
+import ./shortening {
+  Selection, are_all_selections, could_mean, is_overlap, is_rival_name, is_selection, names_room,
+  overlap, selections, shorten,
+}
 
 // A subject beside all the things in the household. `overlaps` has an entry for each thing, which
 // says whether each of the candidates could mean it, or is none if it's the subject or of another
@@ -29,63 +30,6 @@ pub type Lineup {
     }
   }
 
-spec fn is_overlap(
-  found: List<Bool>?,
-  subject: Thing,
-  full: Description,
-  candidates: [Selection],
-  thing: Thing,
-) -> Bool {
-  (if found is some(flags) { flags.size == candidates.size }) and every i, chosen in candidates {
-    is_selection(chosen, full.details.size)
-      and (found is some(flags) and flags[i]) == could_mean(shorten(full, chosen), subject, thing)
-  }
-}
-
-// Whether a description of the subject fits the other thing, or has been shortened to what the
-// other could be called.
-spec fn could_mean(description: Description, subject: Thing, other: Thing) -> Bool {
-  description.fits(other)
-    or (description.details.size < descriptions.details_of(subject).size
-      and is_rival_name(description.spoken(), subject, other))
-}
-
-// Whether the text is a description of the other thing that doesn't fit the subject, and the two
-// may sound alike.
-spec fn is_rival_name(text: [u8], subject: Thing, other: Thing) -> Bool {
-  full = descriptions.full(other)
-  subject.narrowly_misses(other) and other.narrowly_misses(subject) and any chosen: Selection {
-    is_selection(chosen, full.details.size)
-      and shorten(full, chosen).spoken() == text
-      and not shorten(full, chosen).fits(subject)
-  }
-}
-
-spec fn are_all_selections(found: [Selection], count: Int) -> Bool {
-  (every chosen in found { is_selection(chosen, count) })
-    and (any chosen in found {
-      chosen.size == count and every i, at in chosen { at == i }
-    })
-    and every positions: Selection {
-      if is_selection(positions, count) { found.has(positions) }
-    }
-}
-
-// Whether the positions rise, and are all below `count`.
-spec fn is_selection(positions: [Size], count: Int) -> Bool {
-  claim if result {
-    every at in positions { at < count }
-  }
-
-  claim if result and count >= 0 { positions.size <= count }
-  claim if result and positions.size == count {
-    every i, at in positions { at == i }
-  }
-
-  last = positions.last() else return true
-  last < count and is_selection(positions[..positions.size - 1], last)
-}
-
 pub fn Lineup.new(subject: Thing, take things: List<Frozen<Thing>>) -> Lineup {
   claim result.subject == subject and result.things == old things
 
@@ -98,70 +42,6 @@ pub fn Lineup.new(subject: Thing, take things: List<Frozen<Thing>>) -> Lineup {
   })
 
   Lineup { subject, things, full, candidates, overlaps }
-}
-
-fn overlap(
-  subject: Thing,
-  full: Description,
-  candidates: [Selection],
-  thing: Thing,
-) -> List<Bool>? {
-  proved require full.details == descriptions.details_of(subject)
-  proved require every chosen in candidates { is_selection(chosen, full.details.size) }
-  claim is_overlap(result, subject, full, candidates, thing)
-
-  fitting = which_fit(full, candidates, thing)
-  taken = rival_names(subject, thing)
-  if taken.is_empty() { return fitting }
-  List.filled_by(candidates.size, i => {
-    (fitting is some(flags) and flags[i])
-      or (candidates[i].size < full.details.size and taken.has(shorten(full, candidates[i]).text()))
-  })
-}
-
-// Returns what the other thing could be called beside the subject, unless they can't sound alike.
-fn rival_names(subject: Thing, other: Thing) -> List<Text> {
-  claim every name in result { is_rival_name(name, subject, other) }
-  claim every description: Description {
-    if is_rival_name(description.spoken(), subject, other) {
-      result.any(name => name == description.spoken())
-    }
-  }
-
-  if not may_sound_alike(subject, other) { return [] }
-  full = descriptions.full(other)
-  candidates = selections(full.details.size)
-  fitting = which_fit(full, candidates, subject)
-  var names = List<Text>()
-  for i, chosen in candidates {
-    invariant every name in names { is_rival_name(name, subject, other) }
-    invariant every done in candidates[..i] {
-      shorten(full, done).fits(subject) or names.any(name => name == shorten(full, done).spoken())
-    }
-
-    if not (fitting is some(flags) and flags[i]) { names.push(shorten(full, chosen).text()) }
-  }
-
-  names
-}
-
-// Returns whether each of the candidates fits the thing, or none if it's of another kind.
-fn which_fit(full: Description, candidates: [Selection], thing: Thing) -> List<Bool>? {
-  proved require every chosen in candidates { is_selection(chosen, full.details.size) }
-  claim if result is some(flags) { flags.size == candidates.size }
-  claim every i, chosen in candidates {
-    (result is some(flags) and flags[i]) == shorten(full, chosen).fits(thing)
-  }
-
-  if not thing.is_a(full.kind) { return none }
-  is_shared = full.details.map(detail => thing.matches(detail))
-  is_elsewhere = full.room is some(room) and thing.is_only_in_longer_room(room)
-  candidates.map(chosen => {
-    chosen.all(at => is_shared[at])
-      and not (is_elsewhere
-        and names_room(full, chosen)
-        and not shorten(full, chosen).has_words(thing.room))
-  })
 }
 
 // Returns the description with the fewest words that could mean no other thing under these topics,
@@ -206,6 +86,72 @@ pub fn Lineup.shortest(self, topics: Topics) -> Description? {
   best = try clear.min_by(chosen => (@word_count(chosen), not names_room(@full, chosen)))
   prove every chosen in clear { @word_count(best) <= @word_count(chosen) }
   shorten(@full, best)
+}
+
+fn Lineup.clear_candidates(self, topics: Topics) -> List<Selection> {
+  claim every chosen in result {
+    @candidates.has(chosen) and not @is_ambiguous(shorten(@full, chosen), topics)
+  }
+
+  claim every chosen in @candidates {
+    result.has(chosen) or @is_ambiguous(shorten(@full, chosen), topics)
+  }
+
+  rivals = @followed_rivals(topics)
+  var clear = List<Selection>()
+  for i, chosen in @candidates {
+    if not @could_mean_a_rival(i, rivals) { clear.push(chosen) }
+    proof @rivals_make_ambiguous(i, topics)
+  }
+
+  clear
+}
+
+fn Lineup.could_mean_a_rival(self, candidate: Size, rivals: [Size]) -> Bool {
+  proved require candidate < @candidates.size and every at in rivals { at < @things.size }
+  claim never panics
+
+  rivals.any(at => @overlaps[at] is some(flags) and flags[candidate])
+}
+
+// Looking in the overlaps gives the same answer as comparing words.
+proof fn Lineup.rivals_make_ambiguous(self, candidate: Size, topics: Topics) {
+  require candidate < @candidates.size
+  claim @could_mean_a_rival(candidate, @followed_rivals(topics))
+    == @is_ambiguous(shorten(@full, @candidates[candidate]), topics)
+}
+
+spec fn detail_words(description: Description) -> Int {
+  description.details.sum(detail => detail.size)
+}
+
+pub spec fn Lineup.is_ambiguous(self, description: Description, topics: Topics) -> Bool {
+  any other in @things {
+    other.id != @subject.id and topics.covers(other) and could_mean(description, @subject, other)
+  }
+}
+
+// Returns the positions of the other things of the subject's kind that are followed.
+fn Lineup.followed_rivals(self, topics: Topics) -> List<Size> {
+  claim every at in result { at < @things.size }
+  claim every at, thing in @things {
+    result.has(at) == (@overlaps[at] is not none and topics.covers(thing))
+  }
+
+  var found = List<Size>()
+  for at, thing in @things {
+    if @overlaps[at] is not none and topics.covers(thing) { found.push(at) }
+  }
+
+  found
+}
+
+fn Lineup.word_count(self, chosen: Selection) -> Int {
+  proved require every at in chosen { at < @full.details.size }
+  claim never panics
+  claim result == detail_words(shorten(@full, chosen))
+
+  chosen.sum(at => @full.details[at].size)
 }
 
 // Two things that a listener follows are never called the same, in an update or in full.
@@ -263,101 +209,4 @@ proof fn Lineup.candidate_is_of_subject(self, description: Description) {
 
 pub spec fn Lineup.has_candidate(self, description: Description) -> Bool {
   any chosen in @candidates { shorten(@full, chosen) == description }
-}
-
-fn Lineup.clear_candidates(self, topics: Topics) -> List<Selection> {
-  claim every chosen in result {
-    @candidates.has(chosen) and not @is_ambiguous(shorten(@full, chosen), topics)
-  }
-
-  claim every chosen in @candidates {
-    result.has(chosen) or @is_ambiguous(shorten(@full, chosen), topics)
-  }
-
-  rivals = @followed_rivals(topics)
-  var clear = List<Selection>()
-  for i, chosen in @candidates {
-    if not @could_mean_a_rival(i, rivals) { clear.push(chosen) }
-    proof @rivals_make_ambiguous(i, topics)
-  }
-
-  clear
-}
-
-fn Lineup.could_mean_a_rival(self, candidate: Size, rivals: [Size]) -> Bool {
-  proved require candidate < @candidates.size and every at in rivals { at < @things.size }
-  claim never panics
-
-  rivals.any(at => @overlaps[at] is some(fitting) and fitting[candidate])
-}
-
-// Looking in the overlaps gives the same answer as comparing words.
-proof fn Lineup.rivals_make_ambiguous(self, candidate: Size, topics: Topics) {
-  require candidate < @candidates.size
-  claim @could_mean_a_rival(candidate, @followed_rivals(topics))
-    == @is_ambiguous(shorten(@full, @candidates[candidate]), topics)
-}
-
-fn shorten(full: Description, chosen: Selection) -> Description {
-  proved require every at in chosen { at < full.details.size }
-  claim never panics
-  claim result.kind == full.kind and result.details.size == chosen.size
-  claim every i, at in chosen { result.details[i] == full.details[at] }
-  claim if chosen.size == full.details.size and (every i, at in chosen { at == i }) {
-    result == full
-  }
-
-  Description {
-    details: chosen.map(at => full.details[at]),
-    kind: full.kind,
-    room: if names_room(full, chosen) { full.room } else { none },
-  }
-}
-
-// The room is the last detail, unless the kind says it, and then every description names it.
-fn names_room(full: Description, chosen: Selection) -> Bool {
-  chosen.any(at => at == full.details.size - 1) or full.details.last() != full.room
-}
-
-spec fn detail_words(description: Description) -> Int {
-  description.details.sum(detail => detail.size)
-}
-
-pub spec fn Lineup.is_ambiguous(self, description: Description, topics: Topics) -> Bool {
-  any other in @things {
-    other.id != @subject.id and topics.covers(other) and could_mean(description, @subject, other)
-  }
-}
-
-// Returns the positions of the other things of the subject's kind that are followed.
-fn Lineup.followed_rivals(self, topics: Topics) -> List<Size> {
-  claim every at in result { at < @things.size }
-  claim every at, thing in @things {
-    result.has(at) == (@overlaps[at] is not none and topics.covers(thing))
-  }
-
-  var found = List<Size>()
-  for at, thing in @things {
-    if @overlaps[at] is not none and topics.covers(thing) { found.push(at) }
-  }
-
-  found
-}
-
-fn Lineup.word_count(self, chosen: Selection) -> Int {
-  proved require every at in chosen { at < @full.details.size }
-  claim never panics
-  claim result == detail_words(shorten(@full, chosen))
-
-  chosen.sum(at => @full.details[at].size)
-}
-
-// Returns every way of leaving out some of that many details.
-fn selections(count: Size) -> List<Selection> {
-  claim are_all_selections(result, count)
-
-  var found: List<Selection> = [[]]
-  for at in 0..count { found += found.map(chosen => chosen + [at]) }
-
-  found
 }

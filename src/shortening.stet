@@ -1,0 +1,159 @@
+// The ways to shorten a full description, and which of them could mean some other thing.
+import ./descriptions { Description }
+import ./things { Thing, may_sound_alike }
+
+// Some of the subject's details, given by their positions in its full description.
+pub type Selection = List<Size>
+
+// Whether the positions rise, and are all below `count`.
+pub spec fn is_selection(positions: [Size], count: Int) -> Bool {
+  claim if result {
+    every at in positions { at < count }
+  }
+
+  claim if result and count >= 0 { positions.size <= count }
+  claim if result and positions.size == count {
+    every i, at in positions { at == i }
+  }
+
+  last = positions.last() else return true
+  last < count and is_selection(positions[..positions.size - 1], last)
+}
+
+// Returns every way of leaving out some of that many details.
+pub fn selections(count: Size) -> List<Selection> {
+  claim are_all_selections(result, count)
+
+  var found: List<Selection> = [[]]
+  for at in 0..count { found += found.map(chosen => chosen + [at]) }
+
+  found
+}
+
+pub spec fn are_all_selections(found: [Selection], count: Int) -> Bool {
+  (every chosen in found { is_selection(chosen, count) })
+    and (any chosen in found {
+      chosen.size == count and every i, at in chosen { at == i }
+    })
+    and every positions: Selection {
+      if is_selection(positions, count) { found.has(positions) }
+    }
+}
+
+pub fn shorten(full: Description, chosen: Selection) -> Description {
+  proved require every at in chosen { at < full.details.size }
+  claim never panics
+  claim result.kind == full.kind and result.details.size == chosen.size
+  claim every i, at in chosen { result.details[i] == full.details[at] }
+  claim if chosen.size == full.details.size and (every i, at in chosen { at == i }) {
+    result == full
+  }
+
+  Description {
+    details: chosen.map(at => full.details[at]),
+    kind: full.kind,
+    room: if names_room(full, chosen) { full.room } else { none },
+  }
+}
+
+// The room is the last detail, unless the kind says it, and then every description names it.
+pub fn names_room(full: Description, chosen: Selection) -> Bool {
+  chosen.any(at => at == full.details.size - 1) or full.details.last() != full.room
+}
+
+// Whether a description of the subject fits the other thing, or has been shortened to what the
+// other could be called.
+pub spec fn could_mean(description: Description, subject: Thing, other: Thing) -> Bool {
+  description.fits(other)
+    or (description.details.size < descriptions.details_of(subject).size
+      and is_rival_name(description.spoken(), subject, other))
+}
+
+// Whether the text is a description of the other thing that doesn't fit the subject, and the two
+// may sound alike.
+pub spec fn is_rival_name(text: [u8], subject: Thing, other: Thing) -> Bool {
+  full = descriptions.full(other)
+  subject.narrowly_misses(other) and other.narrowly_misses(subject) and any chosen: Selection {
+    is_selection(chosen, full.details.size)
+      and shorten(full, chosen).spoken() == text
+      and not shorten(full, chosen).fits(subject)
+  }
+}
+
+pub spec fn is_overlap(
+  found: List<Bool>?,
+  subject: Thing,
+  full: Description,
+  candidates: [Selection],
+  thing: Thing,
+) -> Bool {
+  (if found is some(flags) { flags.size == candidates.size }) and every i, chosen in candidates {
+    is_selection(chosen, full.details.size)
+      and (found is some(flags) and flags[i]) == could_mean(shorten(full, chosen), subject, thing)
+  }
+}
+
+// Returns whether each of the candidates could mean the thing, or none if its kind rules them out.
+pub fn overlap(
+  subject: Thing,
+  full: Description,
+  candidates: [Selection],
+  thing: Thing,
+) -> List<Bool>? {
+  proved require full.details == descriptions.details_of(subject)
+  proved require every chosen in candidates { is_selection(chosen, full.details.size) }
+  claim is_overlap(result, subject, full, candidates, thing)
+
+  fitting = which_fit(full, candidates, thing)
+  taken = rival_names(subject, thing)
+  if taken.is_empty() { return fitting }
+  List.filled_by(candidates.size, i => {
+    (fitting is some(flags) and flags[i])
+      or (candidates[i].size < full.details.size and taken.has(shorten(full, candidates[i]).text()))
+  })
+}
+
+// Returns whether each of the candidates fits the thing, or none if it's of another kind.
+fn which_fit(full: Description, candidates: [Selection], thing: Thing) -> List<Bool>? {
+  proved require every chosen in candidates { is_selection(chosen, full.details.size) }
+  claim if result is some(flags) { flags.size == candidates.size }
+  claim every i, chosen in candidates {
+    (result is some(flags) and flags[i]) == shorten(full, chosen).fits(thing)
+  }
+
+  if not thing.is_a(full.kind) { return none }
+  is_shared = full.details.map(detail => thing.matches(detail))
+  is_elsewhere = full.room is some(room) and thing.is_only_in_longer_room(room)
+  candidates.map(chosen => {
+    chosen.all(at => is_shared[at])
+      and not (is_elsewhere
+        and names_room(full, chosen)
+        and not shorten(full, chosen).has_words(thing.room))
+  })
+}
+
+// Returns what the other thing could be called beside the subject, unless they can't sound alike.
+fn rival_names(subject: Thing, other: Thing) -> List<Text> {
+  claim every name in result { is_rival_name(name, subject, other) }
+  claim every description: Description {
+    if is_rival_name(description.spoken(), subject, other) {
+      result.any(name => name == description.spoken())
+    }
+  }
+
+  if not may_sound_alike(subject, other) { return [] }
+  full = descriptions.full(other)
+  candidates = selections(full.details.size)
+  fitting = which_fit(full, candidates, subject)
+  var names = List<Text>()
+  for i, chosen in candidates {
+    invariant every name in names { is_rival_name(name, subject, other) }
+    invariant every done in candidates[..i] {
+      shorten(full, done).fits(subject) or names.any(name => name == shorten(full, done).spoken())
+    }
+
+    if not (fitting is some(flags) and flags[i]) { names.push(shorten(full, chosen).text()) }
+  }
+
+  names
+}
