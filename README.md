@@ -88,7 +88,8 @@ reconnect and send it again. An event whose `OK` was lost is then heard twice.
   commas, whether shortened or in full. That leaves out a pair that an older broker saved with the
   same full description. That a household with such a pair is still heard is only tested.
 - No description says a room or a feature that its kind says already, unless that has a digit or a
-  number word. Which words are number words is only tested.
+  number word. Such a room still counts as named. Finding the digits and number words is only
+  tested.
 - "Fits" is as NOTES.md defines it. The rule that sets "bedroom 2" apart from "bedroom 3" is shared
   by the claims and the code. It's proved never to rule out a thing that has all of those words in
   one phrase, and the rest of it is only tested.
@@ -127,7 +128,7 @@ reconnect and send it again. An event whose `OK` was lost is then heard twice.
 
 ## What's only tested
 - The rest of parsing: that a valid line is accepted, and that its words become the right command,
-  kind, room, features, message or topic.
+  kind, room, features, message or topic, with `’` straightened.
 - That a connection passes the proved functions the right values: its request, its own id and
   conversation, the current household and the time.
 - That a listener is woken for its updates, that the bytes reach it, and that a stalled one delays
@@ -137,8 +138,8 @@ reconnect and send it again. An event whose `OK` was lost is then heard twice.
 - That things survive a crash, and what happens in a shutdown or when the disk fails.
 
 src/model.tests judges random days against a plain model, with phrases of several words, numbers,
-every kind of topic and `FULL`. src/main.tests has the races and failures, and test/run.stet tries
-the built program at its limits.
+rooms that share their words, every kind of topic and `FULL`. src/main.tests has the races and
+failures, and test/run.stet tries the built program at its limits.
 
 ## The code
 - **talk** handles a connection, and **protocol** parses its lines.

@@ -61,6 +61,18 @@ pub fn names_room(full: Description, chosen: Selection) -> Bool {
   chosen.any(at => at == full.details.size - 1) or full.details.last() != full.room
 }
 
+// The room is named just when it's chosen, or when the kind says it.
+pub proof fn when_room_is_named(thing: Thing, chosen: Selection) {
+  require is_selection(chosen, descriptions.details_of(thing).size)
+  claim shorten(descriptions.full(thing), chosen).room
+    == if thing.goes_without_saying(thing.room)
+        or chosen.has(descriptions.details_of(thing).size - 1) {
+          some(thing.room)
+        } else {
+          none
+        }
+}
+
 // Whether a description of the subject fits the other thing, or has been shortened to what the
 // other could be called.
 pub spec fn could_mean(description: Description, subject: Thing, other: Thing) -> Bool {
