@@ -114,9 +114,7 @@ pub fn Audience.publish(edit self, edit tx: Tx, publication: Publication) {
     is_offered(publication, (old self).listener(id), @listener(id))
   }
 
-  ids = @listeners.keys()
-  prove every id: ListenerId { ids.has(id) == (@listener(id) is not none) }
-  prove every id in ids { ids.count_of(id) == 1 }
+  ids = @listener_ids()
   for at, id in ids {
     invariant every other: ListenerId {
       if ids[..at].has(other) {
@@ -128,6 +126,13 @@ pub fn Audience.publish(edit self, edit tx: Tx, publication: Publication) {
 
     @offer(edit tx, id, publication)
   }
+}
+
+fn Audience.listener_ids(self) -> List<ListenerId> {
+  claim every id: ListenerId { result.has(id) == (@listener(id) is not none) }
+  claim every id in result { result.count_of(id) == 1 }
+
+  @listeners.keys()
 }
 
 // Whether the listener is now owed this update too, after its others, or nothing more if it doesn't

@@ -175,7 +175,17 @@ spec fn joined(phrases: [Phrase]) -> [u8] {
   left + (if numbers_meet { ", " } else { " " }) + right
 }
 
-pub proof fn joining_keeps_numbers(phrases: [Phrase]) {
+pub proof fn numbers_are_own(description: Description, thing: Thing) {
+  require description.kind == thing.kind
+  require every detail in description.details { detail == thing.room or thing.features.has(detail) }
+  claim every number in numbers_in(description.spoken()) { thing.has_number(number) }
+
+  said = description.details + [description.kind]
+  joining_keeps_numbers(said)
+  prove every phrase in said { (thing.features + [thing.room, thing.kind]).has(phrase) }
+}
+
+proof fn joining_keeps_numbers(phrases: [Phrase]) {
   decreases phrases.size
   claim numbers_in(joined(phrases)) == phrases.flat_map(phrase => numbers.numbers_in_each(phrase))
 

@@ -59,7 +59,7 @@ pub fn Publication.for_listener(self, topics: Topics) -> Update? {
 
   if not topics.covers(@event.subject) { return none }
   description = @lineup.shortest(topics) else panic("the household never has two confusable things")
-  proof descriptions.joining_keeps_numbers(description.details + [description.kind])
+  proof descriptions.numbers_are_own(description, @event.subject)
   Update { event: @event, description }
 }
 
