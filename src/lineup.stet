@@ -167,9 +167,9 @@ pub proof fn never_sound_alike(a: Lineup, b: Lineup, topics: Topics) {
 
   descriptions.full_loses_nothing(a.subject, b.subject)
   descriptions.full_loses_nothing(b.subject, a.subject)
-  prove a.full == descriptions.full(a.subject) and b.full == descriptions.full(b.subject)
-  prove a.has_candidate(a.full) and b.has_candidate(b.full)
   clear_ones_differ(a, a.full, b, b.full)
+
+  // The shortest ones can't mean the other thing either.
   if a.shortest(topics) is some(short_a) and b.shortest(topics) is some(short_b) {
     clear_ones_differ(a, short_a, b, short_b)
     clear_ones_differ(a, short_a, b, b.full)
@@ -188,12 +188,9 @@ proof fn clear_ones_differ(a: Lineup, of_a: Description, b: Lineup, of_b: Descri
   b.candidate_is_of_subject(of_b)
   descriptions.same_words_fit(of_a, a.subject, of_b, b.subject)
   descriptions.same_words_fit(of_b, b.subject, of_a, a.subject)
-  if of_a.sounds_like(of_b) {
-    prove of_b.sounds_like(of_a)
-    prove is_rival_name(of_a.spoken(), a.subject, b.subject)
-    prove is_rival_name(of_b.spoken(), b.subject, a.subject)
-    prove of_a == a.full and of_b == b.full
-  }
+
+  // Each would be a rival's name, which only a full description may be. But the full ones differ.
+  prove if of_a.sounds_like(of_b) { of_a == a.full and of_b == b.full }
 }
 
 proof fn Lineup.candidate_is_of_subject(self, description: Description) {
@@ -201,7 +198,6 @@ proof fn Lineup.candidate_is_of_subject(self, description: Description) {
   claim description.is_of(@subject)
   claim description.details.size < @full.details.size or description == @full
 
-  prove @subject.goes_without_saying(@subject.room) or @full.details.last() == @subject.room
   prove description.room is none
     or @subject.kind_says(@subject.room)
     or description.details.has(@subject.room)

@@ -54,9 +54,7 @@ pub proof fn apart_at_curly_apostrophe(left: [u8], right: [u8]) {
   claim numbers_in(left + "’" + right) == numbers_in(left) + numbers_in(right)
 
   rest = [0x80, 0x99] + right
-  prove left + "’" + right == left + [0xe2] + rest
   apart(left, 0xe2, rest)
-  no_digits_before(rest, 2)
 }
 
 proof fn number_ends_at(left: [u8], byte: u8, right: [u8]) {

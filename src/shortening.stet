@@ -159,7 +159,6 @@ fn rival_names(subject: Thing, other: Thing) -> List<Text> {
   fitting = which_fit(full, candidates, subject)
   var names = List<Text>()
   for i, chosen in candidates {
-    invariant every name in names { is_rival_name(name, subject, other) }
     invariant every done in candidates[..i] {
       shorten(full, done).fits(subject) or names.any(name => name == shorten(full, done).spoken())
     }

@@ -63,7 +63,6 @@ fn straighten_apostrophes(text: Str) -> Text? {
 
   // allow(deep-input): a request's line has room for only some 500 of these.
   ending = try straighten_apostrophes(after)
-  prove not numbers.starts_with_digit(after)
   proof numbers.apart(before, '\'', ending)
   proof numbers.apart_at_curly_apostrophe(before, after)
   "{before}'{ending}"
