@@ -1,12 +1,7 @@
 # Notes
 
 ## Open questions
-- **What if two things could be called the same, though neither description fits the other?** The
-  rule about numbers allows it: "the bedroom 2 bar heater" may be a bar heater in "bedroom 2", or a
-  "bedroom" heater with "2 bar". Rule 8 wins over rule 2, so neither is shortened to those words for
-  a listener that follows both. If that's both things' full description, the second gets
-  `ERR confusable`. Such a pair that an older broker saved is still heard, and may sound the same
-  until one of them is described differently.
+None.
 
 ## Rules that must always hold
 1. A description fits exactly one of the things that I follow, and it's the one that the update is
@@ -21,6 +16,12 @@
 7. An appliance that has been accepted is never disconnected for being quiet.
 8. Two things that I follow at the same moment never get the same spoken description.
 9. Things that an older broker saved still load, and their events are heard.
+10. I'm spared a report only if this device has been given that very state. No change in a thing
+    that I follow is kept from me, unless I'm told that I missed some.
+11. I never hear an older report of a state after a newer one.
+
+A report that isn't spared is an update, and so is each sentence of a `STATUS` answer that's about a
+thing. So the rules about descriptions, "it" and numbers hold of them too.
 
 ## Other rules
 - A description is the kind, after any of the features and the room. Its length is counted in words.
@@ -39,6 +40,11 @@
   and features have every word of the shorter one.
 - If either of two things' full descriptions fits the other, the one that comes second is refused,
   and its events aren't heard. So a plain kitchen lamp can't be beside a red one.
+- Two things might be called the same, though neither description fits the other: "the bedroom 2 bar
+  heater" may be a bar heater in "bedroom 2", or a "bedroom" heater with "2 bar". Rule 8 wins over
+  rule 2, so neither is shortened to those words for a listener that follows both. If that's both
+  things' full description, the second gets `ERR confusable`. Such a pair that an older broker saved
+  is still heard, and may sound the same until one of them is described differently.
 - Words that only sound alike are different, as "2" and "two" are, or "anns" and "ann's".
 - A description has to fit just one thing when its event is published. A listener that's behind may
   hear "the lamp" after a second lamp has been added.
@@ -70,9 +76,24 @@
   the `OK` of a `FOLLOW` or an `UNFOLLOW` comes after the updates that were queued before it.
 - Events aren't saved. `OK` means that the update is queued for those who are connected, and a
   device hears nothing of what happened while it was away.
-- Once a shutdown begins, events are refused, and the listeners have half a second to take what's
-  queued for them.
+- Once a shutdown begins, events and reports are refused, and the listeners have half a second to
+  take what's queued for them.
 - A connection is one of the 100 listeners from its first `FOLLOW` until it ends, even if it
   unfollows everything.
-- A connection that has had no `OK` for a `THING` or an `EVENT` is closed if it stops for 30 seconds
-  in the middle of a line. Unless it's a listener, it's also closed after 60 seconds of silence.
+- A connection that has had no `OK` for a `THING`, an `EVENT` or a `STATE` is closed if it stops for
+  30 seconds in the middle of a line. Unless it's a listener, it's also closed after 60 seconds of
+  silence.
+- A state's name ends at the first colon after the id, which needs no space after it. Its message is
+  compared byte for byte, without the spaces around it.
+- A state has been given to a device if, since its message last changed, it has been sent to that
+  connection or is waiting for it. One that was lost by falling behind wasn't given. One that was
+  given stays so through an `UNFOLLOW`.
+- A spared report leaves "it", the 30 seconds and `FULL` alone, and is never counted as missed.
+- A thing's states are forgotten at the moment when its removal or its different description is
+  saved. Another order of the features is different, but other capitals or spacing aren't. A report
+  that's already queued is still sent, and `FULL` can still repeat it.
+- A `STATUS` answer is how things stood at one moment. It comes after the updates that were queued
+  before that, and its `OK` comes before any later ones. None of the answer is lost, and later
+  updates can't push out those earlier ones.
+- Whatever is wrong with its topic, `STATUS` gets `ERR bad topic`, even where `FOLLOW` would get
+  `ERR bad room`, `ERR bad kind` or `ERR bad id`.
