@@ -2,11 +2,13 @@
 // sent. Only a listener's own task writes to its socket, so a slow device delays nobody else.
 import shared_state { SharedState, Table, Tx, Visitor }
 import tasks
+import ./household { Household }
 import ./inbox { Inbox, News }
 import ./rejection { Rejection }
-import ./things { Thing }
+import ./states { Name, State, States }
+import ./things { Id, Thing }
 import ./topics { Topic, Topics }
-import ./updates { Publication, Update }
+import ./updates { Message, Publication, Update }
 
 const max_listeners = 100
 const news_arrived = tasks.Notify.new()
@@ -17,7 +19,12 @@ pub type ListenerId = distinct Int
 
 data Listener { topics: Topics = Topics(), inbox: Inbox = Inbox() }
 
-pub type Audience { listeners: Table<ListenerId, Listener> = Table(), last_id: Int = 0 }
+// The states are kept here, so that one change can hold a report and queue it.
+pub type Audience {
+  listeners: Table<ListenerId, Listener> = Table(),
+  states: States = States(),
+  last_id: Int = 0,
+}
 
 fn Audience.visit_tables(edit self, edit visitor: Visitor) {
   claim every id: ListenerId {
@@ -25,6 +32,7 @@ fn Audience.visit_tables(edit self, edit visitor: Visitor) {
   }
 
   @listeners.visit_with_rows(edit visitor, Listener.visit_tables)
+  @states.visit_tables(edit visitor)
 }
 
 fn Listener.visit_tables(edit self, edit visitor: Visitor) {
@@ -105,6 +113,7 @@ pub fn Audience.followed_by(self, id: ListenerId, things: [Frozen<Thing>]) -> Li
 pub fn Audience.leave(edit self, id: ListenerId) {
   claim @differs_only_at(old self, id) and @listener(id) is none
 
+  if @listeners.has(id) { @states.forget_listener(id) }
   @listeners.remove(id)
 }
 
@@ -114,7 +123,38 @@ pub fn Audience.publish(edit self, edit tx: Tx, publication: Publication) {
     is_offered(publication, (old self).listener(id), @listener(id))
   }
 
-  ids = @listener_ids()
+  @offer_to_each(edit tx, @listener_ids(), publication)
+}
+
+// Holds a thing's state, and queues it for each follower who hasn't been given it.
+pub fn Audience.report(
+  edit self,
+  edit tx: Tx,
+  household: Household,
+  id: Id,
+  name: Name,
+  message: Message,
+) {
+  subject = household.thing(id)
+  var hearers = @listener_ids().filter(listener => @listeners.at(listener).topics.covers(subject))
+  version = match @states.repeated(id, name, message) {
+    some(state) => {
+      hearers.retain(listener => not @was_given(listener, state))
+      state.version
+    }
+    none => @states.replace(id, name, message)
+  }
+
+  // Most reports are spared, and comparing the subject with the other things is the slow part.
+  if hearers.is_empty() { return }
+  @offer_to_each(edit tx, hearers, household.publication(id, message).as_report(version))
+}
+
+fn Audience.was_given(self, id: ListenerId, state: State) -> Bool {
+  state.sent_to.has(id) or @listeners.at(id).inbox.is_waiting(state.version)
+}
+
+fn Audience.offer_to_each(edit self, edit tx: Tx, ids: [ListenerId], publication: Publication) {
   for at, id in ids {
     invariant every other: ListenerId {
       if ids[..at].has(other) {
@@ -175,5 +215,10 @@ pub fn Audience.take_news(edit self, id: ListenerId) -> News? {
   claim @differs_only_at(old self, id) and @topics(id) == (old self).topics(id)
 
   edit listener = @listeners.get_to_edit(id) else return none
-  listener.inbox.take_news()
+  news = listener.inbox.take_news()
+  if news is some(:update(update)) and update.event.version is some(version) {
+    @states.mark_sent(update.event.subject.id, version, id)
+  }
+
+  news
 }

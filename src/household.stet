@@ -60,6 +60,13 @@ pub fn Household.all(self) -> List<Frozen<Thing>> {
   @things.all().values()
 }
 
+pub fn Household.thing(self, id: Id) -> Frozen<Thing> {
+  claim succeeds == (@things.row(id) is not none)
+  claim if succeeds { @things.row(id) == result }
+
+  @things.get(id) else fail Rejection.missing
+}
+
 // Adds a thing, or replaces the one that has its id.
 pub fn Household.put(edit self, thing: Thing) {
   spec has_room = old @things.size() < 1_000 or (old @things).row(thing.id) is not none
@@ -105,8 +112,7 @@ pub fn Household.publication(self, id: Id, message: Message) -> Publication {
 
   claim if succeeds and @is_valid() { result.can_be_worded() }
 
-  subject = @things.get(id) else fail Rejection.missing
-  Publication(subject, message, @all())
+  Publication(@thing(id), message, @all())
 }
 
 fn Household.confusable_with(self, thing: Thing) -> Id? {

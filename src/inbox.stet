@@ -1,6 +1,6 @@
 // The updates that one listener has yet to be sent.
 import shared_state { Queue, Visitor }
-import ./updates { Update }
+import ./updates { Update, Version }
 
 const max_waiting_updates = 1_000
 
@@ -42,6 +42,11 @@ pub fn Inbox.owed_count(self) -> Int {
   claim result == @owed.size
 
   @missed + @waiting.size()
+}
+
+// Returns whether a report of that version is still to be sent. One that was dropped isn't.
+pub fn Inbox.is_waiting(self, version: Version) -> Bool {
+  any at in 0..@waiting.size() { @waiting.get(at)?.event.version == version }
 }
 
 // A listener that's too far behind loses its oldest update, since the newest may be an alarm.

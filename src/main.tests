@@ -450,7 +450,7 @@ test "an appliance that's quiet for over a minute is still heard" {
   })
 }
 
-test "silence closes just the connections that have had no OK for a THING, an EVENT or a FOLLOW" {
+test "silence closes just the connections that have had no OK for a THING, EVENT, STATE or FOLLOW" {
   pause = each(65s, 24h * 90)
   cases = [
     ("THING fan fan, hall\n", "OK\n", true),
@@ -458,12 +458,15 @@ test "silence closes just the connections that have had no OK for a THING, an EV
     ("EVENT oven is on\n", "OK\n", true),
     ("EVENT oven is on\nEVENT toaster is on\n", "OK\nERR missing\n", true),
     ("EVENT oven is on\nEVENT oven is", "OK\n", true),
+    ("STATE oven power: is on\n", "OK\n", true),
+    ("STATE oven power: is on\nSTATE oven", "OK\n", true),
     ("THING tv tv, hall\nREMOVE tv\n", "OK\nOK\n", true),
     ("FOLLOW room attic\nUNFOLLOW room attic\n", "OK\nOK\n", true),
     ("THING twin oven, kitchen\n", "ERR confusable oven\n", false),
     ("THING kettle kettle\n", "ERR bad room\n", false),
     ("EVENT toaster is on\n", "ERR missing\n", false),
     ("EVENT oven is", "", false),
+    ("STATE toaster power: is on\n", "ERR missing\n", false),
     ("REMOVE bed\n", "OK\n", false),
     ("UNFOLLOW all\n", "ERR missing\n", false),
     ("FULL\n", "SAY There has been no update yet.\nOK\n", false),
@@ -580,17 +583,23 @@ test "a shutdown doesn't wait for an idle client" {
 }
 
 test "an alarm isn't confirmed once a shutdown has sent its listeners away" {
+  (alarm, reply) = each(
+    ("EVENT oven is on", "ERR down"),
+    ("STATE oven heat: is on", "ERR down"),
+    ("STATE toaster heat: is on", "ERR down"),
+    ("STATE oven heat: 5", "ERR bad message"),
+  )
   with_server(() => {
     furnish()
     var speaker = Client(), oven = Client()
     speaker.write("FOLLOW all\n")
-    oven.write("EVENT oven is on")
+    oven.write(alarm)
     wait(100ms)
     _ = tasks.all(
       () => {
         expect speaker.lines(2) == ["OK"]
         oven.write(" fire\n")
-        expect oven.lines(1) == ["ERR down"]
+        expect oven.lines(1) == [reply]
       },
       () => send_sigterm(),
     )
@@ -622,5 +631,139 @@ test "wherever a shutdown falls among the events, just those that were confirmed
         () => send_sigterm(),
       )
     })
+  })
+}
+
+// Has the appliance send each request, and checks the one sentence that the speaker hears, if any.
+fn expect_each_heard(steps: [(Str, Str)]) {
+  for (request, sentence) in steps {
+    expect exchange("appliance", request) == "OK"
+    expect exchange("speaker", "") == if sentence.is_empty() { "" } else { "SAY {sentence}" }
+  }
+}
+
+// Like `send` or `heard`, but silence takes so little time that an "it" outlasts many of them.
+fn exchange(connection: Str, request: Str) -> Text {
+  line = if request.is_empty() { "" } else { "{request}\n" }
+  write_bytes(connection, line, 100ms).bytes().utf8_lossy().trim_end()
+}
+
+// Sends that many events, which are long enough that the first few dozen fill a listener's socket.
+fn chatter(id: Str, count: Size) {
+  events = List.filled(count, "EVENT {id} says {"o".repeat(1_500)}")
+  expect send("appliance", events.join("\n")).lines() == List.filled(count, "OK")
+}
+
+// Returns what a listener has been sent, apart from the chatter.
+fn heard_besides_chatter(connection: Str) -> List<Text> {
+  heard(connection).lines().filter(line => not line.contains(" says ooo")).map(line => copy line)
+}
+
+test "a report is heard when its message changes, and an event every time" {
+  with_server(() => {
+    send_all("speaker", ["FOLLOW all"])
+    expect_each_heard([
+      ("THING t thermostat, hall", ""),
+      ("STATE t temp: reads 20 degrees", "The thermostat reads 20 degrees."),
+      ("STATE t temp: reads 20 degrees", ""),
+      ("STATE t temp: reads 20 degrees", ""),
+      ("STATE t temp: reads 20.0 degrees", "It reads 20.0 degrees."),
+      ("STATE t temp: reads 20 degrees", "It reads 20 degrees."),
+      ("EVENT t reads 20 degrees", "It reads 20 degrees."),
+      ("EVENT t reads 20 degrees", "It reads 20 degrees."),
+      ("STATE t temp: reads 20 degrees", ""),
+      ("EVENT t reads 25 degrees", "It reads 25 degrees."),
+      ("STATE t temp: reads 20 degrees", ""),
+      ("STATE t floor: reads 20 degrees", "It reads 20 degrees."),
+    ])
+  })
+}
+
+test "a spared report leaves 'it', the 30 seconds and FULL alone" {
+  with_server(() => {
+    send_all("speaker", ["FOLLOW all"])
+    expect_each_heard([
+      ("THING t thermostat, hall", ""),
+      ("THING k kettle, kitchen", ""),
+      ("STATE t temp: reads 20 degrees", "The thermostat reads 20 degrees."),
+      ("EVENT k has boiled", "The kettle has boiled."),
+      ("STATE t temp: reads 20 degrees", ""),
+    ])
+    expect send("speaker", "FULL") == "SAY The kitchen kettle has boiled.\nOK"
+
+    expect_each_heard([("STATE t temp: reads 21 degrees", "The thermostat reads 21 degrees.")])
+    wait(20s)
+    expect_each_heard([("STATE t temp: reads 21 degrees", "")])
+    wait(15s)
+    expect_each_heard([("STATE t temp: reads 22 degrees", "The thermostat reads 22 degrees.")])
+  })
+}
+
+test "a device that has just connected hears the next report, and the others are spared it" {
+  with_server(() => {
+    send_all("speaker", ["FOLLOW all"])
+    expect_each_heard([
+      ("THING s smoke alarm, hall", ""),
+      ("STATE s smoke: is sounding", "The smoke alarm is sounding."),
+    ])
+    send_all("second", ["FOLLOW all"])
+    expect heard("second") == ""
+    expect_each_heard([("STATE s smoke: is sounding", "")])
+    expect heard("second") == "SAY The smoke alarm is sounding."
+  })
+}
+
+test "a thing has up to eight states" {
+  with_server(() => {
+    send_all("speaker", ["FOLLOW all"])
+    send_all("appliance", ["THING h heater, hall"])
+    expect send("appliance", "STATE h is on") == "ERR bad name"
+    expect send("appliance", "STATE h Power: is on") == "ERR bad name"
+    expect send("appliance", "STATE h power:") == "ERR bad message"
+    expect send("appliance", "STATE x power: is on") == "ERR missing"
+
+    for n in 1..=8 { send_all("appliance", ["STATE h n{n}: is on"]) }
+    expect heard("speaker").lines().size == 8
+    expect send("appliance", "STATE h n9: is on") == "ERR full"
+    expect_each_heard([("STATE h n8: is off", "It is off.")])
+  })
+}
+
+test "a report that's lost by falling behind wasn't given, but one that's still waiting was" {
+  (later_count, is_lost) = each((1_000, true), (999, false))
+  with_server(() => {
+    send_all("speaker", ["FOLLOW all"])
+    send_all("appliance", ["THING s smoke alarm, hall", "THING k kettle, kitchen"])
+    chatter("k", 100)
+    send_all("appliance", ["STATE s smoke: is sounding", "STATE s smoke: is sounding"])
+    chatter("k", later_count)
+
+    lines = heard_besides_chatter("speaker")
+    expect lines[0].starts_with("SAY You missed ")
+    expect lines[1..].join("\n") == if is_lost { "" } else { "SAY The smoke alarm is sounding." }
+    expect_each_heard([
+      ("STATE s smoke: is sounding", if is_lost { "The smoke alarm is sounding." } else { "" }),
+    ])
+  })
+}
+
+test "hearing an old report doesn't count for a later one with the same message" {
+  with_server(() => {
+    var speaker = Client()
+    speaker.write("FOLLOW all\n")
+    send_all("appliance", ["THING s smoke alarm, hall", "THING k kettle, kitchen"])
+
+    // The first report is taken while the last is waiting, and then the last is lost.
+    chatter("k", 100)
+    send_all("appliance", ["STATE s smoke: is sounding", "STATE s smoke: is quiet"])
+    chatter("k", 100)
+    send_all("appliance", ["STATE s smoke: is sounding"])
+    expect speaker.lines(103)[101..] == ["SAY The smoke alarm is sounding.", "SAY It is quiet."]
+    chatter("k", 1_000)
+    while not speaker.lines(1)[0].starts_with("SAY You missed") {}
+    expect speaker.lines(1_000).count(line => line.contains(" says ooo")) == 1_000
+
+    send_all("appliance", ["STATE s smoke: is sounding"])
+    expect speaker.lines(2) == ["SAY The smoke alarm is sounding."]
   })
 }

@@ -1,6 +1,7 @@
 // Parses a line into a request. README.md lists the commands.
 import ./numbers { numbers_in, numbers_in_each }
 import ./rejection { Rejection }
+import ./states { Name }
 import ./things { Features, Id, Kind, Thing }
 import ./topics { Topic }
 import ./updates { Message }
@@ -10,6 +11,7 @@ pub type Request =
   | thing(Thing)
   | remove(Id)
   | event(Id, Message)
+  | state(Id, Name, Message)
   | follow(Topic)
   | unfollow(Topic)
   | repeat_in_full
@@ -37,7 +39,11 @@ pub fn parse(line: [u8]) -> Request {
     "REMOVE" => :remove(parse_id(rest))
     "EVENT" => {
       (id, message) = first_word(rest)
-      :event(parse_id(id), Message.of(message) else fail Rejection.bad(:message))
+      :event(parse_id(id), parse_message(message))
+    }
+    "STATE" => {
+      (id, report) = first_word(rest)
+      parse_state(parse_id(id), report)
     }
     "FOLLOW" => :follow(parse_topic(rest))
     "UNFOLLOW" => :unfollow(parse_topic(rest))
@@ -90,6 +96,13 @@ fn has_comma_in_number(text: Str) -> Bool {
   }
 }
 
+// Reads "temp: reads 20 degrees".
+fn parse_state(id: Id, text: Str) -> Request {
+  (name, rest) = text.cut(':')
+  message = rest else fail Rejection.bad(:name)
+  :state(id, parse_name(name), parse_message(message.trim()))
+}
+
 fn parse_topic(text: Str) -> Topic {
   match first_word(text) {
     ("all", "") => :all
@@ -101,6 +114,10 @@ fn parse_topic(text: Str) -> Topic {
 }
 
 fn parse_id(text: Str) -> Id { Id.of(text) else fail Rejection.bad(:id) }
+
+fn parse_name(text: Str) -> Name { Name.of(text) else fail Rejection.bad(:name) }
+
+fn parse_message(text: Str) -> Message { Message.of(text) else fail Rejection.bad(:message) }
 
 fn parse_kind(text: Str) -> Kind {
   phrase = words.parse_phrase(text) else fail Rejection.bad(:kind)

@@ -26,12 +26,33 @@ test "a request that can't be read is told which part is wrong" {
     ("THING a lamp, hall, a, b, c, d, e, f, g", "ERR bad features"),
     ("EVENT", "ERR bad id"),
     ("EVENT a", "ERR bad message"),
+    ("STATE", "ERR bad id"),
+    ("STATE é Power:", "ERR bad id"),
+    ("STATE h", "ERR bad name"),
+    ("STATE h power", "ERR bad name"),
+    ("STATE h is on", "ERR bad name"),
+    ("STATE h : is on", "ERR bad name"),
+    ("STATE h power : is on", "ERR bad name"),
+    ("STATE h is on at 07:05", "ERR bad name"),
+    ("STATE h Power:", "ERR bad name"),
+    ("STATE h door-1: is open", "ERR bad name"),
+    ("STATE h é: is on", "ERR bad name"),
+    ("STATE h {"n".repeat(33)}: is on", "ERR bad name"),
+    ("STATE h power:", "ERR bad message"),
+    ("STATE h temp: 20 degrees", "ERR bad message"),
+    ("STATE h power: is on\rSAY Run", "ERR bad message"),
     ("FOLLOW", "ERR bad topic"),
     ("FOLLOW all lamps", "ERR bad topic"),
     ("UNFOLLOW room", "ERR bad room"),
   ] {
     expect rejection_of(line) == reply
   }
+}
+
+test "a state's name ends at the first colon after the id" {
+  (name, gap) = (each("temp", "0", "z9".repeat(16)), each("", " ", "  "))
+  expect parse("STATE a:1  {name}:{gap}is due:  07:05 ")
+    == :state("a:1", Name(name), "is due:  07:05")
 }
 
 test "a comma between two digits is refused, wherever it is in a description" {
@@ -113,5 +134,6 @@ fn rejection_of(line: [u8]) -> Text? {
 }
 
 test "no line makes the parser panic" (rest: List<u8>) {
-  _ = rejection_of(concat([each("", "THING ", "THING a lamp, ", "EVENT a ", "FOLLOW kind "), rest]))
+  start = each("", "THING ", "THING a lamp, ", "EVENT a ", "FOLLOW kind ", "STATE a ", "STATE a n:")
+  _ = rejection_of(concat([start, rest]))
 }

@@ -6,10 +6,10 @@ pub type Rejection =
   | bad(Part)       // That part of the request is missing, malformed or too long.
   | missing         // No thing has that id, or the listener doesn't follow that topic.
   | confusable(Id)  // A listener couldn't tell the thing from the one with this id.
-  | full            // There's no room for another thing, listener or topic.
+  | full            // There's no room for another thing, listener, topic or state.
   | stopping        // The broker is shutting down.
 
-pub type Part = id | kind | room | features | number | message | topic
+pub type Part = id | kind | room | features | number | name | message | topic
 
 pub fn Rejection.reply(self) -> Text {
   match self {

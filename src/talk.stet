@@ -11,6 +11,7 @@ import ./household { database }
 import ./inbox { News }
 import ./protocol { Request }
 import ./rejection { Rejection }
+import ./states { Name }
 import ./things { Id }
 import ./updates { Message }
 
@@ -83,7 +84,8 @@ fn Session.carry_out(edit self, edit connection: listener.Connection, request: R
   }
 
   // An appliance that has been accepted is never disconnected for being quiet.
-  claim if has_no_deadline(old connection) or (succeeds and request is :thing(_) | :event(_, _)) {
+  claim if has_no_deadline(old connection)
+      or (succeeds and request is :thing(_) | :event(_, _) | :state(_, _, _)) {
     has_no_deadline(connection)
   }
 
@@ -98,6 +100,10 @@ fn Session.carry_out(edit self, edit connection: listener.Connection, request: R
     })
     :event(id, message) => {
       publish(id, message)
+      allow_any_silence(edit connection)
+    }
+    :state(id, name, message) => {
+      report(id, name, message)
       allow_any_silence(edit connection)
     }
     :follow(topic) => {
@@ -149,6 +155,15 @@ fn publish(id: Id, message: Message) {
   if listener.is_stopping() { fail Rejection.stopping }
   publication = database.state().publication(id, message)
   shared_state.change(Shared, (audience, tx) => audience.publish(edit tx, publication))
+}
+
+// As in `publish`, nothing here waits.
+fn report(id: Id, name: Name, message: Message) {
+  if listener.is_stopping() { fail Rejection.stopping }
+  household = database.state()
+  shared_state.change(Shared, (audience, tx) => {
+    audience.report(edit tx, household, id, name, message)
+  })
 }
 
 // Sends what's owed now. Later updates wait for the next call, or a listener that never catches up

@@ -11,7 +11,12 @@ import ./words
 pub type Message = Text
   where words.starts_with_visible_letter(it) and not it.chars.any(c => c.is_unsafe_to_print())
 
-pub data Event { subject: Thing, message: Message }
+// Stands for one state of one thing, from when its message changes until it next does. If an
+// earlier message comes back, that's another version.
+pub type Version = distinct Int
+
+// `version` is none unless the event reports a state.
+pub data Event { subject: Thing, message: Message, version: Version? = none }
 
 pub type Update { pub readonly event: Frozen<Event>, pub readonly description: Description }
 
@@ -29,6 +34,10 @@ pub fn Publication.new(
   claim result.lineup.things == old things
 
   Publication { event: Frozen.of(Event { subject, message }), lineup: Lineup(subject, things) }
+}
+
+pub fn Publication.as_report(take self, version: Version) -> Publication {
+  Publication { event: Frozen.of(Event { ..@event, version }), lineup: take @lineup }
 }
 
 // Whether the subject has a description, whatever a listener follows.
