@@ -137,12 +137,12 @@ pub fn Audience.report(
 ) {
   subject = household.thing(id)
   var hearers = @listener_ids().filter(listener => @listeners.at(listener).topics.covers(subject))
-  version = match @states.repeated(id, name, message) {
+  version = match @states.repeated(household, id, name, message) {
     some(state) => {
       hearers.retain(listener => not @was_given(listener, state))
       state.version
     }
-    none => @states.replace(id, name, message)
+    none => @states.replace(household, id, name, message)
   }
 
   // Most reports are spared, and comparing the subject with the other things is the slow part.

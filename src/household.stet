@@ -9,8 +9,20 @@ import ./updates { Message, Publication }
 
 pub const max_things = 1_000
 
+// Stands for one thing, until it's removed or described differently. A state is only held for its
+// edition, so it's forgotten at the moment when such a change is saved, whichever task runs next.
+pub type Edition = distinct Int
+
 // Each event looks at all the things, so they're Frozen, which lets a list of them share the rows.
-pub type Household { things: store.Table<Id, Frozen<Thing>> = store.Table(max_rows: max_things) }
+// A thing that hasn't changed since the broker started has no row in `editions`, and is edition 0.
+// `last_edition` is a table since any other field would be saved.
+pub type Household {
+  things: store.Table<Id, Frozen<Thing>> = store.Table(max_rows: max_things),
+  editions: store.Table<Id, Edition, store.Unsaved> = store.Table(),
+  last_edition: store.Table<Int, Int, store.Unsaved> = store.Table(),  // one row, under 0
+}
+
+pub fn Household.new() -> Household { Household {} }
 
 pub Household is store.Tables
 
@@ -67,6 +79,12 @@ pub fn Household.thing(self, id: Id) -> Frozen<Thing> {
   @things.get(id) else fail Rejection.missing
 }
 
+pub fn Household.edition(self, id: Id) -> Edition? {
+  if @things.has(id) { @editions.get(id) else Edition(0) } else { none }
+}
+
+fn Household.edition_count(self) -> Int { @last_edition.get(0) else 0 }
+
 // Adds a thing, or replaces the one that has its id.
 pub fn Household.put(edit self, thing: Thing) {
   spec has_room = old @things.size() < 1_000 or (old @things).row(thing.id) is not none
@@ -81,6 +99,12 @@ pub fn Household.put(edit self, thing: Thing) {
 
   if @things.size() >= max_things and not @things.has(thing.id) { fail Rejection.full }
   if @confusable_with(thing) is some(other) { fail Rejection.confusable(other) }
+  if @things.get(thing.id)?.value != thing {
+    edition = @edition_count() + 1
+    @last_edition.put(0, edition)
+    @editions.put(thing.id, Edition(edition))
+  }
+
   @things.put(thing.id, Frozen.of(thing))
 }
 
@@ -90,6 +114,7 @@ pub fn Household.remove(edit self, id: Id) {
 
   if not @things.has(id) { fail Rejection.missing }
   @things.remove(id)
+  @editions.remove(id)
 }
 
 // Sets an event's subject beside all the things in the house, ready to be worded for each listener.

@@ -767,3 +767,73 @@ test "hearing an old report doesn't count for a later one with the same message"
     expect speaker.lines(2) == ["SAY The smoke alarm is sounding."]
   })
 }
+
+test "a state is kept through the same THING, and forgotten by a different one or a REMOVE" {
+  (requests, sentence) = each(
+    ("THING h heater, hall", ""),
+    ("THING h Heater,  Hall", ""),
+    ("THING f fan, hall\nREMOVE f", ""),
+    ("THING h fan, shed\nTHING h heater, hall", "It is on."),
+    ("THING h heater, study", "The heater is on."),
+    ("THING h heater, hall, red", "The heater is on."),
+    ("REMOVE h\nTHING h heater, hall", "It is on."),
+  )
+  was_loaded = each(false, true)
+  with_server(() => {
+    send_all("installer", ["THING h heater, hall"])
+    if was_loaded {
+      power_loss()
+      start([])
+    }
+
+    send_all("speaker", ["FOLLOW all"])
+    expect_each_heard([("STATE h power: is on", "The heater is on.")])
+    send_all("appliance", requests.lines())
+    expect_each_heard([("STATE h power: is on", sentence), ("STATE h power: is on", "")])
+  })
+}
+
+test "a THING or a REMOVE that fails keeps the states, and reports go on while the disk is down" {
+  (fault, request) =
+    (each(scenarios.DiskFault.full, :error), each("THING h heater, study", "REMOVE h"))
+  with_server(() => {
+    send_all("speaker", ["FOLLOW all"])
+    expect_each_heard([("THING h heater, hall", ""), ("STATE h power: is on", "The heater is on.")])
+    set_disk_fault(fault)
+    expect send("appliance", request) == "ERR down"
+    expect_each_heard([("STATE h power: is on", ""), ("STATE h fan: is off", "It is off.")])
+
+    set_disk_fault(:ok)
+    wait(40s)
+    expect_each_heard([("THING f fan, hall", ""), ("STATE h power: is on", "")])
+  })
+}
+
+test "while a thing's change is being saved, its states stay, and they're gone once it has been" {
+  with_server(() => {
+    send_all("speaker", ["FOLLOW all"])
+    expect_each_heard([("THING h heater, hall", ""), ("STATE h power: is on", "The heater is on.")])
+    set_disk_fault(:slow(2s))
+    expect exchange("installer", "THING h heater, study") == ""
+    expect_each_heard([("STATE h power: is on", ""), ("STATE h fan: is on", "It is on.")])
+
+    wait(10s)
+    expect heard("installer") == "OK"
+    expect_each_heard([("STATE h fan: is on", "The heater is on.")])
+  })
+}
+
+test "a report that races a new description belongs to the description that it was worded with" {
+  with_server(() => {
+    send_all("appliance", ["THING h heater, hall", "THING other heater, shed"])
+    send_all("speaker", ["FOLLOW all"])
+    requests = [("installer", "THING h heater, study"), ("appliance", "STATE h power: is on")]
+    simulate(only: [], () => {
+      _ = tasks.map(requests, ((from, request)) => send_all(from, [request]))
+    })
+
+    send_all("appliance", ["STATE h power: is on"])
+    expect heard("speaker") is "SAY The study heater is on."
+      | "SAY The hall heater is on.\nSAY The study heater is on."
+  })
+}

@@ -1,6 +1,7 @@
 // The latest report of each aspect of each thing, and who has been sent it. None of it is saved.
 import shared_state { Table, Visitor }
 import ./audience { ListenerId }
+import ./household { Edition, Household }
 import ./rejection { Rejection }
 import ./things { Id }
 import ./updates { Message, Version }
@@ -15,7 +16,7 @@ pub type Name = Text
 // `sent_to` has the listeners who have been sent this version.
 pub data State { message: Frozen<Message>, version: Version, sent_to: List<ListenerId> = [] }
 
-data Held { named: Map<Name, State> = Map() }
+data Held { edition: Edition, named: Map<Name, State> = Map() }
 
 pub type States { things: Table<Id, Held> = Table(), last_version: Int = 0 }
 
@@ -23,15 +24,33 @@ pub fn States.new() -> States { States {} }
 
 pub fn States.visit_tables(edit self, edit visitor: Visitor) { @things.visit(edit visitor) }
 
+fn States.held(self, household: Household, id: Id) -> read Held? {
+  held = try @things.get(id)
+  if held.edition == household.edition(id) { held } else { none }
+}
+
 // Returns the state that's held, if a report with this message would only repeat it.
-pub fn States.repeated(self, id: Id, name: Name, message: Message) -> State? {
-  state = try @things.get(id)?.named.get(name)
+pub fn States.repeated(self, household: Household, id: Id, name: Name, message: Message) -> State? {
+  state = try @held(household, id)?.named.get(name)
   if state.message.value == message { state } else { none }
 }
 
 // Holds the message as a new version, which nobody has been sent.
-pub fn States.replace(edit self, id: Id, name: Name, message: Message) -> Version {
-  edit held = @things.get_or_insert(id, Held {})
+pub fn States.replace(
+  edit self,
+  household: Household,
+  id: Id,
+  name: Name,
+  message: Message,
+) -> Version {
+  edition = household.edition(id) else fail Rejection.missing
+
+  // The forgotten states make way, so there are never more rows than a household has room for.
+  if @held(household, id) is none {
+    @things.retain((other, held) => held.edition == household.edition(other))
+  }
+
+  edit held = @things.get_or_insert(id, Held { edition })
   if held.named.size >= max_states_per_thing and not held.named.has(name) { fail Rejection.full }
   @last_version += 1
   held.named[name] = State { message: Frozen.of(message), version: Version(@last_version) }
