@@ -150,6 +150,10 @@ pub fn Audience.report(
   @offer_to_each(edit tx, hearers, household.publication(id, message).as_report(version))
 }
 
+pub fn Audience.clear(edit self, household: Household, id: Id, name: Name) {
+  @states.clear(household, id, name)
+}
+
 fn Audience.was_given(self, id: ListenerId, state: State) -> Bool {
   state.sent_to.has(id) or @listeners.at(id).inbox.is_waiting(state.version)
 }

@@ -467,6 +467,7 @@ test "silence closes just the connections that have had no OK for a THING, EVENT
     ("EVENT toaster is on\n", "ERR missing\n", false),
     ("EVENT oven is", "", false),
     ("STATE toaster power: is on\n", "ERR missing\n", false),
+    ("CLEAR oven power\n", "OK\n", false),
     ("REMOVE bed\n", "OK\n", false),
     ("UNFOLLOW all\n", "ERR missing\n", false),
     ("FULL\n", "SAY There has been no update yet.\nOK\n", false),
@@ -725,7 +726,15 @@ test "a thing has up to eight states" {
     for n in 1..=8 { send_all("appliance", ["STATE h n{n}: is on"]) }
     expect heard("speaker").lines().size == 8
     expect send("appliance", "STATE h n9: is on") == "ERR full"
-    expect_each_heard([("STATE h n8: is off", "It is off.")])
+    expect send("appliance", "CLEAR h n9") == "ERR missing"
+    expect_each_heard([
+      ("STATE h n8: is off", "It is off."),
+      ("CLEAR h n1", ""),
+      ("STATE h n9: is on", "It is on."),
+      ("STATE h n2: is on", ""),
+    ])
+    expect send("appliance", "STATE h n1: is on") == "ERR full"
+    expect_each_heard([("THING h heater, study", ""), ("STATE h n1: is on", "The heater is on.")])
   })
 }
 
@@ -835,5 +844,20 @@ test "a report that races a new description belongs to the description that it w
     send_all("appliance", ["STATE h power: is on"])
     expect heard("speaker") is "SAY The study heater is on."
       | "SAY The hall heater is on.\nSAY The study heater is on."
+  })
+}
+
+test "CLEAR silently forgets a state that's held, which is then new to everybody" {
+  with_server(() => {
+    send_all("speaker", ["FOLLOW all"])
+    expect_each_heard([
+      ("THING h heater, hall", ""),
+      ("STATE h power: is on", "The heater is on."),
+      ("CLEAR h power", ""),
+    ])
+    expect send("appliance", "CLEAR h power") == "ERR missing"
+    expect send("appliance", "CLEAR x power") == "ERR missing"
+    expect_each_heard([("STATE h power: is on", "It is on."), ("THING h heater, study", "")])
+    expect send("appliance", "CLEAR h power") == "ERR missing"
   })
 }

@@ -12,6 +12,7 @@ pub type Request =
   | remove(Id)
   | event(Id, Message)
   | state(Id, Name, Message)
+  | clear(Id, Name)
   | follow(Topic)
   | unfollow(Topic)
   | repeat_in_full
@@ -44,6 +45,10 @@ pub fn parse(line: [u8]) -> Request {
     "STATE" => {
       (id, report) = first_word(rest)
       parse_state(parse_id(id), report)
+    }
+    "CLEAR" => {
+      (id, name) = first_word(rest)
+      :clear(parse_id(id), parse_name(name))
     }
     "FOLLOW" => :follow(parse_topic(rest))
     "UNFOLLOW" => :unfollow(parse_topic(rest))

@@ -41,6 +41,11 @@ test "a request that can't be read is told which part is wrong" {
     ("STATE h power:", "ERR bad message"),
     ("STATE h temp: 20 degrees", "ERR bad message"),
     ("STATE h power: is on\rSAY Run", "ERR bad message"),
+    ("CLEAR", "ERR bad id"),
+    ("CLEAR é Power", "ERR bad id"),
+    ("CLEAR h", "ERR bad name"),
+    ("CLEAR h power:", "ERR bad name"),
+    ("CLEAR h power fan", "ERR bad name"),
     ("FOLLOW", "ERR bad topic"),
     ("FOLLOW all lamps", "ERR bad topic"),
     ("UNFOLLOW room", "ERR bad room"),

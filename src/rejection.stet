@@ -4,7 +4,7 @@ import ./things { Id }
 pub type Rejection =
   | unknown         // There's no such command.
   | bad(Part)       // That part of the request is missing, malformed or too long.
-  | missing         // No thing has that id, or the listener doesn't follow that topic.
+  | missing         // There's no such thing or state, or the listener doesn't follow that topic.
   | confusable(Id)  // A listener couldn't tell the thing from the one with this id.
   | full            // There's no room for another thing, listener, topic or state.
   | stopping        // The broker is shutting down.

@@ -57,6 +57,11 @@ pub fn States.replace(
   Version(@last_version)
 }
 
+pub fn States.clear(edit self, household: Household, id: Id, name: Name) {
+  if @held(household, id)?.named.has(name) != true { fail Rejection.missing }
+  @things.at_to_edit(id).named.swap_remove(name)
+}
+
 // Does nothing if that version has been replaced since it was queued.
 pub fn States.mark_sent(edit self, id: Id, version: Version, listener: ListenerId) {
   edit held = @things.get_to_edit(id) else return

@@ -106,6 +106,10 @@ fn Session.carry_out(edit self, edit connection: listener.Connection, request: R
       report(id, name, message)
       allow_any_silence(edit connection)
     }
+    :clear(id, name) => {
+      household = database.state()
+      shared_state.change(Shared, (audience, _) => audience.clear(household, id, name))
+    }
     :follow(topic) => {
       shared_state.change(Shared, (audience, _) => audience.follow(@id, topic))
       connection.idle_timeout = forever  // It may only listen. TCP keepalive drops a dead one.
