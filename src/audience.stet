@@ -19,6 +19,12 @@ pub type ListenerId = distinct Int
 
 data Listener { topics: Topics = Topics(), inbox: Inbox = Inbox() }
 
+// The messages of one thing's states, in order of name.
+pub data Standing { subject: Frozen<Thing>, messages: List<Frozen<Message>> }
+
+// What a STATUS is answered from, all as it was at one moment. `earlier` is said first.
+pub data Status { earlier: List<News>, followed: List<Frozen<Thing>>, standings: List<Standing> }
+
 // The states are kept here, so that one change can hold a report and queue it.
 pub type Audience {
   listeners: Table<ListenerId, Listener> = Table(),
@@ -225,4 +231,26 @@ pub fn Audience.take_news(edit self, id: ListenerId) -> News? {
   }
 
   news
+}
+
+// This empties the listener's inbox. If the earlier updates stayed there, later ones could push
+// them out, and the two would then be counted as missed together, on one side of the answer.
+pub fn Audience.take_status(
+  edit self,
+  household: Household,
+  id: ListenerId,
+  topic: Topic,
+) -> Status {
+  var earlier = List<News>()
+  while @take_news(id) is some(news) { earlier.push(news) }
+
+  followed = @followed_by(id, household.all())
+  subjects = followed.filter(thing => topic.covers(thing))
+  var standings = List<Standing>()
+  for subject in subjects.sorted_by(thing => (thing.room.join(" "), thing.id[..])) {
+    messages = @states.give_all(household, subject.id, id)
+    if not messages.is_empty() { standings.push(Standing { subject, messages }) }
+  }
+
+  Status { earlier, followed, standings }
 }

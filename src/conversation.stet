@@ -111,6 +111,13 @@ pub fn Conversation.report_missed(edit self, count: Size) -> Text {
   @remark("You missed {count.with_noun("update", "updates")}.")
 }
 
+pub fn Conversation.report_nothing(edit self) -> Text {
+  claim result == "There is nothing to report."
+  claim @mention is none and @last_event == old @last_event
+
+  @remark("There is nothing to report.")
+}
+
 fn Conversation.announce(edit self, opening: Str, event: Event, now: MonotonicTime) -> Text {
   @mention = Mention { subject: event.subject, at: now }
   if has_several_sentences(event.message) { @mention = none }

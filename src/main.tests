@@ -411,6 +411,9 @@ test "each request of a listener that's behind is answered, and a FOLLOW rewords
     ("FULL", "SAY The red kitchen lamp is on. Look.\nOK", "lamp"),
     ("FOLLOW room kitchen", "OK", "red lamp"),
     ("UNFOLLOW all", "ERR missing", "lamp"),
+    ("STATUS all", "SAY There is nothing to report.\nOK", "lamp"),
+    ("STATE oven power: is on", "OK", "lamp"),
+    ("CLEAR oven power", "ERR missing", "lamp"),
     ("THING fan fan, hall", "OK", "lamp"),
     ("REMOVE oven", "OK", "lamp"),
     ("EVENT oven is on", "OK", "lamp"),
@@ -470,6 +473,7 @@ test "silence closes just the connections that have had no OK for a THING, EVENT
     ("CLEAR oven power\n", "OK\n", false),
     ("REMOVE bed\n", "OK\n", false),
     ("UNFOLLOW all\n", "ERR missing\n", false),
+    ("STATUS all\n", "SAY There is nothing to report.\nOK\n", false),
     ("FULL\n", "SAY There has been no update yet.\nOK\n", false),
   ]
   with_server(() => {
@@ -711,6 +715,11 @@ test "a device that has just connected hears the next report, and the others are
     expect heard("second") == ""
     expect_each_heard([("STATE s smoke: is sounding", "")])
     expect heard("second") == "SAY The smoke alarm is sounding."
+
+    send_all("third", ["FOLLOW all"])
+    expect send("third", "STATUS all") == "SAY The smoke alarm is sounding.\nOK"
+    expect_each_heard([("STATE s smoke: is sounding", "")])
+    for device in ["second", "third"] { expect heard(device) == "" }
   })
 }
 
@@ -722,6 +731,7 @@ test "a thing has up to eight states" {
     expect send("appliance", "STATE h Power: is on") == "ERR bad name"
     expect send("appliance", "STATE h power:") == "ERR bad message"
     expect send("appliance", "STATE x power: is on") == "ERR missing"
+    expect send("speaker", "STATUS") == "ERR bad topic"
 
     for n in 1..=8 { send_all("appliance", ["STATE h n{n}: is on"]) }
     expect heard("speaker").lines().size == 8
@@ -859,5 +869,93 @@ test "CLEAR silently forgets a state that's held, which is then new to everybody
     expect send("appliance", "CLEAR x power") == "ERR missing"
     expect_each_heard([("STATE h power: is on", "It is on."), ("THING h heater, study", "")])
     expect send("appliance", "CLEAR h power") == "ERR missing"
+  })
+}
+
+const nothing_to_report = "SAY There is nothing to report.\nOK"
+
+test "STATUS says how the followed things stand, in order, as ordinary updates" {
+  with_server(() => {
+    send_all("speaker", ["FOLLOW all"])
+    send_all("appliance", [
+      "THING a lamp, kitchen",
+      "THING b lamp, hall",
+      "THING c oven, kitchen",
+      "STATE c temp: is at 180 degrees",
+      "STATE c door: is closed",
+      "STATE a power: is on",
+      "STATE b power: is off",
+    ])
+    expect heard("speaker").lines().size == 4
+
+    send_all("new", ["FOLLOW all"])
+    expect send("new", "STATUS all").lines() == [
+      "SAY The hall lamp is off.",
+      "SAY The kitchen lamp is on.",
+      "SAY The oven is closed.",
+      "SAY It is at 180 degrees.",
+      "OK",
+    ]
+    expect send("new", "FULL") == "SAY The kitchen oven is at 180 degrees.\nOK"
+    expect send("new", "STATUS room hall") == "SAY The hall lamp is off.\nOK"
+    expect send("new", "STATUS room hall") == "SAY It is off.\nOK"
+
+    send_all("cook", ["FOLLOW room kitchen"])
+    expect send("cook", "STATUS kind lamp") == "SAY The lamp is on.\nOK"
+    expect send("cook", "STATUS room hall") == nothing_to_report
+    expect send("cook", "STATUS thing a") == "SAY The lamp is on.\nOK"
+    expect heard("speaker") == ""
+  })
+}
+
+test "STATUS orders rooms, ids and names by their bytes" {
+  with_server(() => {
+    send_all("appliance", [
+      "THING a9 fan, hall",
+      "THING a10 lamp, hall",
+      "THING Z radio, hall",
+      "THING A heater, hall 2",
+      "THING B oven, hall's end",
+      "THING C kettle, étage",
+    ])
+    for id in ["C", "B", "A", "a9", "a10", "Z"] { send_all("appliance", ["STATE {id} n9: is on"]) }
+    send_all("appliance", ["STATE Z n10: is loud", "STATE Z 2: is tuned"])
+    send_all("speaker", ["FOLLOW all"])
+    expect send("speaker", "STATUS all").replace("SAY ", "").lines().join(" ")
+      == "The radio is tuned. It is loud. It is on. The lamp is on. The fan is on. "
+        + "The heater is on. The oven is on. The kettle is on. OK"
+  })
+}
+
+test "STATUS has nothing to say of states that were forgotten, or from before a restart" {
+  with_server(() => {
+    send_all("speaker", ["FOLLOW all"])
+    expect_each_heard([
+      ("THING h heater, hall", ""),
+      ("STATE h power: is on", "The heater is on."),
+      ("THING h heater, hall", ""),
+      ("STATE h power: is on", ""),
+      ("THING h heater, study", ""),
+    ])
+    expect send("speaker", "STATUS all") == nothing_to_report
+    expect_each_heard([("STATE h power: is on", "The heater is on."), ("CLEAR h power", "")])
+    expect send("appliance", "CLEAR h power") == "ERR missing"
+    expect_each_heard([("STATE h power: is on", "It is on.")])
+
+    send_sigterm()
+    start([])
+    send_all("after", ["FOLLOW all"])
+    expect send("after", "STATUS all") == nothing_to_report
+  })
+}
+
+test "asking doesn't make a connection a listener, even when there's no room for one" {
+  with_server(() => {
+    send_all("appliance", ["THING h heater, hall", "STATE h power: is on"])
+    expect send("stranger", "STATUS all") == nothing_to_report
+    for at in 0..100 { send_all("speaker {at}", ["FOLLOW room attic"]) }
+
+    send_all("appliance", ["STATE h power: is off"])
+    expect send("stranger", "STATUS all") == nothing_to_report
   })
 }

@@ -15,6 +15,7 @@ pub type Request =
   | clear(Id, Name)
   | follow(Topic)
   | unfollow(Topic)
+  | status(Topic)
   | repeat_in_full
 
 pub fn parse(line: [u8]) -> Request {
@@ -52,6 +53,7 @@ pub fn parse(line: [u8]) -> Request {
     }
     "FOLLOW" => :follow(parse_topic(rest))
     "UNFOLLOW" => :unfollow(parse_topic(rest))
+    "STATUS" => :status(parse_topic(rest) catch _ { fail Rejection.bad(:topic) })
     "FULL" if rest.is_empty() => :repeat_in_full
     else => fail Rejection.unknown
   }

@@ -46,6 +46,11 @@ test "a request that can't be read is told which part is wrong" {
     ("CLEAR h", "ERR bad name"),
     ("CLEAR h power:", "ERR bad name"),
     ("CLEAR h power fan", "ERR bad name"),
+    ("STATUS", "ERR bad topic"),
+    ("STATUS all lamps", "ERR bad topic"),
+    ("STATUS room", "ERR bad topic"),
+    ("STATUS kind burner 2", "ERR bad topic"),
+    ("STATUS thing é", "ERR bad topic"),
     ("FOLLOW", "ERR bad topic"),
     ("FOLLOW all lamps", "ERR bad topic"),
     ("UNFOLLOW room", "ERR bad room"),
@@ -100,6 +105,8 @@ const phrase_places = [
   "FOLLOW kind * lamp",
   "UNFOLLOW room *",
   "UNFOLLOW kind * lamp",
+  "STATUS room *",
+  "STATUS kind * lamp",
 ]
 
 test "between two letters of any phrase, a curly apostrophe is a straight one" {

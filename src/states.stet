@@ -62,6 +62,20 @@ pub fn States.clear(edit self, household: Household, id: Id, name: Name) {
   @things.at_to_edit(id).named.swap_remove(name)
 }
 
+// Returns the messages of a thing's states in order of name, and counts them as sent.
+pub fn States.give_all(
+  edit self,
+  household: Household,
+  id: Id,
+  listener: ListenerId,
+) -> List<Frozen<Message>> {
+  if @held(household, id) is none { return [] }
+  edit named = @things.at_to_edit(id).named
+  for _, edit state in named { state.sent_to.push_unique(listener) }
+
+  named.keys().sorted().map(name => named[name].message)
+}
+
 // Does nothing if that version has been replaced since it was queued.
 pub fn States.mark_sent(edit self, id: Id, version: Version, listener: ListenerId) {
   edit held = @things.get_to_edit(id) else return

@@ -3,16 +3,18 @@
 import error
 import net
 import shared_state
+import tasks
 import server/listener
 import server/rules
-import ./audience { ListenerId, Shared }
+import ./audience { ListenerId, Shared, Standing, Status }
 import ./conversation { Conversation }
 import ./household { database }
 import ./inbox { News }
 import ./protocol { Request }
 import ./rejection { Rejection }
 import ./states { Name }
-import ./things { Id }
+import ./things { Id, Thing }
+import ./topics { Topic }
 import ./updates { Message }
 
 const max_line_size = 2_048
@@ -35,9 +37,9 @@ fn leave(id: ListenerId) {
 
 pub fn handle_connection(edit connection: listener.Connection) {
   // A sentence that went round the conversation would leave "it" pointing at the one before.
-  claim never uses say except [Session.send_news, Session.repeat_in_full]
-  claim never uses Conversation.tell except [Session.send_news]
-  claim never uses audience.Audience.take_news except [Session.send_news]
+  claim never uses say except [Session.send_news, Session.send_status, Session.repeat_in_full]
+  claim never uses Conversation.tell except [Session.send_news, Session.send_status]
+  claim never uses audience.Audience.take_news except [Session.send_news, Session.send_status]
 
   // A stream of requests can't keep the updates waiting.
   claim before listener.Connection.read_line_or(_, _, _, _) {
@@ -119,6 +121,7 @@ fn Session.carry_out(edit self, edit connection: listener.Connection, request: R
       shared_state.change(Shared, (audience, _) => audience.unfollow(@id, topic))
       @send_news(edit connection)
     }
+    :status(topic) => @send_status(edit connection, topic)
     :repeat_in_full => @repeat_in_full(edit connection)
   }
 }
@@ -200,11 +203,34 @@ fn Session.send_news(edit self, edit connection: listener.Connection) {
   while left > 0 {
     news = take_news(@id)
     left -= news.update_count()
-    say(edit connection, match news {
-      :update(update) => @conversation.tell(update, Clock.monotonic())
-      :missed(count) => @conversation.report_missed(count)
-    })
+    @say_news(edit connection, news)
   }
+}
+
+fn Session.say_news(edit self, edit connection: listener.Connection, news: News) {
+  say(edit connection, match news {
+    :update(update) => @conversation.tell(update, Clock.monotonic())
+    :missed(count) => @conversation.report_missed(count)
+  })
+}
+
+// The answer isn't queued, so none of it can be lost. Later updates wait in the inbox meanwhile.
+fn Session.send_status(edit self, edit connection: listener.Connection, topic: Topic) {
+  status = take_status(@id, topic)
+  for news in status.earlier { @say_news(edit connection, news) }
+
+  if status.standings.is_empty() { say(edit connection, @conversation.report_nothing()) }
+  for standing in status.standings {
+    _ = tasks.yield_now()  // Wording a whole household can take seconds.
+    for update in updates.about(standing.subject, standing.messages, status.followed) {
+      @say_news(edit connection, :update(update))
+    }
+  }
+}
+
+fn take_status(id: ListenerId, topic: Topic) -> Status {
+  household = database.state()
+  shared_state.change(Shared, (audience, _) => audience.take_status(household, id, topic))
 }
 
 fn owed_count(id: ListenerId) -> Int {

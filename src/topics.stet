@@ -11,7 +11,7 @@ const max_kind_words_per_noun = 60
 
 pub type Topic = all | room(Phrase) | kind(Kind) | thing(Id)
 
-fn Topic.covers(self, thing: Thing) -> Bool {
+pub fn Topic.covers(self, thing: Thing) -> Bool {
   match self {
     :all => true
     :room(room) => thing.room == room
@@ -33,6 +33,8 @@ pub fn Topics.new() -> Topics {
 
   Topics {}
 }
+
+pub fn Topics.everything() -> Topics { Topics { list: [:all] } }
 
 pub spec fn has_room(list: [Topic], topic: Topic) -> Bool {
   list.has(topic)

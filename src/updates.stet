@@ -72,6 +72,20 @@ pub fn Publication.for_listener(self, topics: Topics) -> Update? {
   Update { event: @event, description }
 }
 
+// Words each message about the subject, for a listener who follows just those things.
+pub fn about(
+  subject: Thing,
+  messages: [Frozen<Message>],
+  followed: [Frozen<Thing>],
+) -> List<Update> {
+  description = Lineup(subject, followed).shortest(Topics.everything())
+    else panic("the household never has two confusable things")
+  messages.map(message => Update {
+    event: Frozen.of(Event { subject, message: message.value }),
+    description,
+  })
+}
+
 // Nothing calls this. It's here to prove that the panic above can't be reached from a valid
 // household, since `never panics` can't have a condition.
 pub fn wording_never_panics(publication: Publication, topics: Topics) -> Update? {
