@@ -959,3 +959,101 @@ test "asking doesn't make a connection a listener, even when there's no room for
     expect send("stranger", "STATUS all") == nothing_to_report
   })
 }
+
+// Adds that many meters, in rooms that sort by their numbers, and gives each one eight states.
+fn install_meters(count: Size, padding: Str) {
+  for at in 0..count {
+    send_all("appliance", ["THING {at} meter, room {at.zero_pad(3)}"])
+    reports = List.filled_by(8, n => "STATE {at} n{n}: reads {8 * at + n}{padding}")
+    expect send("appliance", reports.join("\n")).lines() == List.filled(8, "OK")
+  }
+}
+
+fn meter_sentences(count: Size) -> List<Text> {
+  List.filled_by(8 * count, at => {
+    "SAY {if at % 8 == 0 { "The room {(at / 8).zero_pad(3)} meter" } else { "It" }} reads {at}."
+  })
+}
+
+test "an answer may be longer than a listener's queue, and a spared report still accepts an appliance" {
+  with_server(() => {
+    install_meters(200, "")
+    send_all("speaker", ["FOLLOW all"])
+    expect send("speaker", "STATUS all") == "{meter_sentences(200).join("\n")}\nOK"
+
+    send_all("sensor", ["STATE 0 n0: reads 0"])
+    wait(65s)
+    send_all("sensor", ["STATE 199 n7: reads 1599"])
+    expect heard("speaker") == ""
+  })
+}
+
+test "a slow device gets how things stood when it asked, and delays nobody" {
+  padding = " {"o".repeat(1_500)}"
+  with_server(() => {
+    install_meters(20, padding)
+    send_all("appliance", ["THING k kettle, kitchen"])
+    send_all("speaker", ["FOLLOW thing 19"])
+    var slow = Client()
+    slow.write("FOLLOW all\nSTATUS all\n")
+    wait(1s)
+
+    // The last meter's states are waiting for the slow device, so only the change is queued for it.
+    expect_each_heard([
+      ("STATE 19 n7: reads 159{padding}", "The meter reads 159{padding}."),
+      ("STATE 19 n6: reads less", "It reads less."),
+      ("CLEAR 19 n5", ""),
+      ("REMOVE 18", ""),
+      ("THING 17 clock, attic", ""),
+    ])
+    expect slow.lines(200).map(line => line.replace(padding, ""))
+      == ["OK"] + meter_sentences(20) + ["OK", "SAY It reads less."]
+  })
+}
+
+test "later updates can't push out an answer, or the updates that were queued before it" {
+  with_server(() => {
+    var slow = Client()
+    slow.write("FOLLOW all\n")
+    send_all("appliance", ["THING s smoke alarm, hall", "THING k kettle, kitchen"])
+
+    // The request is read when the round that's stuck ends, and by then the alarm is far behind.
+    chatter("k", 100)
+    slow.write("STATUS all\n")
+    chatter("k", 200)
+    send_all("appliance", ["STATE s smoke: is quiet", "STATE s smoke: is sounding"])
+    expect slow.lines(150).size == 150
+    send_all("appliance", ["STATE s smoke: is hushed"])
+    chatter("k", 1_001)
+
+    expect slow.lines(2_000).filter(line => not line.contains(" says ooo")) == [
+      "SAY The smoke alarm is quiet.",
+      "SAY It is sounding.",
+      "SAY It is sounding.",
+      "OK",
+      "SAY You missed 2 updates.",
+    ]
+  })
+}
+
+test "whatever order reports and questions come in, no listener hears a reading go back" {
+  with_server(() => {
+    send_all("appliance", ["THING m meter, hall", "STATE m count: reads 0"])
+    for device in ["one", "two"] { send_all(device, ["FOLLOW all"]) }
+    reports = [1, 1, 2, 3, 3].map(reading => "STATE m count: reads {reading}").join("\n")
+    requests = [
+      ("appliance", reports),
+      ("one", "STATUS all\nSTATUS thing m"),
+      ("two", "STATUS room hall\nFULL"),
+    ]
+    replies =
+      simulate(only: [], () => tasks.map(requests, ((from, request)) => send(from, request)))
+
+    for at in 1..=2 {
+      said = "{replies[at]}\n{heard(requests[at].0[..])}".replace(".", "")
+      readings = said.words().filter_map(word => word.to_int())
+      expect readings.size == 5 and readings.is_sorted()
+      expect [1, 2, 3].all(reading => readings.has(reading))
+    }
+  })
+}
