@@ -32,13 +32,18 @@ data Heard { subject: Known, message: Text, is_one_sentence: Bool }
 // The room and features that a description names, and its kind.
 data Named { features: List<Text> = [], room: Text? = none, kind: Text }
 
-// `pauses` counts the pauses since the device was last sent a sentence about a thing.
+// The latest message for each thing's id and state's name.
+type Latest = Map<(Int, Text), Text>
+
+// `pauses` counts the pauses since the device was last sent a sentence about a thing. `given` has
+// the states that it has heard since they last changed.
 data Device {
   name: Text,
   topics: Set<Text> = Set(),
   last_update: Heard? = none,
   it: Known? = none,
   pauses: Int = 0,
+  given: Set<(Int, Text)> = Set(),
 }
 
 fn exchange(connection: Str, text: Str) -> Text {
@@ -136,6 +141,10 @@ fn Device.expect_update(edit self, house: House, heard: Heard) {
     return
   }
 
+  @expect_sentence(house, heard, line)
+}
+
+fn Device.expect_sentence(edit self, house: House, heard: Heard, line: Str) {
   if @it == heard.subject and @pauses < 2 {
     expect line == "SAY It {heard.message}."
   } else {
@@ -163,14 +172,17 @@ fn Device.ask_in_full(edit self, house: House) {
   }
 }
 
-fn Device.follow_something(edit self, vocabulary: Vocabulary) {
-  topic = match Sim.below(4) {
+fn any_topic(vocabulary: Vocabulary) -> Text {
+  match Sim.below(4) {
     0 => "all"
     1 => "room {pick(vocabulary.rooms)}"
     2 => "kind {pick(vocabulary.kinds)}"
     else => "thing {Sim.below(id_count)}"
   }
+}
 
+fn Device.follow_something(edit self, vocabulary: Vocabulary) {
+  topic = any_topic(vocabulary)
   expect exchange(@name, "FOLLOW {topic}\n") == "OK"
   @topics.add(topic)
 }
@@ -219,13 +231,72 @@ fn publish(house: House, edit devices: [Device], id: Int, step: Int) {
   }
 }
 
+const state_names: List<Text> = ["door", "temp"]
+
+const state_messages: List<Text> = [
+  "reads 20",
+  "reads 20",
+  "reads 20.0",
+  "reads 1,200! 2 cats are in",
+]
+
+fn heard_of(subject: Known, message: Str) -> Heard {
+  Heard { subject, message, is_one_sentence: not message.contains("!") }
+}
+
+fn report(house: House, edit latest: Latest, edit devices: [Device], id: Int) {
+  (name, message) = (pick(state_names), pick(state_messages))
+  reply = exchange("appliance", "STATE {id} {name}: {message}\n")
+  expect reply == if house.has(id) { "OK" } else { "ERR missing" }
+  subject = house.get(id) else return
+  key = (id, name)
+  for edit device in devices {
+    if latest.get(key) != message { device.given.swap_remove(key) }
+    if device.given.has(key) {
+      expect exchange(device.name, "") == ""
+    } else {
+      device.expect_update(house, heard_of(subject, message))
+      if device.follows(subject) { device.given.add(key) }
+    }
+  }
+
+  latest[key] = message
+}
+
+fn clear(edit latest: Latest, id: Int) {
+  name = pick(state_names)
+  reply = exchange("appliance", "CLEAR {id} {name}\n")
+  expect reply == if latest.swap_remove((id, name)) is none { "ERR missing" } else { "OK" }
+}
+
+fn Device.ask_status(edit self, house: House, latest: Latest, topic: Text) {
+  asked = Device { name: "", topics: Set.of([topic]) }
+  keys = latest.keys()
+    .filter(((id, _)) => asked.follows(house[id]) and @follows(house[id]))
+    .sorted_by(((id, name)) => (copy house[id].room, id, copy name))
+  reply = exchange(@name, "STATUS {topic}\n")
+  if keys.is_empty() {
+    expect reply == "SAY There is nothing to report.\nOK"
+    @it = none
+    return
+  }
+
+  lines = reply.lines()
+  expect lines.size == keys.size + 1 and lines.last() == "OK"
+  for at, key in keys {
+    @expect_sentence(house, heard_of(house[key.0], latest[key]), lines[at])
+    @given.add(key)
+  }
+}
+
 // The other steps take under 15 seconds in all, so a pronoun outlasts one pause but not two.
 fn pause(edit devices: [Device]) {
   wait(15s)
   for edit device in devices { device.pauses += 1 }
 }
 
-fn play_day(step_count: Int, vocabulary: Vocabulary) {
+fn play_day(step_count: Int, vocabulary: Vocabulary, has_states: Bool = false) {
+  var latest = Latest()
   var house = House(), devices = [connect("one", vocabulary), connect("two", vocabulary)], id = 0
   for each_id in 0..id_count { describe_thing(edit house, each_id, vocabulary) }
 
@@ -233,7 +304,8 @@ fn play_day(step_count: Int, vocabulary: Vocabulary) {
     // Half the steps stay with the same thing, so that there's often an "it" to get wrong.
     if Sim.below(2) == 0 { id = Sim.below(id_count) }
     which = Sim.below(devices.size)
-    match Sim.below(24) {
+    before = copy house.get(id)
+    match Sim.below(if has_states { 72 } else { 24 }) {
       0..=2 => describe_thing(edit house, id, vocabulary)
       3 => {
         reply = exchange("appliance", "REMOVE {id}\n")
@@ -248,8 +320,14 @@ fn play_day(step_count: Int, vocabulary: Vocabulary) {
         close(devices[which].name)
         devices[which] = connect(devices[which].name, vocabulary)
       }
-      else => publish(house, edit devices, id, step)
+      13..=23 => publish(house, edit devices, id, step)
+      24..=26 => clear(edit latest, id)
+      27..=35 => devices[which].ask_status(house, latest, any_topic(vocabulary))
+      36..=38 => devices[which].ask_status(house, latest, "all")
+      else => report(house, edit latest, edit devices, id)
     }
+
+    if house.get(id) != before { latest.retain((key, _) => key.0 != id) }
   }
 
   for device in devices { expect exchange(device.name, "") == "" }
@@ -270,6 +348,19 @@ test "every sentence of a random day is one that its listener can understand, an
 test "the same holds where one room's name is part of another's" (_day: Int) {
   set_time_limit(120s)
   with_server(() => play_day(40, nested_rooms))
+}
+
+test "the same holds of reports and answers, and just the reports that were given are spared" (
+  _day: Int,
+) {
+  set_time_limit(120s)
+  with_server(
+    () => play_day(
+      40,
+      if Sim.below(2) == 0 { shared_numbers } else { nested_rooms },
+      has_states: true,
+    )
+  )
 }
 
 // A simulation has only so many steps for all of its runs, so these days are shorter.
