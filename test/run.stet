@@ -8,6 +8,7 @@ import server/listener
 
 const thing_count = 1_000
 const listener_count = 100
+const state_count = 8
 const detail_count = 7  // six features and a room
 
 type Client { socket: net.Conn, connection: listener.Connection }
@@ -90,6 +91,48 @@ fn announce_hardest_event(edit appliance: Client, edit devices: [Client]) {
   }
 }
 
+fn state_message(number: Int, name: Int) -> Text { "reads {number} {name} {"9".repeat(1_900)}" }
+
+fn report(edit appliance: Client, number: Int, name: Int) {
+  appliance.request("STATE {id_of(number)} {name.zero_pad(32)}: {state_message(number, name)}")
+}
+
+fn report_every_state(edit appliance: Client) {
+  for number in 0..thing_count {
+    for name in 0..state_count { report(edit appliance, number, name) }
+  }
+}
+
+// Each listener hears the first report, and is spared the second.
+fn report_to_everyone(edit appliance: Client, edit devices: [Client]) {
+  for _ in 0..2 { report(edit appliance, 0, 0) }
+  for edit device in devices {
+    if not device.next_line().ends_with(" {state_message(0, 0)}.") { panic("not the report") }
+    device.request("FOLLOW all")
+  }
+}
+
+// The longest answer, with the descriptions that are hardest to find. An appliance is answered
+// while the rest of it waits for the device.
+fn ask_about_everything(edit appliance: Client, edit device: Client) {
+  device.connection.send("STATUS all\n")
+  numbers = List.filled_by(thing_count, number => number)
+  for at, number in numbers.sorted_by(number => details_of(number)[detail_count - 1]) {
+    for name in 0..state_count {
+      line = device.next_line()
+      is_right = line.starts_with(if name == 0 { "SAY The " } else { "SAY It " })
+        and line.ends_with(" {state_message(number, name)}.")
+      if not is_right { panic("expected state {name} of {number}, but got {line}") }
+    }
+
+    if at == 0 {
+      timed("a report during that answer", () => report(edit appliance, 0, 0))
+    }
+  }
+
+  device.await_line("OK")
+}
+
 // A kind that covers nothing, though every thing has all but one of its words.
 fn near_miss_kind(number: Int, word_count: Int) -> Text {
   (shared, noun) = (long_phrase("d5"), long_phrase("kind").last_bytes(40))
@@ -167,8 +210,11 @@ fn main() {
   var appliance = Client(port), devices = List<Client>()
   timed("a burst of events", () => announce_burst(port))
   timed("a full household", () => furnish(edit appliance))
+  timed("every state", () => report_every_state(edit appliance))
   while devices.size < listener_count { devices.push(new_listener(port)) }
   timed("the hardest event", () => announce_hardest_event(edit appliance, edit devices))
+  timed("the hardest report", () => report_to_everyone(edit appliance, edit devices))
+  timed("the longest answer", () => ask_about_everything(edit appliance, edit devices[0]))
   for edit device in devices { device.leave() }
   compare_topics(port)
 
