@@ -8,7 +8,7 @@ import ./rejection { Rejection }
 import ./states { Name, State, States }
 import ./things { Id, Thing }
 import ./topics { Topic, Topics }
-import ./updates { Message, Publication, Update }
+import ./updates { Event, Message, Publication, Update }
 
 const max_listeners = 100
 const news_arrived = tasks.Notify.new()
@@ -141,31 +141,128 @@ pub fn Audience.report(
   name: Name,
   message: Message,
 ) {
-  subject = household.thing(id)
-  var hearers = @listener_ids().filter(listener => @listeners.at(listener).topics.covers(subject))
-  version = match @states.repeated(household, id, name, message) {
-    some(state) => {
-      hearers.retain(listener => not @was_given(listener, state))
-      state.version
-    }
-    none => @states.replace(household, id, name, message)
+  // A follower is spared it just when it has been given this very state. Nobody else hears it.
+  claim if succeeds and household.thing(id) returns subject {
+    @states.get(household, id, name) is some(state)
+      and state.message.value == message
+      and every listener: ListenerId {
+        if (old self).follows(listener, subject)
+            and not (old self).has_been_given(
+              listener,
+              (old self).states.get(household, id, name),
+              message,
+            ) {
+          is_queued(
+            Event { subject, message, version: state.version },
+            (old self).owed(listener),
+            @owed(listener),
+          )
+        } else {
+          @owed(listener) == (old self).owed(listener)
+        }
+      }
   }
+
+  // No change is kept from a follower, whatever it has heard before.
+  claim if succeeds
+      and household.thing(id) returns subject
+      and (old self).states.get(household, id, name)?.message.value != message {
+    every listener: ListenerId {
+      if (old self).follows(listener, subject) {
+        @owed(listener).size == (old self).owed(listener).size + 1
+          and @owed(listener).last()?.event.message == message
+      }
+    }
+  }
+
+  claim succeeds
+    == (household.edition(id) is not none and (old @states).has_room(household, id, name))
+
+  subject = household.thing(id)
+  repeated = @states.repeated(household, id, name, message)
+  hearers = @hearers(subject, repeated)
+  version = repeated?.version else @states.replace(household, id, name, message)
 
   // Most reports are spared, and comparing the subject with the other things is the slow part.
   if hearers.is_empty() { return }
   @offer_to_each(edit tx, hearers, household.publication(id, message).as_report(version))
 }
 
+spec fn Audience.follows(self, id: ListenerId, thing: Thing) -> Bool {
+  @listener(id) is some(listener) and listener.topics.covers(thing)
+}
+
+// Whether the state has that message, and has been sent to the listener or is waiting for it.
+spec fn Audience.has_been_given(self, id: ListenerId, held: State?, message: Message) -> Bool {
+  held is some(state)
+    and state.message.value == message
+    and (state.sent_to.has(id) or inbox.is_among_newest(state.version, @owed(id)))
+}
+
+// Whether one update about the event has been put after the others.
+spec fn is_queued(event: Event, before: [Update], after: [Update]) -> Bool {
+  after.last() is some(update) and after == before + [update] and update.event == event
+}
+
 pub fn Audience.clear(edit self, household: Household, id: Id, name: Name) {
   @states.clear(household, id, name)
 }
 
-fn Audience.was_given(self, id: ListenerId, state: State) -> Bool {
-  state.sent_to.has(id) or @listeners.at(id).inbox.is_waiting(state.version)
+// Returns the subject's followers, apart from any who have been given the state that's repeated.
+fn Audience.hearers(self, subject: Thing, repeated: State?) -> List<ListenerId> {
+  claim every id: ListenerId { result.has(id) == @would_hear(id, subject, repeated) }
+  claim every id in result { result.count_of(id) == 1 }
+
+  ids = @listener_ids()
+  var found = List<ListenerId>()
+  for at, id in ids {
+    invariant every other: ListenerId {
+      found.count_of(other)
+        == if @would_hear(other, subject, repeated) { ids[..at].count_of(other) } else { 0 }
+    }
+
+    if @would_hear(id, subject, repeated) { found.push(id) }
+  }
+
+  found
+}
+
+fn Audience.would_hear(self, id: ListenerId, subject: Thing, repeated: State?) -> Bool {
+  claim never panics
+  claim result
+    == (@follows(id, subject)
+      and not (repeated is some(state) and @has_been_given(id, state, state.message.value)))
+
+  listener = @listeners.get(id) else return false
+  if not listener.topics.covers(subject) { return false }
+  state = repeated else return true
+  not state.sent_to.has(id) and not listener.inbox.is_waiting(state.version)
 }
 
 fn Audience.offer_to_each(edit self, edit tx: Tx, ids: [ListenerId], publication: Publication) {
+  proved require every id in ids { ids.count_of(id) == 1 }
+  claim identical(@states, old @states)
+  claim every id: ListenerId {
+    if ids.has(id) {
+      is_offered(publication, (old self).listener(id), @listener(id))
+    } else {
+      identical(@listener(id), (old self).listener(id))
+    }
+  }
+
+  claim every id in ids {
+    if (old self).follows(id, publication.event.subject) {
+      is_queued(publication.event, (old self).owed(id), @owed(id))
+    }
+  }
+
   for at, id in ids {
+    invariant every done in ids[..at] {
+      if (old self).follows(done, publication.event.subject) {
+        is_queued(publication.event, (old self).owed(done), @owed(done))
+      }
+    }
+
     invariant every other: ListenerId {
       if ids[..at].has(other) {
         is_offered(publication, (old self).listener(other), @listener(other))
@@ -200,6 +297,9 @@ spec fn is_offered(publication: Publication, before: Listener?, after: Listener?
 fn Audience.offer(edit self, edit tx: Tx, id: ListenerId, publication: Publication) {
   claim @differs_only_at(old self, id)
   claim is_offered(publication, (old self).listener(id), @listener(id))
+  claim if (old self).follows(id, publication.event.subject) {
+    is_queued(publication.event, (old self).owed(id), @owed(id))
+  }
 
   update = publication.for_listener(@listeners.at(id).topics) else return
   @listeners.at_to_edit(id).inbox.add(update)
@@ -223,6 +323,20 @@ pub fn Audience.owed_count(self, id: ListenerId) -> Int {
 pub fn Audience.take_news(edit self, id: ListenerId) -> News? {
   claim inbox.is_next(result, (old self).owed(id), @owed(id))
   claim @differs_only_at(old self, id) and @topics(id) == (old self).topics(id)
+
+  // Just the state that this update reports now counts as sent, and to just this listener.
+  claim every household: Household {
+    every thing: Id {
+      every name: Name {
+        was = (old @states).get(household, thing, name)
+        is_reported = result is some(:update(update))
+          and was is some(state)
+          and update.event.subject.id == thing
+          and update.event.version == state.version
+        states.is_marked(was, @states.get(household, thing, name), id, is_reported)
+      }
+    }
+  }
 
   edit listener = @listeners.get_to_edit(id) else return none
   news = listener.inbox.take_news()

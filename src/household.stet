@@ -97,6 +97,18 @@ pub fn Household.put(edit self, thing: Thing) {
     identical(self, old self)
   }
 
+  // The same description keeps its edition, and any other gets the next number.
+  claim if succeeds and (old @things).row(thing.id)?.value != thing {
+    @edition(thing.id) is some(edition)
+      and Int(edition) == @edition_count()
+      and @edition_count() > (old self).edition_count()
+  } else {
+    @edition(thing.id) == (old self).edition(thing.id)
+      and @edition_count() == (old self).edition_count()
+  }
+
+  claim every id: Id { id == thing.id or @edition(id) == (old self).edition(id) }
+
   if @things.size() >= max_things and not @things.has(thing.id) { fail Rejection.full }
   if @confusable_with(thing) is some(other) { fail Rejection.confusable(other) }
   if @things.get(thing.id)?.value != thing {
@@ -111,6 +123,8 @@ pub fn Household.put(edit self, thing: Thing) {
 pub fn Household.remove(edit self, id: Id) {
   claim succeeds == ((old @things).row(id) is not none)
   claim @things.row(id) is none and @things.differs_only_at(old @things, id)
+  claim @edition(id) is none and @edition_count() == (old self).edition_count()
+  claim every other: Id { other == id or @edition(other) == (old self).edition(other) }
 
   if not @things.has(id) { fail Rejection.missing }
   @things.remove(id)

@@ -46,7 +46,21 @@ pub fn Inbox.owed_count(self) -> Int {
 
 // Returns whether a report of that version is still to be sent. One that was dropped isn't.
 pub fn Inbox.is_waiting(self, version: Version) -> Bool {
-  any at in 0..@waiting.size() { @waiting.get(at)?.event.version == version }
+  claim result == is_among_newest(version, @owed)
+
+  for at in 0..@waiting.size() {
+    invariant every done in @missed..@missed + at { @owed[done].event.version != version }
+
+    prove @owed.get(@missed + at) == item(@waiting, at)
+    if @waiting.get(at)?.event.version == version { return true }
+  }
+
+  false
+}
+
+// Whether it's among the updates that are owed and haven't been dropped.
+pub spec fn is_among_newest(version: Version, owed: [Update]) -> Bool {
+  any at in max(owed.size - 1_000, 0)..owed.size { owed[at].event.version == version }
 }
 
 // A listener that's too far behind loses its oldest update, since the newest may be an alarm.

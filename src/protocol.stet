@@ -31,6 +31,13 @@ pub fn parse(line: [u8]) -> Request {
     line.trim().ends_with(message) and numbers_in(line) == numbers_in(id) + numbers_in(message)
   }
 
+  // A state's message is the end of its line too, with every number that comes after the name.
+  claim if succeeds and result is :state(id, name, message) {
+    line.trim().ends_with(message)
+      and numbers_in(line) == numbers_in(id) + numbers_in(name) + numbers_in(message)
+  }
+
+  prove numbers_in("STATE").is_empty()
   prove numbers_in("THING").is_empty() and numbers_in("EVENT").is_empty()
   (command, rest) = first_word(line.utf8() else fail Rejection.unknown)
   match command {
@@ -45,7 +52,9 @@ pub fn parse(line: [u8]) -> Request {
     }
     "STATE" => {
       (id, report) = first_word(rest)
-      parse_state(parse_id(id), report)
+      subject = parse_id(id)
+      (name, message) = parse_state(report)
+      :state(subject, name, message)
     }
     "CLEAR" => {
       (id, name) = first_word(rest)
@@ -104,10 +113,17 @@ fn has_comma_in_number(text: Str) -> Bool {
 }
 
 // Reads "temp: reads 20 degrees".
-fn parse_state(id: Id, text: Str) -> Request {
+fn parse_state(text: Str) -> (Name, Message) {
+  claim if succeeds {
+    numbers_in(text) == numbers_in(result.0) + numbers_in(result.1)
+      and text.trim().ends_with(result.1)
+  }
+
   (name, rest) = text.cut(':')
   message = rest else fail Rejection.bad(:name)
-  :state(id, parse_name(name), parse_message(message.trim()))
+  proof numbers.apart(name, ':', message)
+  proof numbers.kept_by_trim(message)
+  (parse_name(name), parse_message(message.trim()))
 }
 
 fn parse_topic(text: Str) -> Topic {

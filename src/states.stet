@@ -24,6 +24,41 @@ pub fn States.new() -> States { States {} }
 
 pub fn States.visit_tables(edit self, edit visitor: Visitor) { @things.visit(edit visitor) }
 
+// The state that's held while the household is like this.
+pub spec fn States.get(self, household: Household, id: Id, name: Name) -> State? {
+  held = try @things.get(id)
+  if held.edition == household.edition(id) { held.named.get(name) } else { none }
+}
+
+pub spec fn States.has_room(self, household: Household, id: Id, name: Name) -> Bool {
+  held = @things.get(id) else return true
+  held.edition != household.edition(id) or held.named.has(name) or held.named.size < 8
+}
+
+pub spec fn States.differs_only_at(
+  self,
+  before: States,
+  household: Household,
+  id: Id,
+  name: Name,
+) -> Bool {
+  every other: Id {
+    every other_name: Name {
+      (other == id and other_name == name)
+        or @get(household, other, other_name) == before.get(household, other, other_name)
+    }
+  }
+}
+
+// Whether the state is as it was, except that it may now count as sent to that listener.
+pub spec fn is_marked(before: State?, after: State?, listener: ListenerId, is_sent: Bool) -> Bool {
+  was = before else return after is none
+  now = after else return false
+  now.message == was.message and now.version == was.version and every other: ListenerId {
+    now.sent_to.has(other) == (was.sent_to.has(other) or (is_sent and other == listener))
+  }
+}
+
 fn States.held(self, household: Household, id: Id) -> read Held? {
   held = try @things.get(id)
   if held.edition == household.edition(id) { held } else { none }
@@ -31,6 +66,12 @@ fn States.held(self, household: Household, id: Id) -> read Held? {
 
 // Returns the state that's held, if a report with this message would only repeat it.
 pub fn States.repeated(self, household: Household, id: Id, name: Name, message: Message) -> State? {
+  claim if @get(household, id, name) is some(held) and held.message.value == message {
+    result == held
+  } else {
+    result is none
+  }
+
   state = try @held(household, id)?.named.get(name)
   if state.message.value == message { state } else { none }
 }
@@ -43,21 +84,49 @@ pub fn States.replace(
   name: Name,
   message: Message,
 ) -> Version {
-  edition = household.edition(id) else fail Rejection.missing
-
-  // The forgotten states make way, so there are never more rows than a household has room for.
-  if @held(household, id) is none {
-    @things.retain((other, held) => held.edition == household.edition(other))
+  claim succeeds == (household.edition(id) is not none and (old self).has_room(household, id, name))
+  claim @differs_only_at(old self, household, id, name)
+  claim if succeeds {
+    @get(household, id, name) is some(state)
+      and state.message.value == message
+      and state.version == result
+      and state.sent_to.is_empty()
+      and Int(result) == @last_version
+      and @last_version > old @last_version
   }
 
-  edit held = @things.get_or_insert(id, Held { edition })
+  edition = household.edition(id) else fail Rejection.missing
+
+  if @held(household, id) is none {
+    @drop_forgotten(household)
+    @things.put(id, Held { edition })
+  }
+
+  edit held = @things.at_to_edit(id)
   if held.named.size >= max_states_per_thing and not held.named.has(name) { fail Rejection.full }
   @last_version += 1
   held.named[name] = State { message: Frozen.of(message), version: Version(@last_version) }
   Version(@last_version)
 }
 
+// This comes before each new row, so there are never more rows than a household has room for.
+fn States.drop_forgotten(edit self, household: Household) {
+  claim @last_version == old @last_version
+  claim every id: Id {
+    every name: Name {
+      @get(household, id, name) == (old self).get(household, id, name)
+    }
+  }
+
+  for id in @things.keys() {
+    if @held(household, id) is none { @things.remove(id) }
+  }
+}
+
 pub fn States.clear(edit self, household: Household, id: Id, name: Name) {
+  claim succeeds == ((old self).get(household, id, name) is not none)
+  claim @get(household, id, name) is none and @differs_only_at(old self, household, id, name)
+
   if @held(household, id)?.named.has(name) != true { fail Rejection.missing }
   @things.at_to_edit(id).named.swap_remove(name)
 }
@@ -69,18 +138,56 @@ pub fn States.give_all(
   id: Id,
   listener: ListenerId,
 ) -> List<Frozen<Message>> {
-  if @held(household, id) is none { return [] }
-  edit named = @things.at_to_edit(id).named
-  for _, edit state in named { state.sent_to.push_unique(listener) }
+  claim every other: Id {
+    every name: Name {
+      is_marked(
+        (old self).get(household, other, name),
+        @get(household, other, name),
+        listener,
+        other == id,
+      )
+    }
+  }
 
-  named.keys().sorted().map(name => named[name].message)
+  claim every name: Name {
+    if (old self).get(household, id, name) is some(state) { result.has(state.message) }
+  }
+
+  if @held(household, id) is none { return [] }
+  edit held = @things.at_to_edit(id)
+  held.mark_sent(listener, only: none)
+  held.named.keys().sorted().map(name => held.named[name].message)
 }
 
 // Does nothing if that version has been replaced since it was queued.
 pub fn States.mark_sent(edit self, id: Id, version: Version, listener: ListenerId) {
+  claim every household: Household {
+    every other: Id {
+      every name: Name {
+        was = (old self).get(household, other, name)
+        is_marked(
+          was,
+          @get(household, other, name),
+          listener,
+          other == id and was?.version == version,
+        )
+      }
+    }
+  }
+
   edit held = @things.get_to_edit(id) else return
-  for _, edit state in held.named {
-    if state.version == version { state.sent_to.push_unique(listener) }
+  held.mark_sent(listener, only: version)
+}
+
+fn Held.mark_sent(edit self, listener: ListenerId, only: Version?) {
+  claim @edition == old @edition
+  claim every name: Name {
+    was = (old @named).get(name)
+    is_marked(was, @named.get(name), listener, only is none or was?.version == only)
+  }
+
+  for _, edit state in @named {
+    if only is none or state.version == only { state.sent_to.push_unique(listener) }
   }
 }
 

@@ -34,7 +34,11 @@ pub fn Topics.new() -> Topics {
   Topics {}
 }
 
-pub fn Topics.everything() -> Topics { Topics { list: [:all] } }
+pub fn Topics.everything() -> Topics {
+  claim every thing: Thing { result.covers(thing) }
+
+  Topics { list: [:all] }
+}
 
 pub spec fn has_room(list: [Topic], topic: Topic) -> Bool {
   list.has(topic)

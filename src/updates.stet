@@ -37,6 +37,9 @@ pub fn Publication.new(
 }
 
 pub fn Publication.as_report(take self, version: Version) -> Publication {
+  claim result.event.subject == old @event.subject and result.event.message == old @event.message
+  claim result.event.version == version and result.lineup == old @lineup
+
   Publication { event: Frozen.of(Event { ..@event, version }), lineup: take @lineup }
 }
 
@@ -78,8 +81,27 @@ pub fn about(
   messages: [Frozen<Message>],
   followed: [Frozen<Thing>],
 ) -> List<Update> {
+  claim result.size == messages.size
+  claim every at, update in result {
+    update.event.subject == subject
+      and update.event.message == messages[at].value
+      and Lineup(subject, followed).shortest(Topics.everything()) == update.description
+  }
+
+  // As for an event, nobody can take it for another thing, or hear a number that isn't its own.
+  claim every update in result {
+    every thing in followed {
+      if update.description.fits(thing) { thing.id == subject.id }
+    }
+  }
+
+  claim every update in result {
+    every number in numbers_in(update.description.spoken()) { subject.has_number(number) }
+  }
+
   description = Lineup(subject, followed).shortest(Topics.everything())
     else panic("the household never has two confusable things")
+  proof descriptions.numbers_are_own(description, subject)
   messages.map(message => Update {
     event: Frozen.of(Event { subject, message: message.value }),
     description,
