@@ -5,7 +5,7 @@ import tasks
 import ./household { Household }
 import ./inbox { Inbox, News }
 import ./rejection { Rejection }
-import ./states { Name, State, States }
+import ./states { Name, Standing, State, States }
 import ./things { Id, Thing }
 import ./topics { Topic, Topics }
 import ./updates { Event, Message, Publication, Update }
@@ -18,9 +18,6 @@ pub shared port Shared = SharedState<Audience>
 pub type ListenerId = distinct Int
 
 data Listener { topics: Topics = Topics(), inbox: Inbox = Inbox() }
-
-// The messages of one thing's states, in order of name.
-pub data Standing { subject: Frozen<Thing>, messages: List<Frozen<Message>> }
 
 // What a STATUS is answered from, all as it was at one moment. `earlier` is said first.
 pub data Status { earlier: List<News>, followed: List<Frozen<Thing>>, standings: List<Standing> }
@@ -355,16 +352,47 @@ pub fn Audience.take_status(
   id: ListenerId,
   topic: Topic,
 ) -> Status {
-  var earlier = List<News>()
-  while @take_news(id) is some(news) { earlier.push(news) }
+  claim @differs_only_at(old self, id) and @topics(id) == (old self).topics(id)
+  claim @owed(id).is_empty()
+    and result.earlier.sum(news => news.update_count()) == (old self).owed(id).size
+
+  // It's about just the things that are both followed and asked about, with all of their states.
+  claim every thing in household.all() {
+    result.followed.has(thing) == (old self).follows(id, thing)
+  }
+
+  claim every standing in result.standings {
+    result.followed.has(standing.subject)
+      and topic.covers(standing.subject)
+      and not standing.messages.is_empty()
+  }
+
+  claim every thing in result.followed {
+    every name: Name {
+      if topic.covers(thing) and (old @states).get(household, thing.id, name) is some(state) {
+        states.tells(result.standings, thing, state)
+      }
+    }
+  }
 
   followed = @followed_by(id, household.all())
   subjects = followed.filter(thing => topic.covers(thing))
-  var standings = List<Standing>()
-  for subject in subjects.sorted_by(thing => (thing.room.join(" "), thing.id[..])) {
-    messages = @states.give_all(household, subject.id, id)
-    if not messages.is_empty() { standings.push(Standing { subject, messages }) }
+  in_order = subjects.sorted_by(thing => (thing.room.join(" "), thing.id[..]))
+  standings = @states.standings(household, in_order, id)
+  Status { earlier: @take_all_news(id), followed, standings }
+}
+
+fn Audience.take_all_news(edit self, id: ListenerId) -> List<News> {
+  claim @differs_only_at(old self, id) and @topics(id) == (old self).topics(id)
+  claim @owed(id).is_empty() and result.sum(news => news.update_count()) == (old self).owed(id).size
+
+  var taken = List<News>()
+  while @take_news(id) is some(news) {
+    invariant taken.sum(done => done.update_count()) + @owed(id).size == (old self).owed(id).size
+    invariant @differs_only_at(old self, id) and @topics(id) == (old self).topics(id)
+
+    taken.push(news)
   }
 
-  Status { earlier, followed, standings }
+  taken
 }

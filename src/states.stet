@@ -3,7 +3,7 @@ import shared_state { Table, Visitor }
 import ./audience { ListenerId }
 import ./household { Edition, Household }
 import ./rejection { Rejection }
-import ./things { Id }
+import ./things { Id, Thing }
 import ./updates { Message, Version }
 
 const max_name_size = 32
@@ -15,6 +15,9 @@ pub type Name = Text
 
 // `sent_to` has the listeners who have been sent this version.
 pub data State { message: Frozen<Message>, version: Version, sent_to: List<ListenerId> = [] }
+
+// The messages of one thing's states, in order of name.
+pub data Standing { subject: Frozen<Thing>, messages: List<Frozen<Message>> }
 
 data Held { edition: Edition, named: Map<Name, State> = Map() }
 
@@ -131,8 +134,71 @@ pub fn States.clear(edit self, household: Household, id: Id, name: Name) {
   @things.at_to_edit(id).named.swap_remove(name)
 }
 
+// Returns how those of the subjects that have any states stand, and counts the states as sent.
+pub fn States.standings(
+  edit self,
+  household: Household,
+  subjects: [Frozen<Thing>],
+  listener: ListenerId,
+) -> List<Standing> {
+  claim every standing in result {
+    subjects.has(standing.subject) and not standing.messages.is_empty()
+  }
+
+  // Just the subjects' states now count as sent, and each of those is in the answer.
+  claim every id: Id {
+    every name: Name {
+      is_marked(
+        (old self).get(household, id, name),
+        @get(household, id, name),
+        listener,
+        subjects.any(subject => subject.id == id),
+      )
+    }
+  }
+
+  claim every subject in subjects {
+    every name: Name {
+      if (old self).get(household, subject.id, name) is some(state) {
+        tells(result, subject, state)
+      }
+    }
+  }
+
+  var found = List<Standing>()
+  for at, subject in subjects {
+    invariant every id: Id {
+      every name: Name {
+        is_marked(
+          (old self).get(household, id, name),
+          @get(household, id, name),
+          listener,
+          subjects[..at].any(done => done.id == id),
+        )
+      }
+    }
+
+    invariant every done in subjects[..at] {
+      every name: Name {
+        if (old self).get(household, done.id, name) is some(state) { tells(found, done, state) }
+      }
+    }
+
+    messages = @give_all(household, subject.id, listener)
+    if not messages.is_empty() { found.push(Standing { subject, messages }) }
+  }
+
+  found
+}
+
+pub spec fn tells(standings: [Standing], subject: Thing, state: State) -> Bool {
+  any standing in standings {
+    standing.subject == subject and standing.messages.has(state.message)
+  }
+}
+
 // Returns the messages of a thing's states in order of name, and counts them as sent.
-pub fn States.give_all(
+fn States.give_all(
   edit self,
   household: Household,
   id: Id,

@@ -6,7 +6,7 @@ import shared_state
 import tasks
 import server/listener
 import server/rules
-import ./audience { ListenerId, Shared, Standing, Status }
+import ./audience { ListenerId, Shared, Status }
 import ./conversation { Conversation }
 import ./household { database }
 import ./inbox { News }
@@ -166,6 +166,11 @@ fn publish(id: Id, message: Message) {
 
 // As in `publish`, nothing here waits.
 fn report(id: Id, name: Name, message: Message) {
+  claim if succeeds { audience.Audience.report called }
+  claim before audience.Audience.report(_, _, _, subject, aspect, text) {
+    subject == id and aspect == name and text == message
+  }
+
   if listener.is_stopping() { fail Rejection.stopping }
   household = database.state()
   shared_state.change(Shared, (audience, tx) => {
@@ -216,13 +221,44 @@ fn Session.say_news(edit self, edit connection: listener.Connection, news: News)
 
 // The answer isn't queued, so none of it can be lost. Later updates wait in the inbox meanwhile.
 fn Session.send_status(edit self, edit connection: listener.Connection, topic: Topic) {
+  claim before take_status(id, asked) { id == old @id and asked == topic }
+
+  // Nothing is left out, however long the answer is.
+  claim if succeeds {
+    last take_status returned status
+      and say.calls.size
+        == status.earlier.size
+          + if status.standings.is_empty() {
+            1
+          } else {
+            status.standings.sum(standing => standing.messages.size)
+          }
+  }
+
+  // Each sentence comes from the conversation, so "it" can't point at the wrong one.
+  claim before say(_, sentence) {
+    (last Conversation.tell returned worded and sentence == worded)
+      or (last Conversation.report_missed returned remark and sentence == remark)
+      or (last Conversation.report_nothing returned nothing and sentence == nothing)
+  }
+
   status = take_status(@id, topic)
-  for news in status.earlier { @say_news(edit connection, news) }
+  for at, news in status.earlier {
+    invariant say.calls.size == at
+
+    @say_news(edit connection, news)
+  }
 
   if status.standings.is_empty() { say(edit connection, @conversation.report_nothing()) }
-  for standing in status.standings {
+  spec said_before = status.earlier.size + if status.standings.is_empty() { 1 } else { 0 }
+  for at, standing in status.standings {
+    invariant say.calls.size == said_before + status.standings[..at].sum(done => done.messages.size)
+
     _ = tasks.yield_now()  // Wording a whole household can take seconds.
-    for update in updates.about(standing.subject, standing.messages, status.followed) {
+    for count, update in updates.about(standing.subject, standing.messages, status.followed) {
+      invariant say.calls.size
+        == said_before + status.standings[..at].sum(done => done.messages.size) + count
+
       @say_news(edit connection, :update(update))
     }
   }
