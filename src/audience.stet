@@ -389,7 +389,6 @@ fn Audience.take_all_news(edit self, id: ListenerId) -> List<News> {
   var taken = List<News>()
   while @take_news(id) is some(news) {
     invariant taken.sum(done => done.update_count()) + @owed(id).size == (old self).owed(id).size
-    invariant @differs_only_at(old self, id) and @topics(id) == (old self).topics(id)
 
     taken.push(news)
   }

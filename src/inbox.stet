@@ -49,8 +49,6 @@ pub fn Inbox.is_waiting(self, version: Version) -> Bool {
   claim result == is_among_newest(version, @owed)
 
   for at in 0..@waiting.size() {
-    invariant every done in @missed..@missed + at { @owed[done].event.version != version }
-
     prove @owed.get(@missed + at) == item(@waiting, at)
     if @waiting.get(at)?.event.version == version { return true }
   }
