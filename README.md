@@ -2,7 +2,8 @@
 
 A TCP broker between appliances and talking devices. It words each event for each listener, with the
 shortest description that singles the thing out among those that the listener follows, or with "it"
-if that listener has just heard about it.
+if that listener has just heard about it. It holds the latest state of each thing, so a listener
+hears just the changes, and can ask how things stand.
 
     stet build
     tmp/main --listen 127.0.0.1:7070 --data data
@@ -32,6 +33,14 @@ One connection can play both parts, as with `nc 127.0.0.1 7070`. Type the lines 
     > FULL
     SAY The tall red living room lamp is dimmed to 40%.
     OK
+    > STATE oven door: is closed
+    OK
+    SAY The oven is closed.
+    > STATE oven door: is closed
+    OK
+    > STATUS room kitchen
+    SAY It is closed.
+    OK
 
 ## The protocol
 A request is one line of UTF-8, and gets one `OK` or `ERR` line. A listener is also sent lines that
@@ -42,14 +51,18 @@ begin with `SAY`, at any time, and should read out the rest of each.
 | `THING id kind, room[, feature]…` | Adds a thing, or describes it again. Things survive a restart. |
 | `REMOVE id` | Forgets a thing. |
 | `EVENT id message` | Publishes an event. The message is the sentence without its subject. |
+| `STATE id name: message` | Reports how one aspect of a thing stands. A follower hears it like an event, unless it has been given that state since the message last changed. |
+| `CLEAR id name` | Silently forgets one state. |
 | `FOLLOW topic` | Follows `all`, `room ROOM`, `kind KIND` or `thing ID`, until the connection ends. |
 | `UNFOLLOW topic` | Undoes the `FOLLOW` of that same topic. |
+| `STATUS topic` | Says every state of the things that the topic covers and this listener follows, in order of room, id and name, or else "There is nothing to report." |
 | `FULL` | Says this listener's last update again, with the thing's whole description. |
 
 An id is up to 64 visible ASCII characters, and is never spoken. A kind, a room or a feature is up
 to six words of up to 40 bytes, made of visible letters and digits, with `'` or `.` allowed inside.
 Between two letters, `’` is taken as `'`. A thing has up to six features. A message, and the last
-word of a kind, begin with a letter.
+word of a kind, begin with a letter. A state's name is 1 to 32 of `a`–`z` and `0`–`9`, and is never
+spoken.
 
 A number in a `THING` can't contain a comma, so write `1200 watt` or `1.5 litre`. Where a comma
 separates two numbers, put a space after it, as in `bedroom 2, 100 watt`. A message may have any
@@ -59,16 +72,19 @@ number.
 |-|-|
 | `ERR bad PART` | That part of the request is missing or malformed. |
 | `ERR bad number` | The description has a comma between two digits. |
-| `ERR missing` | There's no such thing, or that topic isn't followed. |
+| `ERR missing` | There's no such thing or state, or that topic isn't followed. |
 | `ERR confusable ID` | The thing couldn't be told from that one. Give each a feature that the other lacks. |
-| `ERR full` | There are already 1,000 things, 100 listeners, or 100 topics for this listener. Or its `kind` topics with that noun would have over 60 words in all, which is enough for 30 such as `smoke alarm`. |
-| `ERR down` | The disk failed, and the change may not have been saved. Or the broker is shutting down, and the event wasn't published. Send it again. |
+| `ERR full` | There are already 1,000 things, 100 listeners, eight states for this thing, or 100 topics for this listener. Or its `kind` topics with that noun would have over 60 words in all, which is enough for 30 such as `smoke alarm`. |
+| `ERR down` | The disk failed, and the change may not have been saved. Or the broker is shutting down, and the event or report wasn't published. Send it again. |
 | `ERR unknown`, `ERR long`, `ERR busy` | It's blank or isn't a command, it's over 2,048 bytes, or the broker has no room. The connection is closed. |
 
 ## Writing an appliance
-Send your `THING` whenever you connect. It does no harm to repeat it. Once a connection has had `OK`
-for a `THING` or an `EVENT`, it stays open through any silence, and it isn't one of the 100
-listeners.
+Send your `THING` whenever you connect, and then each `STATE`, since states aren't saved. It does no
+harm to repeat either. Describing the thing differently, or removing it, forgets its states. Use
+`EVENT` for what should be heard every time.
+
+Once a connection has had `OK` for a `THING`, an `EVENT` or a `STATE`, it stays open through any
+silence, and it isn't one of the 100 listeners.
 
 A connection can still be lost, as when the broker restarts. If no reply comes to a request,
 reconnect and send it again. An event whose `OK` was lost is then heard twice.
@@ -103,8 +119,8 @@ reconnect and send it again. An event whose `OK` was lost is then heard twice.
   character.
 - A description is made of whole phrases of its subject. Its text has their words in order, and
   their numbers and no others. That numbers in words are kept apart is only tested.
-- A message has every number that comes after the id in its `EVENT` line. It's said byte for byte,
-  with a full stop added unless it ends with `.`, `!` or `?`.
+- A message has every number that comes after the id in its `EVENT` line, or after the name in its
+  `STATE` line. It's said byte for byte, with a full stop added unless it ends with `.`, `!` or `?`.
 
 **Sentences**
 - An update begins with "It" exactly when the conversation's last sentence had the same subject, was
@@ -123,8 +139,29 @@ reconnect and send it again. An event whose `OK` was lost is then heard twice.
 - A connection says each thing that it takes from its queue once, as its conversation worded it.
   It sends them in rounds, each of which covers what was owed when it began, and ends however fast
   more arrive. A round comes before each read, and after each `FOLLOW` and `UNFOLLOW`.
-- An accepted `THING` or `EVENT` turns off its connection's limits on silence, and carrying out
-  another request never turns them on. That the connection then stays open is only tested.
+- An accepted `THING`, `EVENT` or `STATE` turns off its connection's limits on silence, and carrying
+  out another request never turns them on. That the connection then stays open is only tested.
+
+**States**
+
+These are proved of one request at a time. That they add up, over a whole day, to "I'm only spared
+what I've been given" and "I never hear an older report after a newer one" is only tested.
+- A report is accepted exactly when its thing exists and has that name or room for it, other than in
+  a shutdown. Its message is then the one that's held.
+- It's queued once, after their other updates, for just those followers for whom that state neither
+  counts as sent nor is still waiting. A changed message is queued for every follower, and counts as
+  sent to none.
+- Taking a report from the queue counts just that report as sent, and to just that listener.
+- `CLEAR` forgets just that state, and is refused exactly when it isn't held. Repeating a `THING`
+  keeps the thing's states, and so does a change to another thing. A removed thing has none. That a
+  different description forgets them, for good, is only tested.
+- A `STATUS` answer covers just the things that are both asked about and followed, and has the
+  message of each of their states. As many sentences are said as it has messages, after as many as
+  it took from the queue, which it leaves empty. Their order, and that they have no other messages,
+  are only tested.
+- An answer's descriptions are chosen as an event's are, among all that the listener follows. Each
+  fits no other of those things, and has only its subject's numbers. That choosing one can't panic
+  is only proved for events.
 
 ## What's only tested
 - The rest of parsing: that a valid line is accepted, and that its words become the right command,
@@ -138,13 +175,15 @@ reconnect and send it again. An event whose `OK` was lost is then heard twice.
 - That things survive a crash, and what happens in a shutdown or when the disk fails.
 
 src/model.tests judges random days against a plain model, with phrases of several words, numbers,
-rooms that share their words, every kind of topic and `FULL`. src/main.tests has the races and
-failures, and test/run.stet tries the built program at its limits.
+rooms that share their words, every kind of topic, states, `STATUS` and `FULL`. src/main.tests has
+the races and failures, and test/run.stet tries the built program at its limits.
 
 ## The code
 - **talk** handles a connection, and **protocol** parses its lines.
 - **household** saves the things. **audience** has each listener's **topics**, and its **inbox** of
   waiting updates.
+- **states** holds each thing's latest reports, and who has been sent them. **audience** decides who
+  is spared one, and gathers the answer to a `STATUS`.
 - **descriptions** says what a description fits, and **shortening** lists the shorter ones.
   **lineup** finds the shortest, and **updates** does that for each listener when an event is
   published.
