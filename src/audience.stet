@@ -160,6 +160,13 @@ pub fn Audience.report(
       }
   }
 
+  // Queuing a report counts it as sent to nobody, since it may yet be lost.
+  claim @states.differs_only_at(old @states, household, id, name)
+  claim if succeeds {
+    (was, now) = ((old @states).get(household, id, name), @states.get(household, id, name))
+    if was?.message.value == message { now == was } else { now?.sent_to.size == 0 }
+  }
+
   // No change is kept from a follower, whatever it has heard before.
   claim if succeeds
       and household.thing(id) returns subject
