@@ -1,7 +1,10 @@
 # Notes
 
 ## Open questions
-None.
+- Can a hyphen tell two things apart? The ticket on hyphens doesn't say. "Wall-mounted" is read out
+  just like "wall mounted", so to keep rules 1 and 8, a hyphen is compared as a space. The price is
+  that a plain "bike charger" can't share a room with an "e-bike charger" until it's given a feature
+  of its own, just as a plain lamp can't with a desk lamp.
 
 ## Rules that must always hold
 1. A description fits exactly one of the things that I follow, and it's the one that the update is
@@ -19,6 +22,9 @@ None.
 10. I'm spared a report only if this device has been given that very state. No change in a thing
     that I follow is kept from me, unless I'm told that I missed some.
 11. I never hear an older report of a state after a newer one.
+12. A word that I hear has its hyphens just where they were given.
+13. Where no thing and no topic has a hyphenated word, everything sounds as it did before hyphens
+    were allowed.
 
 A report that isn't spared is an update, and so is each sentence of a `STATUS` answer that's about a
 thing. So the rules about descriptions, "it" and numbers hold of them too.
@@ -45,7 +51,13 @@ thing. So the rules about descriptions, "it" and numbers hold of them too.
   rule 2, so neither is shortened to those words for a listener that follows both. If that's both
   things' full description, the second gets `ERR confusable`. Such a pair that an older broker saved
   is still heard, and may sound the same until one of them is described differently.
-- Words that only sound alike are different, as "2" and "two" are, or "anns" and "ann's".
+- Words that only sound alike are different, as "2" and "two" are, "anns" and "ann's", or "wifi" and
+  "wi-fi".
+- A hyphenated word is one word for a description's length and for every limit. In all the other
+  rules here, its hyphens are taken as spaces. So "the dryer" fits a washer-dryer, a garage-door
+  opener says "garage", and "size twenty" and "two-slice" have a comma between them.
+- "En-suite" and "en suite" are one room, also in the order of a `STATUS` answer. Topics that differ
+  only in that way are one topic, so an `UNFOLLOW` of either undoes a `FOLLOW` of the other.
 - A description has to fit just one thing when its event is published. A listener that's behind may
   hear "the lamp" after a second lamp has been added.
 - `FOLLOW kind alarm` covers whatever "the alarm" fits, such as a smoke alarm. A room has to match
@@ -90,8 +102,9 @@ thing. So the rules about descriptions, "it" and numbers hold of them too.
   given stays so through an `UNFOLLOW`.
 - A spared report leaves "it", the 30 seconds and `FULL` alone, and is never counted as missed.
 - A thing's states are forgotten at the moment when its removal or its different description is
-  saved. Another order of the features is different, but other capitals or spacing aren't. A report
-  that's already queued is still sent, and `FULL` can still repeat it.
+  saved. Another order of the features is different, and so is a hyphen in place of a space, but
+  other capitals or spacing aren't. A report that's already queued is still sent, and `FULL` can
+  still repeat it.
 - A `STATUS` answer is how things stood at one moment. It comes after the updates that were queued
   before that, and its `OK` comes before any later ones. None of the answer is lost, and later
   updates can't push out those earlier ones.
