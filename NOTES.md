@@ -84,6 +84,8 @@ thing. So the rules about descriptions, "it" and numbers hold of them too.
 - A listener that falls over 1,000 updates behind loses the oldest, and hears "You missed 12
   updates." in their place. One whose connection takes none of a waiting sentence for 60 seconds is
   disconnected.
+- While a listener's backlog of over 100 updates is growing or shrinking quickly, events and reports
+  are paused for a millisecond at a time, so that a burst can't outrun a device that reads at once.
 - A listener that's behind is still answered. `FULL` repeats the last update that it was sent, and
   the `OK` of a `FOLLOW` or an `UNFOLLOW` comes after the updates that were queued before it.
 - Events aren't saved. `OK` means that the update is queued for those who are connected, and a

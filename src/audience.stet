@@ -324,6 +324,10 @@ pub fn Audience.owed_count(self, id: ListenerId) -> Int {
   @listeners.get(id)?.inbox.owed_count() else 0
 }
 
+pub fn Audience.backlog(self) -> Int {
+  @listeners.keys().sum(id => @listeners.at(id).inbox.backlog())
+}
+
 pub fn Audience.take_news(edit self, id: ListenerId) -> News? {
   claim inbox.is_next(result, (old self).owed(id), @owed(id))
   claim @differs_only_at(old self, id) and @topics(id) == (old self).topics(id)

@@ -3,6 +3,8 @@ import shared_state { Queue, Visitor }
 import ./updates { Update, Version }
 
 const max_waiting_updates = 1_000
+const short_backlog = 100
+const backlog_step = 16  // fewer than a listener can send in one turn
 
 pub type News = update(Update) | missed(count: Size)
 
@@ -43,6 +45,9 @@ pub fn Inbox.owed_count(self) -> Int {
 
   @missed + @waiting.size()
 }
+
+// Returns a rough measure of how many updates are waiting, which is 0 unless there are many.
+pub fn Inbox.backlog(self) -> Int { max(@waiting.size() - short_backlog, 0) / backlog_step }
 
 // Returns whether a report of that version is still to be sent. One that was dropped isn't.
 pub fn Inbox.is_waiting(self, version: Version) -> Bool {

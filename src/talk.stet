@@ -28,8 +28,11 @@ pub const options: listener.Options = listener.Options {
 }
 
 // However the connection ends, even in a panic, its Session is dropped, and that runs the cleanup.
-unique type Session { id: ListenerId, conversation: Conversation = Conversation() }
-  cleanup leave(id)
+unique type Session {
+  id: ListenerId,
+  conversation: Conversation = Conversation(),
+  seen_backlog: Int = 0,
+} cleanup leave(id)
 
 fn leave(id: ListenerId) {
   shared_state.change(Shared, (audience, _) => audience.leave(id))
@@ -101,10 +104,12 @@ fn Session.carry_out(edit self, edit connection: listener.Connection, request: R
       household.remove(id)
     })
     :event(id, message) => {
+      @let_listeners_catch_up()
       publish(id, message)
       allow_any_silence(edit connection)
     }
     :state(id, name, message) => {
+      @let_listeners_catch_up()
       report(id, name, message)
       allow_any_silence(edit connection)
     }
@@ -123,6 +128,17 @@ fn Session.carry_out(edit self, edit connection: listener.Connection, request: R
     }
     :status(topic) => @send_status(edit connection, topic)
     :repeat_in_full => @repeat_in_full(edit connection)
+  }
+}
+
+// A listener only gets a few dozen writes in each turn, and busy appliances can keep it from its
+// next. So they pause while a backlog is changing. A stalled listener's soon stops, once it's full.
+fn Session.let_listeners_catch_up(edit self) {
+  loop {
+    backlog = shared_state.read(Shared, audience => audience.backlog())
+    if backlog == @seen_backlog { return }
+    @seen_backlog = backlog
+    _ = tasks.sleep(1ms)  // With 0s, the appliances could still run ahead of the listener.
   }
 }
 
