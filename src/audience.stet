@@ -388,7 +388,7 @@ pub fn Audience.take_status(
 
   followed = @followed_by(id, household.all())
   subjects = followed.filter(thing => topic.covers(thing))
-  in_order = subjects.sorted_by(thing => (thing.room.join(" "), thing.id[..]))
+  in_order = subjects.sorted_by(thing => (thing.room.parts.join(" "), thing.id[..]))
   standings = @states.standings(household, in_order, id)
   Status { earlier: @take_all_news(id), followed, standings }
 }

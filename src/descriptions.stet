@@ -25,7 +25,7 @@ pub spec fn details_of(thing: Thing) -> [Phrase] {
 // opener. And they know the rooms, so "the bedroom lamp" doesn't fit one in the guest bedroom.
 pub fn Description.fits(self, thing: Thing) -> Bool {
   claim result
-    == (@kind.last() == thing.kind.last()
+    == (@kind.parts.last() == thing.kind.parts.last()
       and (every phrase in @details + [@kind] { thing.is_described_by(phrase) })
       and not (@room is some(room) and thing.is_ruled_out_by(room, @details + [@kind])))
 
@@ -39,7 +39,7 @@ pub fn Description.fits(self, thing: Thing) -> Bool {
 pub fn Description.has_words(self, wanted: Phrase) -> Bool {
   claim result == have_words(@details + [@kind], wanted)
 
-  wanted.all(word => @kind.has(word) or @details.any(detail => detail.has(word)))
+  wanted.parts.all(word => @kind.parts.has(word) or @details.any(detail => detail.parts.has(word)))
 }
 
 // Returns whether either thing's full description fits the other, or is the other's word for word.
@@ -99,7 +99,7 @@ pub fn Description.text(self) -> Text {
 
   // The listener hears the numbers of the phrases, in order, with none split or run together.
   claim numbers_in(result)
-      == (@details + [@kind]).flat_map(phrase => numbers.numbers_in_each(phrase)) by {
+      == (@details + [@kind]).flat_map(phrase => numbers.numbers_in_each(phrase.words)) by {
     joining_keeps_numbers(@details + [@kind])
   }
 
@@ -109,13 +109,12 @@ pub fn Description.text(self) -> Text {
     invariant text == joined(phrases[..at])
 
     if text.bytes.last() is some(last) {
-      before = phrases[at - 1]
-      ends_with_number = last.is_digit() or is_number_name(before[before.size - 1])
-      starts_with_number = phrase[0][0].is_digit() or is_number_name(phrase[0])
+      ends_with_number = last.is_digit() or is_number_name(phrases[at - 1].last_part())
+      starts_with_number = phrase.words[0][0].is_digit() or is_number_name(phrase.parts[0])
       text.add(if ends_with_number and starts_with_number { ", " } else { " " })
     }
 
-    text.add(phrase.join(" "))
+    text.add(phrase.words.join(" "))
   }
 
   text
@@ -128,7 +127,7 @@ pub spec fn Description.spoken(self) -> [u8] { joined(@details + [@kind]) }
 // Whether the two have the same words, with the same pauses.
 pub spec fn Description.sounds_like(self, other: Description) -> Bool {
   @spoken() == other.spoken()
-    and @kind.last() == other.kind.last()
+    and @kind.parts.last() == other.kind.parts.last()
     and (every phrase in @details + [@kind] { have_words(other.details + [other.kind], phrase) })
     and every phrase in other.details + [other.kind] { have_words(@details + [@kind], phrase) }
 }
@@ -167,11 +166,11 @@ pub proof fn same_words_fit(own: Description, subject: Thing, theirs: Descriptio
 
 spec fn joined(phrases: [Phrase]) -> [u8] {
   last = phrases.last() else return []
-  (left, right) = (joined(phrases[..phrases.size - 1]), last.join(" "))
+  (left, right) = (joined(phrases[..phrases.size - 1]), last.words.join(" "))
   if phrases.size == 1 or left.is_empty() { return right }
-  before = phrases[phrases.size - 2]
+  before = phrases[phrases.size - 2].parts
   numbers_meet = (ends_with_digit(left) or is_number_name(before[before.size - 1]))
-    and (starts_with_digit(right) or is_number_name(last[0]))
+    and (starts_with_digit(right) or is_number_name(last.parts[0]))
   left + (if numbers_meet { ", " } else { " " }) + right
 }
 
@@ -187,13 +186,14 @@ pub proof fn numbers_are_own(description: Description, thing: Thing) {
 
 proof fn joining_keeps_numbers(phrases: [Phrase]) {
   decreases phrases.size
-  claim numbers_in(joined(phrases)) == phrases.flat_map(phrase => numbers.numbers_in_each(phrase))
+  claim numbers_in(joined(phrases))
+    == phrases.flat_map(phrase => numbers.numbers_in_each(phrase.words))
 
   if phrases.last() is some(last) {
     before = phrases[..phrases.size - 1]
-    (left, right) = (joined(before), last.join(" "))
+    (left, right) = (joined(before), last.words.join(" "))
     joining_keeps_numbers(before)
-    numbers.kept_by_join(last)
+    numbers.kept_by_join(last.words)
     numbers.apart(left, ' ', right)
     numbers.apart(left, ',', " " + right)
   }

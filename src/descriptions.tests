@@ -1,4 +1,4 @@
-import ./helpers { thing }
+import ./helpers { phrase, thing }
 
 test "a description fits a thing that has its noun and all of its words" {
   for (described, other, fits) in [
@@ -49,8 +49,9 @@ test "a numbered kind, room or feature fits just the things that have that numbe
   for said in numbers {
     named = thing("b {said} speed fan, bedroom {said}, number {said}")
     expect Description { details: [], kind: named.kind }.fits(fan) == (said == kind)
-    expect Description { details: [named.room], kind: ["fan"] }.fits(fan) == (said == room)
-    expect Description { details: named.features, kind: ["fan"] }.fits(fan) == (said == feature)
+    expect Description { details: [named.room], kind: phrase("fan") }.fits(fan) == (said == room)
+    expect Description { details: named.features, kind: phrase("fan") }.fits(fan)
+      == (said == feature)
   }
 }
 

@@ -122,7 +122,7 @@ proof fn Lineup.rivals_make_ambiguous(self, candidate: Size, topics: Topics) {
 }
 
 spec fn detail_words(description: Description) -> Int {
-  description.details.sum(detail => detail.size)
+  description.details.sum(detail => detail.words.size)
 }
 
 pub spec fn Lineup.is_ambiguous(self, description: Description, topics: Topics) -> Bool {
@@ -151,7 +151,7 @@ fn Lineup.word_count(self, chosen: Selection) -> Int {
   claim never panics
   claim result == detail_words(shorten(@full, chosen))
 
-  chosen.sum(at => @full.details[at].size)
+  chosen.sum(at => @full.details[at].words.size)
 }
 
 // Two things that a listener follows are never called the same, in an update or in full.

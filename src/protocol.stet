@@ -163,9 +163,9 @@ fn parse_features(texts: [Str]) -> Features {
 
 spec fn has_same_numbers(features: [Phrase], texts: [Str]) -> Bool {
   every feature in features {
-    any text in texts { numbers_in_each(feature) == numbers_in(text) }
+    any text in texts { numbers_in_each(feature.words) == numbers_in(text) }
   }
     and every text in texts {
-      any feature in features { numbers_in_each(feature) == numbers_in(text) }
+      any feature in features { numbers_in_each(feature.words) == numbers_in(text) }
     }
 }

@@ -1,11 +1,12 @@
 import unicode
+import ./helpers { phrase }
 
 test "a thing has an id, a kind, a room and any features" {
   expect parse("THING Lamp-1  Desk Lamp , study,tall, 60 watt, tall ") == :thing(Thing {
     id: "Lamp-1",
-    kind: ["desk", "lamp"],
-    room: ["study"],
-    features: [["tall"], ["60", "watt"]],
+    kind: phrase("desk lamp"),
+    room: phrase("study"),
+    features: [phrase("tall"), phrase("60 watt")],
   })
 }
 
@@ -79,9 +80,9 @@ test "a comma between two digits is refused, wherever it is in a description" {
 test "a comma may be beside a number, or inside an id" {
   expect parse("THING 1,2 heater,2nd bedroom 2, 1200 watt,1.5 metre 3,red") == :thing(Thing {
     id: "1,2",
-    kind: ["heater"],
-    room: ["2nd", "bedroom", "2"],
-    features: [["1200", "watt"], ["1.5", "metre", "3"], ["red"]],
+    kind: phrase("heater"),
+    room: phrase("2nd bedroom 2"),
+    features: [phrase("1200 watt"), phrase("1.5 metre 3"), phrase("red")],
   })
 }
 

@@ -1,6 +1,6 @@
 // The things that appliances publish events about.
 import ./numbers { numbers_in_each }
-import ./words { Phrase, Word }
+import ./words { Part, Phrase }
 
 const max_id_size = 64
 const max_features = 6
@@ -9,7 +9,7 @@ const max_features = 6
 pub type Id = Text where is_id(it)
 
 // A kind ends with its noun, as "smoke alarm" does. A number belongs in a feature.
-pub type Kind = Phrase where words.starts_with_letter(it[it.size - 1])
+pub type Kind = Phrase where words.starts_with_letter(it.words[it.words.size - 1])
 
 pub type Features = List<Phrase> where it.size <= max_features
 
@@ -25,20 +25,20 @@ pub fn Thing.is_a(self, kind: Kind) -> Bool {
 // The claims use the spec functions in place of the code's helpers, so that one slip can't be in
 // both. They only share is_numbered_otherwise and has_digit_or_number, which have their own claims.
 pub spec fn Thing.answers_to(self, kind: Kind) -> Bool {
-  kind.last() == @kind.last() and @is_described_by(kind)
+  kind.parts.last() == @kind.parts.last() and @is_described_by(kind)
 }
 
 // Whether the thing has a different noun from the other, a phrase that isn't true of the other, or
 // a room that rules the other out.
 pub spec fn Thing.stands_out_from(self, other: Thing) -> Bool {
-  @kind.last() != other.kind.last()
+  @kind.parts.last() != other.kind.parts.last()
     or any phrase in @features + [@room, @kind] { not other.is_described_by(phrase) }
     or other.is_ruled_out_by(@room, @features + [@room, @kind])
 }
 
 pub spec fn Thing.is_described_by(self, phrase: Phrase) -> Bool {
-  not @is_numbered_otherwise(phrase) and every word in phrase {
-    any own in @features + [@room, @kind] { own.has(word) }
+  not @is_numbered_otherwise(phrase) and every word in phrase.parts {
+    any own in @features + [@room, @kind] { own.parts.has(word) }
   }
 }
 
@@ -52,26 +52,28 @@ pub spec fn Thing.is_ruled_out_by(self, room: Phrase, said: [Phrase]) -> Bool {
 }
 
 pub spec fn have_words(phrases: [Phrase], wanted: Phrase) -> Bool {
-  every word in wanted {
-    any phrase in phrases { phrase.has(word) }
+  every word in wanted.parts {
+    any phrase in phrases { phrase.parts.has(word) }
   }
 }
 
 // Whether the thing has every word of a phrase of the other's, and yet that isn't true of it.
 pub spec fn Thing.narrowly_misses(self, other: Thing) -> Bool {
-  @kind.last() == other.kind.last() and any phrase in other.features + [other.room, other.kind] {
-    have_words(@features + [@room, @kind], phrase) and not @is_described_by(phrase)
-  }
+  @kind.parts.last() == other.kind.parts.last()
+    and any phrase in other.features + [other.room, other.kind] {
+      have_words(@features + [@room, @kind], phrase) and not @is_described_by(phrase)
+    }
 }
 
 // Whether the detail has no number, and its words stand together in the kind.
 pub spec fn Thing.goes_without_saying(self, detail: Phrase) -> Bool {
+  (whole, wanted) = (@kind.parts, detail.parts)
   not words.has_digit_or_number(detail)
-    and any start in 0..=@kind.size - detail.size { @kind[start..start + detail.size] == detail }
+    and any start in 0..=whole.size - wanted.size { whole[start..start + wanted.size] == wanted }
 }
 
 pub spec fn Thing.has_number(self, number: [u8]) -> Bool {
-  any phrase in @features + [@room, @kind] { numbers_in_each(phrase).has(number) }
+  any phrase in @features + [@room, @kind] { numbers_in_each(phrase.words).has(number) }
 }
 
 // Returns whether the kind says the detail already, as "garage door" says "garage". A number is
@@ -79,10 +81,11 @@ pub spec fn Thing.has_number(self, number: [u8]) -> Bool {
 pub fn Thing.kind_says(self, detail: Phrase) -> Bool {
   claim result == @goes_without_saying(detail)
   claim if result {
-    every word in detail { @kind.has(word) and not words.is_number(word) }
+    every word in detail.parts { @kind.parts.has(word) and not words.is_number(word) }
   }
 
-  (any start in 0..@kind.size { @kind[start..].first_items(detail.size) == detail })
+  (whole, wanted) = (@kind.parts, detail.parts)
+  (any start in 0..whole.size { whole[start..].first_items(wanted.size) == wanted })
     and not words.has_digit_or_number(detail)
 }
 
@@ -91,7 +94,7 @@ pub fn Thing.matches(self, phrase: Phrase) -> Bool {
   claim result == @is_described_by(phrase)
   claim if phrase == @kind or phrase == @room or @features.has(phrase) { result }
 
-  phrase.all(word => @has_word(word)) and not @is_numbered_otherwise(phrase)
+  phrase.parts.all(word => @has_word(word)) and not @is_numbered_otherwise(phrase)
 }
 
 // Returns whether the thing only has a room's words because its own room has a longer name. A lamp
@@ -102,9 +105,11 @@ pub fn Thing.is_only_in_longer_room(self, room: Phrase) -> Bool {
       and not have_words([room], @room)
       and not have_words(@features + [@kind], room))
 
-  room.all(word => @room.has(word))
-    and @room.any(word => not room.has(word))
-    and not room.all(word => @kind.has(word) or @features.any(feature => feature.has(word)))
+  room.parts.all(word => @room.parts.has(word))
+    and @room.parts.any(word => not room.parts.has(word))
+    and not room.parts.all(word => {
+      @kind.parts.has(word) or @features.any(feature => feature.parts.has(word))
+    })
 }
 
 // Returns whether the same words might fit just one thing or just the other, depending on where the
@@ -116,7 +121,7 @@ pub fn may_sound_alike(a: Thing, b: Thing) -> Bool {
 }
 
 fn Thing.renumbers_phrase_of(self, other: Thing) -> Bool {
-  claim if @kind.last() == other.kind.last() { result == @narrowly_misses(other) }
+  claim if @kind.parts.last() == other.kind.parts.last() { result == @narrowly_misses(other) }
 
   @renumbers(other.kind)
     or @renumbers(other.room)
@@ -126,7 +131,7 @@ fn Thing.renumbers_phrase_of(self, other: Thing) -> Bool {
 fn Thing.renumbers(self, phrase: Phrase) -> Bool {
   claim result == (have_words(@features + [@room, @kind], phrase) and not @is_described_by(phrase))
 
-  @is_numbered_otherwise(phrase) and phrase.all(word => @has_word(word))
+  @is_numbered_otherwise(phrase) and phrase.parts.all(word => @has_word(word))
 }
 
 // Returns whether the thing only has this phrase with another number. So "bedroom 2" isn't true of
@@ -134,38 +139,38 @@ fn Thing.renumbers(self, phrase: Phrase) -> Bool {
 fn Thing.is_numbered_otherwise(self, phrase: Phrase) -> Bool {
   claim never panics
   claim if result {
-    any word in phrase { words.is_number(word) }
+    any word in phrase.parts { words.is_number(word) }
   }
 
   claim if result {
     every own in @features + [@room, @kind] {
-      any word in phrase { not own.has(word) }
+      any word in phrase.parts { not own.parts.has(word) }
     }
   }
 
-  is_number = phrase.map(word => words.is_number(word))
+  is_number = phrase.parts.map(word => words.is_number(word))
   is_number.has(true)
-    and @has_phrase_where(own => contains_but_for_numbers(own, phrase, is_number))
-    and not @has_phrase_where(own => phrase.all(word => own.has(word)))
+    and @has_phrase_where(own => contains_but_for_numbers(own.parts, phrase.parts, is_number))
+    and not @has_phrase_where(own => phrase.parts.all(word => own.parts.has(word)))
 }
 
-// `is_number` has an entry for each word of the part. Its other words go first, as they're quicker.
-fn contains_but_for_numbers(whole: Phrase, part: Phrase, is_number: [Bool]) -> Bool {
-  proved require is_number.size == part.size
+// `is_number` has an entry for each word that's wanted. The others go first, as they're quicker.
+fn contains_but_for_numbers(whole: [Part], wanted: [Part], is_number: [Bool]) -> Bool {
+  proved require is_number.size == wanted.size
 
-  any start in 0..=whole.size - part.size {
-    (every at, word in part { is_number[at] or word == whole[start + at] })
-      and every at in 0..part.size { not is_number[at] or words.is_number(whole[start + at]) }
+  any start in 0..=whole.size - wanted.size {
+    (every at, word in wanted { is_number[at] or word == whole[start + at] })
+      and every at in 0..wanted.size { not is_number[at] or words.is_number(whole[start + at]) }
   }
 }
 
-fn Thing.has_word(self, word: Word) -> Bool { @has_phrase_where(own => own.has(word)) }
+fn Thing.has_word(self, word: Part) -> Bool { @has_phrase_where(own => own.parts.has(word)) }
 
 inline fn Thing.has_phrase_where(self, is_wanted: fn(Phrase) -> Bool) -> Bool {
   is_wanted(@kind) or is_wanted(@room) or @features.any(feature => is_wanted(feature))
 }
 
-fn noun(kind: Kind) -> Str { kind[kind.size - 1] }
+fn noun(kind: Kind) -> Str { kind.last_part() }
 
 fn is_id(text: Str) -> Bool {
   1 <= text.size <= max_id_size and text.bytes.all(c => c is '!'..='~')

@@ -14,14 +14,14 @@ pub type Topic = all | room(Phrase) | kind(Kind) | thing(Id)
 pub fn Topic.covers(self, thing: Thing) -> Bool {
   match self {
     :all => true
-    :room(room) => thing.room == room
+    :room(room) => thing.room.parts == room.parts
     :kind(kind) => thing.is_a(kind)
     :thing(id) => thing.id == id
   }
 }
 
 fn Topic.words_sharing_noun(self, kind: Kind) -> Size {
-  if self is :kind(own) and own.last() == kind.last() { own.size } else { 0 }
+  if self is :kind(own) and own.last_part() == kind.last_part() { own.words.size } else { 0 }
 }
 
 pub type Topics { pub readonly list: List<Topic> = [] }
@@ -44,7 +44,7 @@ pub spec fn has_room(list: [Topic], topic: Topic) -> Bool {
   list.has(topic)
     or (list.size < 100
       and if topic is :kind(kind) {
-        list.sum(other => other.words_sharing_noun(kind)) + kind.size <= 60
+        list.sum(other => other.words_sharing_noun(kind)) + kind.words.size <= 60
       })
 }
 
@@ -57,7 +57,8 @@ pub fn Topics.add(edit self, topic: Topic) {
   if @list.has(topic) { return }
   if @list.size >= max_topics { fail Rejection.full }
   if topic is :kind(kind)
-      and @list.sum(other => other.words_sharing_noun(kind)) + kind.size > max_kind_words_per_noun {
+      and @list.sum(other => other.words_sharing_noun(kind)) + kind.words.size
+        > max_kind_words_per_noun {
     fail Rejection.full
   }
 

@@ -1,4 +1,4 @@
-import ./helpers { thing }
+import ./helpers { phrase, thing }
 
 fn followed_ids(topics: Topics) -> Text {
   house = [
@@ -13,9 +13,9 @@ fn followed_ids(topics: Topics) -> Text {
 test "a topic is everything, a room, a kind or one thing" {
   cases: List<(Topic, Text)> = [
     (:all, "abcd"),
-    (:room(["kitchen"]), "ab"),
-    (:kind(["alarm"]), "ac"),
-    (:kind(["smoke", "alarm"]), "a"),
+    (:room(phrase("kitchen")), "ab"),
+    (:kind(phrase("alarm")), "ac"),
+    (:kind(phrase("smoke alarm")), "a"),
     (:thing("d"), "d"),
   ]
   for (topic, ids) in cases { expect followed_ids(Topics { list: [topic] }) == ids }
@@ -24,12 +24,12 @@ test "a topic is everything, a room, a kind or one thing" {
 test "topics add up, and are removed one at a time" {
   var topics = Topics()
   expect followed_ids(topics) == ""
-  topics.add(:room(["kitchen"]))
-  topics.add(:room(["kitchen"]))
-  topics.add(:kind(["alarm"]))
+  topics.add(:room(phrase("kitchen")))
+  topics.add(:room(phrase("kitchen")))
+  topics.add(:kind(phrase("alarm")))
   expect followed_ids(topics) == "abc"
 
-  topics.remove(:room(["kitchen"]))
+  topics.remove(:room(phrase("kitchen")))
   expect followed_ids(topics) == "ac"
   expect topics.remove(:thing("a")) fails :missing
 }
@@ -44,14 +44,13 @@ test "a listener has a limited number of topics" {
 
 test "a listener can follow 30 kinds of alarm, and as many of any other noun" {
   var topics = Topics()
-  nouns: List<words.Word> = ["alarm", "sensor", "lamp"]
-  for noun in nouns {
-    for i in 0..30 { topics.add(:kind(["type{i}", noun])) }
-    expect topics.add(:kind(["smoke", noun])) fails :full
-    topics.add(:kind(["type0", noun]))
+  for noun in ["alarm", "sensor", "lamp"] {
+    for i in 0..30 { topics.add(:kind(phrase("type{i} {noun}"))) }
+    expect topics.add(:kind(phrase("smoke {noun}"))) fails :full
+    topics.add(:kind(phrase("type0 {noun}")))
   }
 
-  topics.add(:room(["hall"]))
-  topics.remove(:kind(["type0", "alarm"]))
-  topics.add(:kind(["smoke", "alarm"]))
+  topics.add(:room(phrase("hall")))
+  topics.remove(:kind(phrase("type0 alarm")))
+  topics.add(:kind(phrase("smoke alarm")))
 }

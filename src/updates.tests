@@ -1,4 +1,4 @@
-import ./helpers { thing }
+import ./helpers { phrase, thing }
 import ./topics { Topic }
 
 test "a description only has to rule out the things that the listener follows" {
@@ -6,9 +6,9 @@ test "a description only has to rule out the things that the listener follows" {
   publication = Publication(house[0], "is on", house)
   cases: List<(Topic, Text?)> = [
     (:all, "red hall lamp"),
-    (:room(["hall"]), "red lamp"),
+    (:room(phrase("hall")), "red lamp"),
     (:thing("a"), "lamp"),
-    (:room(["study"]), none),
+    (:room(phrase("study")), none),
   ]
   for (topic, description) in cases {
     var followed = Topics()

@@ -8,8 +8,29 @@ const max_phrase_words = 6
 
 pub type Word = Text where is_word(it)
 
-// A kind, a room or a feature, such as "living room". It's said whole or not at all.
-pub type Phrase = List<Word> where 1 <= it.size <= max_phrase_words
+type Words = List<Word> where 1 <= it.size <= max_phrase_words
+
+// What a listener hears as one word.
+pub type Part = Text where not it.is_empty()
+
+pub type Parts = List<Part> where not it.is_empty()
+
+// A kind, a room or a feature, such as "living room". It's said whole or not at all. Its words are
+// what's said, counted and saved, and their parts are what's compared.
+pub type Phrase { pub readonly words: Words, pub readonly parts: Parts }
+
+fn Phrase.new(take words: Words) -> Phrase {
+  Phrase { parts: words.map(word => Part(word)), words }
+}
+
+pub Phrase is StandIn {
+  As = List<Word>
+  is_lossless = true
+  fn stand_in(self) -> List<Word> { @words }
+  fn from_stand_in(take words: List<Word>) -> Phrase? { Phrase(try Words.of(words)) }
+}
+
+pub fn Phrase.last_part(self) -> Str { @parts[@parts.size - 1] }
 
 // An apostrophe or a point may be inside a word, as in "ann's" and "1.5". A hyphen may not, since
 // "living-room" would sound like "living room" and yet not match it.
@@ -32,7 +53,7 @@ pub spec fn lower_case_keeps_numbers() -> Bool {
 
 pub fn parse_phrase(text: Str) -> Phrase? {
   claim if lower_case_keeps_numbers() and result is some(phrase) {
-    numbers_in_each(phrase) == numbers_in(text)
+    numbers_in_each(phrase.words) == numbers_in(text)
   }
 
   // A few letters are blanks. Word has to allow them, or a household saved with one wouldn't load.
@@ -46,7 +67,7 @@ pub fn parse_phrase(text: Str) -> Phrase? {
   }
 
   proof numbers.kept_by_words(key)
-  Phrase.of(words)
+  Phrase(try Words.of(words))
 }
 
 // Phones type ’ for an apostrophe. Returns none if there's one that isn't between two letters.
@@ -98,7 +119,7 @@ const number_names = Set.of(
 pub fn is_number_name(word: Str) -> Bool { number_names.has(word) }
 
 // Returns whether the word is a number with no unit, as "1.5", "2nd" and "two" are, but not "3d".
-pub fn is_number(word: Word) -> Bool {
+pub fn is_number(word: Part) -> Bool {
   if word.get(0) is not some('0'..='9') { return is_number_name(word) }
   word.bytes.last() is some('0'..='9') or ["st", "nd", "rd", "th"].any(end => word.ends_with(end))
 }
@@ -106,8 +127,8 @@ pub fn is_number(word: Word) -> Bool {
 // Returns whether the phrase has a number word, or a digit anywhere, as "mp3" does.
 pub fn has_digit_or_number(phrase: Phrase) -> Bool {
   claim if not result {
-    every word in phrase { not is_number(word) }
+    every word in phrase.parts { not is_number(word) }
   }
 
-  phrase.any(word => word.bytes.any(c => c.is_digit()) or is_number_name(word))
+  phrase.parts.any(word => word.bytes.any(c => c.is_digit()) or is_number_name(word))
 }

@@ -1,4 +1,4 @@
-fn respelled(text: Str) -> Text? { (try parse_phrase(text)).join(" ") }
+fn respelled(text: Str) -> Text? { (try parse_phrase(text)).words.join(" ") }
 
 test "a phrase has one spelling, whatever its case, spacing and accents' encoding" {
   expect respelled("  Living   ROOM ") == "living room"
