@@ -48,7 +48,9 @@ pub fn are_confusable(a: Thing, b: Thing) -> Bool {
 
   proof full_loses_nothing(a, b)
   proof full_loses_nothing(b, a)
-  full(a).fits(b) or full(b).fits(a) or (may_sound_alike(a, b) and full(a).text() == full(b).text())
+  full(a).fits(b)
+    or full(b).fits(a)
+    or (may_sound_alike(a, b) and full(a).sound() == full(b).sound())
 }
 
 pub spec fn can_be_told_apart(a: Thing, b: Thing) -> Bool {
@@ -56,7 +58,7 @@ pub spec fn can_be_told_apart(a: Thing, b: Thing) -> Bool {
     and b.stands_out_from(a)
     and not (a.narrowly_misses(b)
       and b.narrowly_misses(a)
-      and spoken_in_full(a) == spoken_in_full(b))
+      and as_heard(spoken_in_full(a)) == as_heard(spoken_in_full(b)))
 }
 
 pub spec fn spoken_in_full(thing: Thing) -> [u8] { joined(details_of(thing) + [thing.kind]) }
@@ -120,13 +122,23 @@ pub fn Description.text(self) -> Text {
   text
 }
 
+// Returns the text as it's heard, for comparing with another description's.
+pub fn Description.sound(self) -> Text {
+  claim result == as_heard(@spoken())
+
+  @text().replace("-", " ")
+}
+
+// A hyphen sounds like a space.
+pub spec fn as_heard(text: [u8]) -> [u8] { text.replace("-", " ") }
+
 // Every word of the details and then of the kind, with a space between each two, or a comma and a
 // space where one phrase ends with a digit or a number's name, and the next begins with one.
 pub spec fn Description.spoken(self) -> [u8] { joined(@details + [@kind]) }
 
-// Whether the two have the same words, with the same pauses.
+// Whether the two have the same words, with the same pauses, wherever their hyphens are.
 pub spec fn Description.sounds_like(self, other: Description) -> Bool {
-  @spoken() == other.spoken()
+  as_heard(@spoken()) == as_heard(other.spoken())
     and @kind.parts.last() == other.kind.parts.last()
     and (every phrase in @details + [@kind] { have_words(other.details + [other.kind], phrase) })
     and every phrase in other.details + [other.kind] { have_words(@details + [@kind], phrase) }

@@ -76,6 +76,23 @@ test "leaving out a room doesn't run two numbers together" {
     == "number 1, 2 car garage door"
 }
 
+test "a kind says a room or a feature whatever their hyphens, unless it has a number word" {
+  for (described, said) in [
+    ("garage-door opener, garage", "garage-door opener"),
+    ("en suite light, en-suite", "en suite light"),
+    ("en-suite light, en suite", "en-suite light"),
+    ("two-way switch, hall, two-way", "two-way hall two-way switch"),
+  ] {
+    expect full(thing("a {described}")).text() == said
+  }
+}
+
+test "a number in a hyphenated word has its place, like any other" {
+  (room, power) = (each("bedroom 3", "bedroom-3"), each("2 kw", "2-kw"))
+  named = thing("a heater, {each("bedroom 2", "bedroom-2")}")
+  expect not full(named).fits(thing("b heater, {room}, {power}"))
+}
+
 test "a number is kept apart from the next one" {
   expect full(thing("a 3d printer, bedroom 2, number 2, 100 watt")).text()
     == "number 2, 100 watt bedroom 2, 3d printer"
@@ -109,6 +126,7 @@ test "two phrases never make one number, however it's written, and one phrase's 
   for number in long_numbers() {
     halves = number.replace(" ", ", ")
     expect full(thing("a fan, hall, size {halves} speed")).text() == "size {halves} speed hall fan"
+    expect full(thing("a fan, hall, size-{halves}-speed")).text() == "size-{halves}-speed hall fan"
     expect full(thing("a fan, hall, size {number}")).text() == "size {number} hall fan"
   }
 }

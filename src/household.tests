@@ -18,6 +18,22 @@ test "a thing is refused if it or another could no longer be singled out" {
   household.put(thing("b lamp, hall, blue"))
 }
 
+test "a hyphen can't tell two things apart" {
+  (a, b) = each(
+    ("lamp, living-room", "lamp, living room"),
+    ("smoke-alarm, hall", "smoke alarm, hall"),
+    ("heater, hall, wall-mounted", "heater, hall, wall, mounted"),
+    ("fan, hall, big-red fast", "fan, hall, big red-fast"),
+    ("toaster, hall, number twenty-two", "toaster, hall, number twenty two"),
+    ("e-bike charger, garage", "bike charger, garage"),
+    ("heater, hall, zone-2, kw, zone, 3 kw", "heater, hall, zone, 2-kw, zone 3, kw"),
+  )
+  (first, second) = each((a, b), (b, a))
+  var household = Household {}
+  household.put(thing("a {first}"))
+  expect household.put(thing("b {second}")) fails :confusable("a")
+}
+
 test "a thing can be described again, but not as one of the others" {
   var household = Household {}
   household.put(thing("a lamp, hall"))
@@ -75,7 +91,8 @@ fn cuts_of(text: Str) -> List<Text> {
 
 test "however two things cut the same words into features, they're never called the same" {
   cuts = cuts_of("zone 2 kw zone 3 kw")
-  for first in cuts {
+  joint = each(" ", "-")
+  for first in cuts.map(cut => cut.replace(" 2", "{joint}2").replace(",-", ", ")) {
     for second in cuts {
       var household = Household {}, said = Map<Text, Text>()
       for at, features in [first[..], second, "zone 2, zone 3, red", "2 kw, 3 kw, red"] {
@@ -86,7 +103,7 @@ test "however two things cut the same words into features, they're never called 
         update = household.publication(subject.id, "is on").for_listener(everything())
           else panic("everything is followed")
         for description in [update.description, descriptions.full(subject)] {
-          expect said.get_or_insert(description.text(), subject.id) == subject.id
+          expect said.get_or_insert(description.text().replace("-", " "), subject.id) == subject.id
         }
       }
     }

@@ -41,6 +41,13 @@ test "a feature isn't chosen if it would spell out another thing's room" {
   ]) == "very tall lamp"
 }
 
+test "a description isn't shortened to what another thing has with a hyphen, or without one" {
+  expect describe(["lamp, living room, dark red", "lamp, hall, dark-red"]) == "living room lamp"
+  expect describe(["lamp, living room, dark-red", "lamp, hall, dark red"]) == "living room lamp"
+  expect describe(["dryer, hall", "washer-dryer, kitchen"]) == "hall dryer"
+  expect describe(["washer-dryer, kitchen", "dryer, hall"]) == "washer-dryer"
+}
+
 test "a number is said with its whole phrase" {
   expect describe(["lamp, bedroom 12", "lamp, bedroom 1"]) == "bedroom 12 lamp"
 }

@@ -268,6 +268,119 @@ test "a thing is refused if its full description is another's, word for word" {
   })
 }
 
+test "a Wi-Fi router is said with its hyphen, even after a restart" {
+  with_server(() => {
+    send_all("speaker", ["FOLLOW all"])
+    send_all("appliance", ["THING r Wi-Fi router, hall", "EVENT r is offline", "EVENT r is back"])
+    expect heard("speaker") == "SAY The wi-fi router is offline.\nSAY It is back."
+    expect send("speaker", "FULL") == "SAY The hall wi-fi router is back.\nOK"
+
+    power_loss()
+    start([])
+    send_all("later speaker", ["FOLLOW all"])
+    send_all("later appliance", ["EVENT r is offline"])
+    expect heard("later speaker") == "SAY The wi-fi router is offline."
+  })
+}
+
+test "an en-suite can be followed, asked about and unfollowed" {
+  with_server(() => {
+    send_all("first", ["FOLLOW all"])
+    send_all("appliance", ["THING a light, en-suite", "THING b light, hall"])
+    send_all("second", ["FOLLOW room En-Suite"])
+    send_all("appliance", ["STATE a power: is on", "STATE b power: is off"])
+    expect heard("first") == "SAY The en-suite light is on.\nSAY The hall light is off."
+    expect heard("second") == "SAY The light is on."
+    expect send("first", "STATUS room en-suite") == "SAY The en-suite light is on.\nOK"
+
+    send_all("second", ["UNFOLLOW room en-suite"])
+    send_all("appliance", ["STATE a power: is off"])
+    expect heard("second") == ""
+  })
+}
+
+test "'wall-mounted' is one word, so it's shorter than 'living room'" {
+  with_server(() => {
+    send_all("speaker", ["FOLLOW all"])
+    send_all("appliance", [
+      "THING c heater, living room, wall-mounted",
+      "THING d heater, hall, portable",
+      "EVENT c is on",
+    ])
+    expect heard("speaker") == "SAY The wall-mounted heater is on."
+    expect send("speaker", "FULL") == "SAY The wall-mounted living room heater is on.\nOK"
+    send_all("appliance", ["EVENT d is off"])
+    expect heard("speaker") == "SAY The hall heater is off."
+  })
+}
+
+test "a 4-slice toaster is told from a 2-slice one" {
+  with_server(() => {
+    send_all("speaker", ["FOLLOW all"])
+    send_all("appliance", [
+      "THING t toaster, kitchen, 4-slice",
+      "THING u toaster, kitchen, 2-slice",
+      "EVENT t has finished",
+      "EVENT u has finished",
+    ])
+    expect heard("speaker")
+      == "SAY The 4-slice toaster has finished.\nSAY The 2-slice toaster has finished."
+  })
+}
+
+test "a kind with a hyphen can be followed" {
+  with_server(() => {
+    send_all("first", ["FOLLOW all"])
+    send_all("appliance", ["THING e E-Bike charger, garage", "THING p phone charger, garage"])
+    send_all("second", ["FOLLOW kind e-bike charger"])
+    send_all("appliance", ["EVENT e has finished", "EVENT p has finished"])
+    expect heard("first")
+      == "SAY The e-bike charger has finished.\nSAY The phone charger has finished."
+    expect heard("second") == "SAY The e-bike charger has finished."
+  })
+}
+
+test "a misplaced hyphen or another dash gets the reply for its part of the request" {
+  with_server(() => {
+    for kind in ["-lamp", "switch 3-way", "wi–fi router"] {
+      expect send("appliance", "THING x {kind}, hall") == "ERR bad kind"
+    }
+
+    expect send("appliance", "THING x lamp, hall-") == "ERR bad room"
+    expect send("speaker", "FOLLOW room en-") == "ERR bad room"
+    expect send("speaker", "STATUS room en-") == "ERR bad topic"
+    for feature in ["wall--mounted", "wall - mounted", "-18", "a-b-c-d-e"] {
+      expect send("appliance", "THING x lamp, hall, {feature}") == "ERR bad features"
+    }
+
+    expect send("appliance", "EVENT x is on") == "ERR missing"
+  })
+}
+
+test "a hyphenated word is one of a phrase's six, and its hyphens are among its 40 bytes" {
+  with_server(() => {
+    for (feature, reply) in [
+      ("state-of-the-art", "OK"),
+      ("a-b c-d e-f g-h i-j k-l", "OK"),
+      ("{"a".repeat(20)}-{"b".repeat(19)}", "OK"),
+      ("a-b c-d e-f g-h i-j k-l m-n", "ERR bad features"),
+      ("{"a".repeat(20)}-{"b".repeat(20)}", "ERR bad features"),
+    ] {
+      expect send("appliance", "THING x lamp, hall, {feature}") == reply
+    }
+  })
+}
+
+test "a thing that's respelled is said the new way, and its states are forgotten" {
+  with_server(() => {
+    send_all("speaker", ["FOLLOW all"])
+    for kind in ["wi fi router", "wi-fi router", "wi fi router"] {
+      send_all("appliance", ["THING r {kind}, hall", "STATE r link: is up"])
+      expect heard("speaker") == "SAY The {kind} is up."
+    }
+  })
+}
+
 test "a device that reconnects starts without a pronoun" {
   with_server(() => {
     furnish()

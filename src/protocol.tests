@@ -21,7 +21,7 @@ test "a request that can't be read is told which part is wrong" {
     ("THING a", "ERR bad kind"),
     ("THING a burner 2, kitchen", "ERR bad kind"),
     ("THING a lamp", "ERR bad room"),
-    ("THING a lamp, living-room", "ERR bad room"),
+    ("THING a lamp, living--room", "ERR bad room"),
     ("THING a lamp, hall,", "ERR bad features"),
     ("THING a lamp, hall, \u{3164}", "ERR bad features"),
     ("THING a lamp, hall, a, b, c, d, e, f, g", "ERR bad features"),
@@ -137,6 +137,22 @@ test "anywhere else in a phrase, a curly apostrophe is refused" {
       "ann‘s",
     ] {
       expect rejection_of(place.replace("*", word)) == rejection_of(place.replace("*", "-"))
+    }
+  }
+}
+
+test "a word of any phrase may have three hyphens, each between two letters or digits" {
+  for place in phrase_places {
+    for word in ["Wi-Fi", "4-slice", "1-2", "1.5-litre", "é-é", "ann’s-den", "state-of-the-art"] {
+      expect rejection_of(place.replace("*", word)) is none
+    }
+
+    refusal = rejection_of(place.replace("*", "?")) else panic("that isn't a word")
+    for word in [
+      "-", "-18", "en-", "a--b", "a - b", "a- b", "a -b", "a.-b", "a-.5", "a'-b", "a-’b",
+      "a-b-c-d-e",
+    ] {
+      expect rejection_of(place.replace("*", word)) == refusal
     }
   }
 }

@@ -1,5 +1,5 @@
 // The ways to shorten a full description, and which of them could mean some other thing.
-import ./descriptions { Description }
+import ./descriptions { Description, as_heard }
 import ./things { Thing, may_sound_alike }
 
 // Some of the subject's details, given by their positions in its full description.
@@ -78,16 +78,16 @@ pub proof fn when_room_is_named(thing: Thing, chosen: Selection) {
 pub spec fn could_mean(description: Description, subject: Thing, other: Thing) -> Bool {
   description.fits(other)
     or (description.details.size < descriptions.details_of(subject).size
-      and is_rival_name(description.spoken(), subject, other))
+      and is_rival_name(as_heard(description.spoken()), subject, other))
 }
 
-// Whether the text is a description of the other thing that doesn't fit the subject, and the two
-// may sound alike.
+// Whether the text is the sound of a description of the other thing that doesn't fit the subject,
+// and the two may sound alike.
 pub spec fn is_rival_name(text: [u8], subject: Thing, other: Thing) -> Bool {
   full = descriptions.full(other)
   subject.narrowly_misses(other) and other.narrowly_misses(subject) and any chosen: Selection {
     is_selection(chosen, full.details.size)
-      and shorten(full, chosen).spoken() == text
+      and as_heard(shorten(full, chosen).spoken()) == text
       and not shorten(full, chosen).fits(subject)
   }
 }
@@ -121,7 +121,8 @@ pub fn overlap(
   if taken.is_empty() { return fitting }
   List.filled_by(candidates.size, i => {
     (fitting is some(flags) and flags[i])
-      or (candidates[i].size < full.details.size and taken.has(shorten(full, candidates[i]).text()))
+      or (candidates[i].size < full.details.size
+        and taken.has(shorten(full, candidates[i]).sound()))
   })
 }
 
@@ -148,8 +149,8 @@ fn which_fit(full: Description, candidates: [Selection], thing: Thing) -> List<B
 fn rival_names(subject: Thing, other: Thing) -> List<Text> {
   claim every name in result { is_rival_name(name, subject, other) }
   claim every description: Description {
-    if is_rival_name(description.spoken(), subject, other) {
-      result.any(name => name == description.spoken())
+    if is_rival_name(as_heard(description.spoken()), subject, other) {
+      result.any(name => name == as_heard(description.spoken()))
     }
   }
 
@@ -160,10 +161,11 @@ fn rival_names(subject: Thing, other: Thing) -> List<Text> {
   var names = List<Text>()
   for i, chosen in candidates {
     invariant every done in candidates[..i] {
-      shorten(full, done).fits(subject) or names.any(name => name == shorten(full, done).spoken())
+      shorten(full, done).fits(subject)
+        or names.any(name => name == as_heard(shorten(full, done).spoken()))
     }
 
-    if not (fitting is some(flags) and flags[i]) { names.push(shorten(full, chosen).text()) }
+    if not (fitting is some(flags) and flags[i]) { names.push(shorten(full, chosen).sound()) }
   }
 
   names

@@ -1,16 +1,17 @@
 // The words that things are described with. They're compared as a listener would hear them, so
-// each has just one spelling.
+// case doesn't count, and "living-room" is the same as "living room".
 import unicode
 import ./numbers { numbers_in, numbers_in_each }
 
 const max_word_size = 40
+const max_word_hyphens = 3
 const max_phrase_words = 6
 
 pub type Word = Text where is_word(it)
 
 type Words = List<Word> where 1 <= it.size <= max_phrase_words
 
-// What a listener hears as one word.
+// What a listener hears as one word. "Wi-fi" has two parts, and "router" has one.
 pub type Part = Text where not it.is_empty()
 
 pub type Parts = List<Part> where not it.is_empty()
@@ -20,7 +21,7 @@ pub type Parts = List<Part> where not it.is_empty()
 pub type Phrase { pub readonly words: Words, pub readonly parts: Parts }
 
 fn Phrase.new(take words: Words) -> Phrase {
-  Phrase { parts: words.map(word => Part(word)), words }
+  Phrase { parts: words.flat_map(word => word.split('-').map(part => Part(part))), words }
 }
 
 pub Phrase is StandIn {
@@ -32,14 +33,14 @@ pub Phrase is StandIn {
 
 pub fn Phrase.last_part(self) -> Str { @parts[@parts.size - 1] }
 
-// An apostrophe or a point may be inside a word, as in "ann's" and "1.5". A hyphen may not, since
-// "living-room" would sound like "living room" and yet not match it.
+// An apostrophe, a point or a hyphen may be inside a word, as in "ann's", "1.5" and "wi-fi".
 fn is_word(text: Str) -> Bool {
   text.size <= max_word_size
+    and text.count("-") <= max_word_hyphens
     and text.split_in(inner_marks).all(part => not part.is_empty() and part.chars.all(is_spoken))
 }
 
-const inner_marks = ascii_set("'.")
+const inner_marks = ascii_set("'.-")
 
 fn is_spoken(c: Char) -> Bool { unicode.is_letter(c) or c.is_digit() }
 

@@ -11,7 +11,7 @@ test "a phrase's numbers are kept as they're written" {
 }
 
 test "what can't be said as a few words isn't a phrase" {
-  text = each("", " ", "living-room", "lamp.", ".5", "1..5", "a\u{7}b", "a b c d e f g")
+  text = each("", " ", "living-", "lamp.", ".5", "1..5", "a\u{7}b", "a b c d e f g")
   expect parse_phrase(text) is none
 }
 
@@ -34,4 +34,14 @@ test "putting any character in lower case leaves the numbers beside it alone" {
         and between.find_in(number_bytes) is none
     }
   }
+}
+
+test "no other dash is taken for a hyphen, and nothing else becomes one" {
+  set_time_limit(120s)
+  for code in 0..=0x10ffff {
+    c = Char.of(u32(code)) else continue
+    expect unicode.name_key("a{c}b").has('-') == (c == '-')
+  }
+
+  for dash in "‐‑‒–—―−﹘﹣－֊\u{ad}".chars { expect parse_phrase("wi{dash}fi") is none }
 }
