@@ -79,8 +79,10 @@ pub fn Audience.new_id(edit self) -> ListenerId {
 
 pub fn Audience.follow(edit self, id: ListenerId, topic: Topic) {
   claim @differs_only_at(old self, id) and @owed(id) == (old self).owed(id)
+  spec is_new = not topics.includes((old self).topics(id), topic)
   claim every other: Topic {
-    @topics(id).has(other) == ((old self).topics(id).has(other) or (succeeds and other == topic))
+    @topics(id).has(other)
+      == ((old self).topics(id).has(other) or (succeeds and is_new and other == topic))
   }
 
   spec has_place = old @listeners.size() < 100 or (old self).listener(id) is not none
@@ -93,10 +95,10 @@ pub fn Audience.follow(edit self, id: ListenerId, topic: Topic) {
 pub fn Audience.unfollow(edit self, id: ListenerId, topic: Topic) {
   claim @differs_only_at(old self, id) and @owed(id) == (old self).owed(id)
   claim every other: Topic {
-    @topics(id).has(other) == ((old self).topics(id).has(other) and other != topic)
+    @topics(id).has(other) == ((old self).topics(id).has(other) and not other.is_same(topic))
   }
 
-  claim succeeds == (old self).topics(id).has(topic)
+  claim succeeds == topics.includes((old self).topics(id), topic)
 
   edit listener = @listeners.get_to_edit(id) else fail Rejection.missing
   listener.topics.remove(topic)

@@ -1040,6 +1040,25 @@ test "STATUS orders rooms, ids and names by their bytes" {
   })
 }
 
+test "a room is one room, whether its things and its topics have a hyphen or a space" {
+  (followed, asked) = (each("en-suite", "en suite"), each("en-suite", "en suite"))
+  with_server(() => {
+    for (id, described) in [
+      ("a", "fan, en-suite"),
+      ("b", "light, en suite"),
+      ("c", "tap, en-suite"),
+    ] {
+      send_all("appliance", ["THING {id} {described}", "STATE {id} power: is on"])
+    }
+
+    send_all("speaker", ["FOLLOW room {followed}"])
+    expect send("speaker", "STATUS room {asked}")
+      == "SAY The fan is on.\nSAY The light is on.\nSAY The tap is on.\nOK"
+    send_all("speaker", ["UNFOLLOW room {asked}"])
+    expect send("speaker", "STATUS all") == nothing_to_report
+  })
+}
+
 test "STATUS has nothing to say of states that were forgotten, or from before a restart" {
   with_server(() => {
     send_all("speaker", ["FOLLOW all"])

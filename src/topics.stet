@@ -20,13 +20,28 @@ pub fn Topic.covers(self, thing: Thing) -> Bool {
   }
 }
 
+// Returns whether they differ at most in having hyphens for spaces.
+pub fn Topic.is_same(self, other: Topic) -> Bool {
+  match self {
+    :room(own) => other is :room(room) and room.parts == own.parts
+    :kind(own) => other is :kind(kind) and kind.parts == own.parts
+    :all | :thing(_) => self == other
+  }
+}
+
+pub spec fn includes(list: [Topic], topic: Topic) -> Bool {
+  any own in list { own.is_same(topic) }
+}
+
 fn Topic.words_sharing_noun(self, kind: Kind) -> Size {
   if self is :kind(own) and own.last_part() == kind.last_part() { own.words.size } else { 0 }
 }
 
 pub type Topics { pub readonly list: List<Topic> = [] }
   // With no repeats, one UNFOLLOW undoes any number of FOLLOWs.
-  claim every topic in @list { @list.count_of(topic) == 1 }
+  claim every at, topic in @list {
+    every earlier in 0..at { not @list[earlier].is_same(topic) }
+  }
 
 pub fn Topics.new() -> Topics {
   claim result.list.is_empty()
@@ -41,7 +56,7 @@ pub fn Topics.everything() -> Topics {
 }
 
 pub spec fn has_room(list: [Topic], topic: Topic) -> Bool {
-  list.has(topic)
+  includes(list, topic)
     or (list.size < 100
       and if topic is :kind(kind) {
         list.sum(other => other.words_sharing_noun(kind)) + kind.words.size <= 60
@@ -51,10 +66,12 @@ pub spec fn has_room(list: [Topic], topic: Topic) -> Bool {
 pub fn Topics.add(edit self, topic: Topic) {
   claim succeeds == has_room(old @list, topic)
   claim every other: Topic {
-    @list.has(other) == ((old @list).has(other) or (succeeds and other == topic))
+    @list.has(other)
+      == ((old @list).has(other)
+        or (succeeds and other == topic and not includes(old @list, topic)))
   }
 
-  if @list.has(topic) { return }
+  if @list.any(own => own.is_same(topic)) { return }
   if @list.size >= max_topics { fail Rejection.full }
   if topic is :kind(kind)
       and @list.sum(other => other.words_sharing_noun(kind)) + kind.words.size
@@ -66,18 +83,18 @@ pub fn Topics.add(edit self, topic: Topic) {
 }
 
 pub fn Topics.remove(edit self, topic: Topic) {
-  claim succeeds == (old @list).has(topic)
+  claim succeeds == includes(old @list, topic)
   claim every other: Topic {
-    @list.has(other) == ((old @list).has(other) and other != topic)
+    @list.has(other) == ((old @list).has(other) and not other.is_same(topic))
   }
 
-  _ = @list.remove(@list.find(topic) else fail Rejection.missing)
+  _ = @list.remove(@list.find_where(own => own.is_same(topic)) else fail Rejection.missing)
 }
 
 pub fn Topics.covers(self, thing: Thing) -> Bool {
   claim result
     == (@list.has(:all)
-      or @list.has(:room(thing.room))
+      or includes(@list, :room(thing.room))
       or @list.has(:thing(thing.id))
       or any topic in @list { topic is :kind(kind) and thing.answers_to(kind) })
 

@@ -54,3 +54,31 @@ test "a listener can follow 30 kinds of alarm, and as many of any other noun" {
   topics.remove(:kind(phrase("type0 alarm")))
   topics.add(:kind(phrase("smoke alarm")))
 }
+
+test "a topic is the same with hyphens or with spaces" {
+  spellings: List<(Topic, Topic, Text)> = [
+    (:room(phrase("back kitchen")), :room(phrase("back-kitchen")), "c"),
+    (:kind(phrase("smoke alarm")), :kind(phrase("smoke-alarm")), "a"),
+  ]
+  for (spaced, hyphenated, ids) in spellings {
+    for (first, second) in [(spaced, hyphenated), (hyphenated, spaced)] {
+      var topics = Topics()
+      topics.add(first)
+      topics.add(second)
+      expect followed_ids(topics) == ids
+
+      topics.remove(second)
+      expect followed_ids(topics) == ""
+      expect topics.remove(first) fails :missing
+    }
+  }
+}
+
+test "a hyphenated word is one of a noun's 60, even if the noun is its last part" {
+  var topics = Topics()
+  for i in 0..29 { topics.add(:kind(phrase("type-{i}-a-b alarm"))) }
+  for kind in ["smoke-alarm", "car-alarm"] { topics.add(:kind(phrase(kind))) }
+
+  expect topics.add(:kind(phrase("fire-alarm"))) fails :full
+  topics.add(:kind(phrase("smoke alarm")))
+}
