@@ -22,6 +22,12 @@ const nested_rooms = Vocabulary {
   features: ["red", "back", "old", "garage", "back garage"],
 }
 
+const mixed_spellings = Vocabulary {
+  kinds: ["lamp", "lamp", "lamp", "desk lamp", "desk-lamp", "60-watt lamp", "lamp-timer"],
+  rooms: ["living room", "living-room", "en-suite", "guest en suite", "bedroom-2"],
+  features: ["red", "desk", "dark red", "dark-red", "wall-mounted", "60-watt"],
+}
+
 const id_count = 6
 
 data Known { id: Int, kind: Text, room: Text, features: List<Text> }
@@ -52,7 +58,14 @@ fn exchange(connection: Str, text: Str) -> Text {
 
 fn pick(choices: [Text]) -> Text { choices[Sim.below(choices.size)] }
 
-fn words_of(text: Str) -> List<Text> { text.replace(",", "").words().map(word => copy word) }
+// A listener can't hear a hyphen, though it makes a description a word shorter.
+fn by_ear(text: Str) -> Text { text.replace("-", " ") }
+
+fn length_of(text: Str) -> Int { text.words().count() }
+
+fn words_of(text: Str) -> List<Text> {
+  by_ear(text).replace(",", "").words().map(word => copy word)
+}
 
 fn Known.in_full(self) -> Named { Named { features: @features, room: @room, kind: @kind } }
 
@@ -69,7 +82,8 @@ fn Named.read_out(self) -> Text {
   var text = copy @kind, details = copy @features
   if @room is some(room) { details.push(room) }
   for detail in reverse details {
-    if " {@kind} ".contains(" {detail} ") and not detail.bytes.any(c => c.is_digit()) { continue }
+    is_in_kind = by_ear(" {@kind} ").contains(by_ear(" {detail} "))
+    if is_in_kind and not detail.bytes.any(c => c.is_digit()) { continue }
     numbers_meet = detail[detail.size - 1].is_digit() and text[0].is_digit()
     text = "{detail}{if numbers_meet { "," } else { "" }} {text}"
   }
@@ -99,7 +113,7 @@ fn Known.is_fitted_by(self, named: Named) -> Bool {
 
 fn Device.follows(self, thing: Known) -> Bool {
   @topics.any(topic => match topic.cut(' ') {
-    ("room", some(room)) => room == thing.room
+    ("room", some(room)) => by_ear(room) == by_ear(thing.room)
     ("kind", some(kind)) => thing.is_fitted_by(Named { kind })
     ("thing", some(id)) => id == "{thing.id}"
     else => topic == "all"
@@ -122,7 +136,7 @@ fn Device.expect_shortest_description(self, house: House, subject: Known, said: 
   expect @ids_fitting(house, used) == [subject.id]
 
   for other in choices {
-    saving = words_of(said).size - words_of(other.read_out()).size
+    saving = length_of(said) - length_of(other.read_out())
     is_better = saving > 0 or (saving == 0 and other.room is not none and used.room is none)
     if is_better { expect @ids_fitting(house, other).size > 1 }
   }
@@ -184,7 +198,7 @@ fn any_topic(vocabulary: Vocabulary) -> Text {
 fn Device.follow_something(edit self, vocabulary: Vocabulary) {
   topic = any_topic(vocabulary)
   expect exchange(@name, "FOLLOW {topic}\n") == "OK"
-  @topics.add(topic)
+  @topics.add(by_ear(topic))
 }
 
 fn Device.unfollow_something(edit self) {
@@ -273,7 +287,7 @@ fn Device.ask_status(edit self, house: House, latest: Latest, topic: Text) {
   asked = Device { name: "", topics: Set.of([topic]) }
   keys = latest.keys()
     .filter(((id, _)) => asked.follows(house[id]) and @follows(house[id]))
-    .sorted_by(((id, name)) => (copy house[id].room, id, copy name))
+    .sorted_by(((id, name)) => (by_ear(house[id].room), id, copy name))
   reply = exchange(@name, "STATUS {topic}\n")
   if keys.is_empty() {
     expect reply == "SAY There is nothing to report.\nOK"
@@ -348,6 +362,13 @@ test "every sentence of a random day is one that its listener can understand, an
 test "the same holds where one room's name is part of another's" (_day: Int) {
   set_time_limit(120s)
   with_server(() => play_day(40, nested_rooms))
+}
+
+test "the same holds where words have hyphens, and each is heard just where it was given" (
+  _day: Int,
+) {
+  set_time_limit(120s)
+  with_server(() => play_day(40, mixed_spellings, has_states: Sim.below(2) == 0))
 }
 
 test "the same holds of reports and answers, and just the reports that were given are spared" (
