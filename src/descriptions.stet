@@ -39,7 +39,7 @@ pub fn Description.fits(self, thing: Thing) -> Bool {
 pub fn Description.has_words(self, wanted: Phrase) -> Bool {
   claim result == have_words(@details + [@kind], wanted)
 
-  wanted.parts.all(word => @kind.parts.has(word) or @details.any(detail => detail.parts.has(word)))
+  wanted.parts.all(word => @kind.has(word) or @details.any(detail => detail.has(word)))
 }
 
 // Returns whether either thing's full description fits the other, or is the other's word for word.
@@ -112,7 +112,7 @@ pub fn Description.text(self) -> Text {
 
     if text.bytes.last() is some(last) {
       ends_with_number = last.is_digit() or is_number_name(phrases[at - 1].last_part())
-      starts_with_number = phrase.words[0][0].is_digit() or is_number_name(phrase.parts[0])
+      starts_with_number = phrase.words[0][0].is_digit() or is_number_name(phrase.parts[0].text)
       text.add(if ends_with_number and starts_with_number { ", " } else { " " })
     }
 
@@ -181,8 +181,8 @@ spec fn joined(phrases: [Phrase]) -> [u8] {
   (left, right) = (joined(phrases[..phrases.size - 1]), last.words.join(" "))
   if phrases.size == 1 or left.is_empty() { return right }
   before = phrases[phrases.size - 2].parts
-  numbers_meet = (ends_with_digit(left) or is_number_name(before[before.size - 1]))
-    and (starts_with_digit(right) or is_number_name(last.parts[0]))
+  numbers_meet = (ends_with_digit(left) or is_number_name(before[before.size - 1].text))
+    and (starts_with_digit(right) or is_number_name(last.parts[0].text))
   left + (if numbers_meet { ", " } else { " " }) + right
 }
 

@@ -67,7 +67,7 @@ pub spec fn Thing.narrowly_misses(self, other: Thing) -> Bool {
 
 // Whether the detail has no number, and its words stand together in the kind.
 pub spec fn Thing.goes_without_saying(self, detail: Phrase) -> Bool {
-  (whole, wanted) = (@kind.parts, detail.parts)
+  (whole, wanted) = (@kind.parts.value, detail.parts.value)
   not words.has_digit_or_number(detail)
     and any start in 0..=whole.size - wanted.size { whole[start..start + wanted.size] == wanted }
 }
@@ -81,10 +81,10 @@ pub spec fn Thing.has_number(self, number: [u8]) -> Bool {
 pub fn Thing.kind_says(self, detail: Phrase) -> Bool {
   claim result == @goes_without_saying(detail)
   claim if result {
-    every word in detail.parts { @kind.parts.has(word) and not words.is_number(word) }
+    every word in detail.parts { @kind.parts.has(word) and not word.is_number }
   }
 
-  (whole, wanted) = (@kind.parts, detail.parts)
+  (whole, wanted) = (@kind.parts.value, detail.parts.value)
   (any start in 0..whole.size { whole[start..].first_items(wanted.size) == wanted })
     and not words.has_digit_or_number(detail)
 }
@@ -105,10 +105,10 @@ pub fn Thing.is_only_in_longer_room(self, room: Phrase) -> Bool {
       and not have_words([room], @room)
       and not have_words(@features + [@kind], room))
 
-  room.parts.all(word => @room.parts.has(word))
-    and @room.parts.any(word => not room.parts.has(word))
+  room.parts.all(word => @room.has(word))
+    and @room.parts.any(word => not room.has(word))
     and not room.parts.all(word => {
-      @kind.parts.has(word) or @features.any(feature => feature.parts.has(word))
+      @kind.has(word) or @features.any(feature => feature.has(word))
     })
 }
 
@@ -139,7 +139,7 @@ fn Thing.renumbers(self, phrase: Phrase) -> Bool {
 fn Thing.is_numbered_otherwise(self, phrase: Phrase) -> Bool {
   claim never panics
   claim if result {
-    any word in phrase.parts { words.is_number(word) }
+    any word in phrase.parts { word.is_number }
   }
 
   claim if result {
@@ -148,29 +148,26 @@ fn Thing.is_numbered_otherwise(self, phrase: Phrase) -> Bool {
     }
   }
 
-  is_number = phrase.parts.map(word => words.is_number(word))
-  is_number.has(true)
-    and @has_phrase_where(own => contains_but_for_numbers(own.parts, phrase.parts, is_number))
-    and not @has_phrase_where(own => phrase.parts.all(word => own.parts.has(word)))
+  phrase.parts.any(word => word.is_number)
+    and @has_phrase_where(own => contains_but_for_numbers(own.parts, phrase.parts))
+    and not @has_phrase_where(own => phrase.parts.all(word => own.has(word)))
 }
 
-// `is_number` has an entry for each word that's wanted. The others go first, as they're quicker.
-fn contains_but_for_numbers(whole: [Part], wanted: [Part], is_number: [Bool]) -> Bool {
-  proved require is_number.size == wanted.size
-
+fn contains_but_for_numbers(whole: [Part], wanted: [Part]) -> Bool {
   any start in 0..=whole.size - wanted.size {
-    (every at, word in wanted { is_number[at] or word == whole[start + at] })
-      and every at in 0..wanted.size { not is_number[at] or words.is_number(whole[start + at]) }
+    every at, word in wanted {
+      if word.is_number { whole[start + at].is_number } else { word == whole[start + at] }
+    }
   }
 }
 
-fn Thing.has_word(self, word: Part) -> Bool { @has_phrase_where(own => own.parts.has(word)) }
+fn Thing.has_word(self, word: Part) -> Bool { @has_phrase_where(own => own.has(word)) }
 
 inline fn Thing.has_phrase_where(self, is_wanted: fn(Phrase) -> Bool) -> Bool {
   is_wanted(@kind) or is_wanted(@room) or @features.any(feature => is_wanted(feature))
 }
 
-fn noun(kind: Kind) -> Str { kind.last_part() }
+fn noun(kind: Kind) -> read Part { kind.parts[kind.parts.size - 1] }
 
 fn is_id(text: Str) -> Bool {
   1 <= text.size <= max_id_size and text.bytes.all(c => c is '!'..='~')

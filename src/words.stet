@@ -1,5 +1,6 @@
 // The words that things are described with. They're compared as a listener would hear them, so
 // case doesn't count, and "living-room" is the same as "living room".
+import fnv
 import unicode
 import ./numbers { numbers_in, numbers_in_each }
 
@@ -11,17 +12,35 @@ pub type Word = Text where is_word(it)
 
 type Words = List<Word> where 1 <= it.size <= max_phrase_words
 
-// What a listener hears as one word. "Wi-fi" has two parts, and "router" has one.
-pub type Part = Text where not it.is_empty()
+// What a listener hears as one word. "Wi-fi" has two parts, and "router" has one. An event may
+// look for millions of these, so what it needs of each is worked out in advance.
+pub type Part { hash: u8, pub readonly text: Text, pub readonly is_number: Bool }
+  claim @hash == u8.wrap(fnv.hash_32(@text)) and @is_number == is_number(@text)
+
+fn Part.new(text: Str) -> Part {
+  Part { hash: u8.wrap(fnv.hash_32(text)), text, is_number: is_number(text) }
+}
+
+pub Part is Equal
 
 pub type Parts = List<Part> where not it.is_empty()
 
 // A kind, a room or a feature, such as "living room". It's said whole or not at all. Its words are
-// what's said, counted and saved, and their parts are what's compared.
-pub type Phrase { pub readonly words: Words, pub readonly parts: Parts }
+// what's said, counted and saved, and their parts are what's compared. `has_hash` saves looking
+// through them for most parts that aren't there.
+pub type Phrase {
+  pub readonly words: Words,
+  pub readonly parts: Frozen<Parts>,
+  has_hash: Frozen<[Bool; 256]>,
+}
+  claim every part in @parts { @has_hash[part.hash] }
 
 fn Phrase.new(take words: Words) -> Phrase {
-  Phrase { parts: words.flat_map(word => word.split('-').map(part => Part(part))), words }
+  parts: Parts = words.flat_map(word => word.split('-').map(part => Part(part)))
+  var has_hash = [false; 256]
+  for part in parts { has_hash[part.hash] = true }
+
+  Phrase { words, parts: Frozen.of(parts), has_hash: Frozen.of(has_hash) }
 }
 
 pub Phrase is StandIn {
@@ -31,7 +50,13 @@ pub Phrase is StandIn {
   fn from_stand_in(take words: List<Word>) -> Phrase? { Phrase(try Words.of(words)) }
 }
 
-pub fn Phrase.last_part(self) -> Str { @parts[@parts.size - 1] }
+pub fn Phrase.has(self, part: Part) -> Bool {
+  claim result == @parts.has(part)
+
+  @has_hash[part.hash] and @parts.any(own => own.hash == part.hash and own == part)
+}
+
+pub fn Phrase.last_part(self) -> Str { @parts[@parts.size - 1].text }
 
 // An apostrophe, a point or a hyphen may be inside a word, as in "ann's", "1.5" and "wi-fi".
 fn is_word(text: Str) -> Bool {
@@ -120,7 +145,7 @@ const number_names = Set.of(
 pub fn is_number_name(word: Str) -> Bool { number_names.has(word) }
 
 // Returns whether the word is a number with no unit, as "1.5", "2nd" and "two" are, but not "3d".
-pub fn is_number(word: Part) -> Bool {
+fn is_number(word: Str) -> Bool {
   if word.get(0) is not some('0'..='9') { return is_number_name(word) }
   word.bytes.last() is some('0'..='9') or ["st", "nd", "rd", "th"].any(end => word.ends_with(end))
 }
@@ -128,8 +153,8 @@ pub fn is_number(word: Part) -> Bool {
 // Returns whether the phrase has a number word, or a digit anywhere, as "mp3" does.
 pub fn has_digit_or_number(phrase: Phrase) -> Bool {
   claim if not result {
-    every word in phrase.parts { not is_number(word) }
+    every word in phrase.parts { not word.is_number }
   }
 
-  phrase.parts.any(word => word.bytes.any(c => c.is_digit()) or is_number_name(word))
+  phrase.parts.any(word => word.text.bytes.any(c => c.is_digit()) or is_number_name(word.text))
 }
