@@ -63,6 +63,23 @@ pub spec fn can_be_told_apart(a: Thing, b: Thing) -> Bool {
 
 pub spec fn spoken_in_full(thing: Thing) -> [u8] { joined(details_of(thing) + [thing.kind]) }
 
+// Putting a hyphen for a space never lets a second thing in beside the first.
+pub proof fn hyphens_tell_nothing_apart(a: Thing, b: Thing) {
+  require a.kind.parts == b.kind.parts and a.room.parts == b.room.parts
+  require every own in a.features {
+    any feature in b.features { feature.parts == own.parts }
+  }
+
+  claim not can_be_told_apart(a, b)
+
+  prove every phrase in a.features + [a.room, a.kind] {
+    any own in b.features + [b.room, b.kind] { own.parts == phrase.parts }
+  }
+
+  prove every phrase in a.features + [a.room, a.kind] { b.is_described_by(phrase) }
+  prove not a.stands_out_from(b)
+}
+
 // Leaving out what the kind says doesn't change which things a full description fits.
 pub proof fn full_loses_nothing(thing: Thing, other: Thing) {
   claim full(thing).fits(other) == not thing.stands_out_from(other)

@@ -67,9 +67,11 @@ pub spec fn Thing.narrowly_misses(self, other: Thing) -> Bool {
 
 // Whether the detail has no number, and its words stand together in the kind.
 pub spec fn Thing.goes_without_saying(self, detail: Phrase) -> Bool {
-  (whole, wanted) = (@kind.parts.value, detail.parts.value)
-  not words.has_digit_or_number(detail)
-    and any start in 0..=whole.size - wanted.size { whole[start..start + wanted.size] == wanted }
+  not words.has_digit_or_number(detail) and stands_in(detail.parts, @kind.parts)
+}
+
+spec fn stands_in(wanted: [Part], whole: [Part]) -> Bool {
+  any start in 0..=whole.size - wanted.size { whole[start..start + wanted.size] == wanted }
 }
 
 pub spec fn Thing.has_number(self, number: [u8]) -> Bool {
@@ -84,9 +86,13 @@ pub fn Thing.kind_says(self, detail: Phrase) -> Bool {
     every word in detail.parts { @kind.parts.has(word) and not word.is_number }
   }
 
-  (whole, wanted) = (@kind.parts.value, detail.parts.value)
-  (any start in 0..whole.size { whole[start..].first_items(wanted.size) == wanted })
-    and not words.has_digit_or_number(detail)
+  contains(@kind.parts, detail.parts) and not words.has_digit_or_number(detail)
+}
+
+fn contains(whole: [Part], wanted: [Part]) -> Bool {
+  claim result == stands_in(wanted, whole)
+
+  any start in 0..=whole.size - wanted.size { whole[start..].starts_with(wanted) }
 }
 
 // Returns whether a listener would take the phrase to be true of the thing.

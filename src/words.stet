@@ -33,14 +33,32 @@ pub type Phrase {
   pub readonly parts: Frozen<Parts>,
   has_hash: Frozen<[Bool; 256]>,
 }
+  claim @parts.map(part => part.text) == @words.flat_map(word => word.parts('-'))
   claim every part in @parts { @has_hash[part.hash] }
 
 fn Phrase.new(take words: Words) -> Phrase {
-  parts: Parts = words.flat_map(word => word.split('-').map(part => Part(part)))
+  claim result.words == old words
+
+  parts: Parts = parts_of(words)
   var has_hash = [false; 256]
   for part in parts { has_hash[part.hash] = true }
 
   Phrase { words, parts: Frozen.of(parts), has_hash: Frozen.of(has_hash) }
+}
+
+fn parts_of(words: [Word]) -> List<Part> {
+  claim result.map(part => part.text) == words.flat_map(word => word.parts('-'))
+
+  var parts = List<Part>()
+  for at, word in words {
+    invariant parts.map(part => part.text) == words[..at].flat_map(done => done.parts('-'))
+
+    added = word.split('-').list().map(text => Part(text))
+    prove added.map(part => part.text) == word.parts('-')
+    parts += added
+  }
+
+  parts
 }
 
 pub Phrase is StandIn {
