@@ -1,47 +1,11 @@
-// Tries the built broker over real sockets, at its largest sizes. It runs in an empty folder, with
-// the program's path in PROGRAM and a free port in PORT.
-import exec
+// Tries the built broker over real sockets, at its largest sizes.
 import net
-import settings
-import tasks
-import server/listener
+import ./client { Client, timed }
 
 const thing_count = 1_000
 const listener_count = 100
 const state_count = 8
 const detail_count = 7  // six features and a room
-
-type Client { socket: net.Conn, connection: listener.Connection }
-
-fn Client.new(port: net.Port) -> Client {
-  socket = net.connect("127.0.0.1", port)
-  connection = listener.wrap_outgoing(socket.id(), 60s)
-  Client { socket, connection }
-}
-
-fn Client.next_line(edit self) -> Text { @connection.read_line(8_192).utf8_lossy() }
-
-fn Client.await_line(edit self, wanted: Str) {
-  line = @next_line()
-  if line != wanted { panic("expected {wanted}, but got {line}") }
-}
-
-fn Client.request(edit self, line: Str) {
-  @connection.send("{line}\n")
-  @await_line("OK")
-}
-
-// Has the broker end the connection, and waits for that, so that its listener's place is free.
-fn Client.leave(edit self) {
-  @connection.send("BYE\n")
-  while @next_line() != "ERR unknown" {}
-}
-
-fn timed<E>(name: Str, work: fn() fails E) fails E {
-  began = Clock.monotonic()
-  work()
-  Console.print("{name}: {Clock.monotonic() - began}")
-}
 
 // Six words of the largest size, which differ from other phrases' only at their ends.
 fn long_phrase(name: Str) -> Text {
@@ -199,14 +163,7 @@ fn announce_burst(port: net.Port) {
   device.request("REMOVE meter")
 }
 
-fn main() {
-  program = Env.get("PROGRAM") else panic("PROGRAM isn't set")
-  port = settings.port("PORT") else panic("PORT isn't set")
-  command = exec.any_program(program, ["--listen", "127.0.0.1:{port}"])
-  :started(server) = exec.start(command, exec.Start { output: :pipe, error: :inherit })
-    else panic("the broker didn't start")
-  if Exec.stream(server, :output)?.next() is none { panic("the broker didn't start") }
-
+fn try_limits(port: net.Port) {
   var appliance = Client(port), devices = List<Client>()
   timed("a burst of events", () => announce_burst(port))
   timed("a full household", () => furnish(edit appliance))
@@ -217,6 +174,6 @@ fn main() {
   timed("the longest answer", () => ask_about_everything(edit appliance, edit devices[0]))
   for edit device in devices { device.leave() }
   compare_topics(port)
-
-  if exec.stop(server, :term, 10s) is not :exited(0) { panic("the broker didn't stop cleanly") }
 }
+
+fn main() { client.with_broker(port => try_limits(port)) }
