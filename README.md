@@ -64,6 +64,11 @@ Between two letters, `’` is taken as `'`. A thing has up to six features. A me
 word of a kind, begin with a letter. A state's name is 1 to 32 of `a`–`z` and `0`–`9`, and is never
 spoken.
 
+A word may also have up to three hyphens (`-`), each directly between two letters or digits, as in
+`Wi-Fi router` or `4-slice`. No other dash is allowed. It's said with its hyphens, which count
+towards its 40 bytes, and it counts as one word. But a hyphen sounds like a space, so it can't tell
+two things apart, and `en-suite` and `en suite` are the same room.
+
 A number in a `THING` can't contain a comma, so write `1200 watt` or `1.5 litre`. Where a comma
 separates two numbers, put a space after it, as in `bedroom 2, 100 watt`. A message may have any
 number.
@@ -101,8 +106,11 @@ reconnect and send it again. An event whose `OK` was lost is then heard twice.
   one that another followed thing could be given too. Which one wins a tie is only tested. The kind
   is always said whole.
 - Two followed things, as they're described at one moment, never get the same words with the same
-  commas, whether shortened or in full. That leaves out a pair that an older broker saved with the
-  same full description. That a household with such a pair is still heard is only tested.
+  commas, whether shortened or in full, even with hyphens taken as spaces. That leaves out a pair
+  that an older broker saved with the same full description. That a household with such a pair is
+  still heard is only tested.
+- Phrases are compared by their words as cut at each hyphen, and are said and counted with their
+  words whole. So two things that differ only in having hyphens for spaces can't be told apart.
 - No description says a room or a feature that its kind says already, unless that has a digit or a
   number word. Such a room still counts as named. Finding the digits and number words is only
   tested.
@@ -110,7 +118,7 @@ reconnect and send it again. An event whose `OK` was lost is then heard twice.
   by the claims and the code. It's proved never to rule out a thing that has all of those words in
   one phrase, and the rest of it is only tested.
 - A listener follows just the things that its topics cover, as NOTES.md defines them. `FOLLOW` and
-  `UNFOLLOW` change just that topic, for just that listener.
+  `UNFOLLOW` change just that topic, with hyphens or with spaces, for just that listener.
 
 **Numbers**
 - A thing has the numbers that come after the id in its `THING` line, each one whole, and no others.
@@ -165,18 +173,22 @@ what I've been given" and "I never hear an older report after a newer one" is on
 
 ## What's only tested
 - The rest of parsing: that a valid line is accepted, and that its words become the right command,
-  kind, room, features, message or topic, with `’` straightened.
+  kind, room, features, message or topic, with `’` straightened and each hyphen where it was given.
 - That a connection passes the proved functions the right values: its request, its own id and
   conversation, the current household and the time.
 - That a listener is woken for its updates, that the bytes reach it, and that a stalled one delays
-  nobody and is disconnected in the end.
+  nobody and is disconnected in the end. That a burst can't outrun one that reads at once.
 - That a listener that's behind has its requests read between rounds, and gets the updates that were
   worded for its old topics before the `OK` that changes them.
 - That things survive a crash, and what happens in a shutdown or when the disk fails.
 
 src/model.tests judges random days against a plain model, with phrases of several words, numbers,
-rooms that share their words, every kind of topic, states, `STATUS` and `FULL`. src/main.tests has
-the races and failures, and test/run.stet tries the built program at its limits.
+hyphens, rooms that share their words, every kind of topic, states, `STATUS` and `FULL`.
+src/main.tests has the races and failures, and test/run.stet tries the built program at its limits.
+slow/hyphens.stet does that with hyphens in every word, and is run by hand:
+
+    stet build && stet build slow/hyphens.stet -o tmp/hyphens
+    (built=$PWD/tmp; cd "$(mktemp -d)" && PROGRAM=$built/main PORT=7071 $built/hyphens)
 
 ## The code
 - **talk** handles a connection, and **protocol** parses its lines.
