@@ -77,7 +77,6 @@ pub proof fn hyphens_tell_nothing_apart(a: Thing, b: Thing) {
   }
 
   prove every phrase in a.features + [a.room, a.kind] { b.is_described_by(phrase) }
-  prove not a.stands_out_from(b)
 }
 
 // Leaving out what the kind says doesn't change which things a full description fits.
@@ -180,15 +179,9 @@ pub proof fn same_words_fit(own: Description, subject: Thing, theirs: Descriptio
       have_words(other.features + [other.room, other.kind], phrase)
     }
 
-    prove every phrase in said {
-      (subject.features + [subject.room, subject.kind]).has(phrase)
-    }
-
     if own.room is some(room) {
       prove have_words(theirs.details + [theirs.kind], room)
-      prove have_words(said, other.room) or have_words(other.features + [other.kind], room) by {
-        cases theirs.details.has(other.room)
-      }
+      prove have_words(said, other.room) or have_words(other.features + [other.kind], room)
     }
   }
 }

@@ -54,7 +54,6 @@ fn parts_of(words: [Word]) -> List<Part> {
     invariant parts.map(part => part.text) == words[..at].flat_map(done => done.parts('-'))
 
     added = word.split('-').list().map(text => Part(text))
-    prove added.map(part => part.text) == word.parts('-')
     parts += added
   }
 
