@@ -1,4 +1,5 @@
-// The things that appliances publish events about.
+// The things that appliances publish events about. Where their words are compared, each part of a
+// hyphenated word is a word.
 import ./numbers { numbers_in_each }
 import ./words { Part, Phrase }
 

@@ -22,6 +22,13 @@ pub fn Topic.covers(self, thing: Thing) -> Bool {
 
 // Returns whether they differ at most in having hyphens for spaces.
 pub fn Topic.is_same(self, other: Topic) -> Bool {
+  claim if self == other { result }
+
+  // Keeping one in place of the other changes nothing that's heard.
+  claim if result {
+    every thing: Thing { @covers(thing) == other.covers(thing) }
+  }
+
   match self {
     :room(own) => other is :room(room) and room.parts == own.parts
     :kind(own) => other is :kind(kind) and kind.parts == own.parts
