@@ -99,26 +99,30 @@ reconnect and send it again. An event whose `OK` was lost is then heard twice.
 - No request leaves two things in the household that can't be told apart. That's also checked before
   every save. The household takes a thing exactly when there's room and it can be told from the
   others.
-- So an event's subject always has a description, and choosing it can't panic. This supposes that
-  the store gives back what was saved.
+- So an event's subject always has a description. This supposes that the store gives back what was
+  saved. Picking the shortest can't panic, but listing and comparing the choices is only tested for
+  panics. Nothing is proved about how long it takes.
 - That description fits the subject, and no other thing that the listener follows when the event is
   published. No other choice of the subject's room and features does that in fewer words, apart from
   one that another followed thing could be given too. Which one wins a tie is only tested. The kind
   is always said whole.
 - Two followed things, as they're described at one moment, never get the same words with the same
-  commas, whether shortened or in full, even with hyphens taken as spaces. That leaves out a pair
-  that an older broker saved with the same full description. That a household with such a pair is
-  still heard is only tested.
-- Phrases are compared by their words as cut at each hyphen, and are said and counted with their
-  words whole. So two things that differ only in having hyphens for spaces can't be told apart.
+  commas, whether shortened or in full, even with hyphens taken as spaces. The exception is a pair
+  that an older broker saved with the same full description. It's only tested that such a household
+  is still heard.
+- A hyphenated word is said whole and counts as one word, but its hyphens are compared as spaces. So
+  a thing is refused if it differs from another only in having hyphens for spaces.
 - No description says a room or a feature that its kind says already, unless that has a digit or a
   number word. Such a room still counts as named. Finding the digits and number words is only
   tested.
-- "Fits" is as NOTES.md defines it. The rule that sets "bedroom 2" apart from "bedroom 3" is shared
-  by the claims and the code. It's proved never to rule out a thing that has all of those words in
-  one phrase, and the rest of it is only tested.
 - A listener follows just the things that its topics cover, as NOTES.md defines them. `FOLLOW` and
-  `UNFOLLOW` change just that topic, with hyphens or with spaces, for just that listener.
+  `UNFOLLOW` change just that topic, for just that listener, whether it has hyphens or spaces.
+
+These rules share one gap. They use "fits" as NOTES.md defines it, except for its rule that a phrase
+doesn't fit a thing that only has it with another number. That rule is only tested, and it can fail
+when a phrase has two numbers: "zone 1-1" is taken to fit a thing in "zone 1-2". A thing may then be
+refused, get a longer description than it needs, or be covered by the wrong `kind` topic. REVIEWS.md
+has examples.
 
 **Numbers**
 - A thing has the numbers that come after the id in its `THING` line, each one whole, and no others.
@@ -133,43 +137,44 @@ reconnect and send it again. An event whose `OK` was lost is then heard twice.
 **Sentences**
 - An update begins with "It" exactly when the conversation's last sentence had the same subject, was
   less than 30 seconds ago, and wasn't a message of several sentences, as NOTES.md defines those.
-  Otherwise it begins with "The" and the description. That stops other than `. ! ? … 。 ！ ？` are
-  noticed is only tested.
+  Otherwise it begins with "The" and the description. This is proved for the stops `. ! ? … 。 ！ ？`,
+  and only tested for Unicode's others.
 - `FULL` repeats the last update with the room and every feature, other than those that the kind
-  says, unless that description no longer singles out its subject among the things that are
-  followed.
+  says. If that description no longer singles out its subject among the things that are followed,
+  it says that the update is out of date.
 
 **Delivery**
 - An event is queued once for each listener that follows its subject, and for no other.
 - While a listener is connected, its updates leave its queue once each and in order. They're only
   dropped when over 1,000 are owed, and then the oldest go, and "You missed…" comes in their place
   with the exact count.
-- A connection says each thing that it takes from its queue once, as its conversation worded it.
-  It sends them in rounds, each of which covers what was owed when it began, and ends however fast
-  more arrive. A round comes before each read, and after each `FOLLOW` and `UNFOLLOW`.
+- Updates are sent in rounds, before each request is read and after each accepted `FOLLOW` or
+  `UNFOLLOW`. A round covers what was owed when it began, and ends however fast more arrive. It says
+  each update that it takes once, worded as above. Less is proved of the updates that are waiting
+  when a `STATUS` is answered (see below).
 - An accepted `THING`, `EVENT` or `STATE` turns off its connection's limits on silence, and carrying
   out another request never turns them on. That the connection then stays open is only tested.
 
 **States**
 
-These are proved of one request at a time. That they add up, over a whole day, to "I'm only spared
-what I've been given" and "I never hear an older report after a newer one" is only tested.
+These are proved of one request at a time. It's only tested that they add up, over a whole day, to
+"I'm only spared what I've been given" and "I never hear an older report after a newer one".
 - A report is accepted exactly when its thing exists and has that name or room for it, other than in
   a shutdown. Its message is then the one that's held.
-- It's queued once, after their other updates, for just those followers for whom that state neither
-  counts as sent nor is still waiting. A changed message is queued for every follower, and counts as
-  sent to none.
+- A follower is spared a report exactly when that state counts as sent to it, or is still waiting
+  for it. For every other follower, the report is queued once, after their other updates. A changed
+  message is queued for every follower, and counts as sent to none.
 - Taking a report from the queue counts just that report as sent, and to just that listener.
 - `CLEAR` forgets just that state, and is refused exactly when it isn't held. Repeating a `THING`
   keeps the thing's states, and so does a change to another thing. A removed thing has none. That a
   different description forgets them, for good, is only tested.
 - A `STATUS` answer covers just the things that are both asked about and followed, and has the
-  message of each of their states. As many sentences are said as it has messages, after as many as
-  it took from the queue, which it leaves empty. Their order, and that they have no other messages,
-  are only tested.
+  message of each of their states. It's only tested that it has no other messages.
+- `STATUS` says the listener's waiting updates, and then the answer. Only the number of those
+  sentences is proved. It's only tested that they're the right ones, in the right order.
 - An answer's descriptions are chosen as an event's are, among all that the listener follows. Each
-  fits no other of those things, and has only its subject's numbers. That choosing one can't panic
-  is only proved for events.
+  fits no other of those things, and has only its subject's numbers. Here it's only tested that
+  there always is one.
 
 ## What's only tested
 - The rest of parsing: that a valid line is accepted, and that its words become the right command,
