@@ -52,8 +52,71 @@ fn ask_about_every_switch(port: net.Port) {
   expect_prompt("the state of every switch", began)
 }
 
+const compared_count = 300
+
+const spelled_numbers = ["one", "two", "three", "four", "five", "six", "seven"]
+
+// The ways of describing the things of one house, each of which can be told from the others.
+type Numbering = lettered | digits | spelled | run_together
+
+fn Numbering.describe(self, n: Int) -> Text {
+  match self {
+    :lettered => respelled_switch(n, (digit, at) => "p{at}n{digit}")
+    :digits => numbered_switch(n)
+    :spelled => respelled_switch(n, (digit, _) => spelled_numbers[digit - 1])
+
+    // Each of these could be called "the zone 2 kw heater", and seven more of the others' names.
+    :run_together => {
+      ending = if n % 2 == 0 { "zone 2, kw, 3 kw" } else { "zone, 2 kw, zone 3" }
+      "heater, hall, red, tall, row {n / 2 + 10}, {ending}"
+    }
+  }
+}
+
+// `spell` is given each digit of the switch's description, and its position.
+fn respelled_switch(n: Int, spell: fn(Int, Size) -> Text) -> Text {
+  var text = ""
+  for at, c in numbered_switch(n).char_list() {
+    text.add(if c.to_digit(10) is some(digit) { spell(digit, at) } else { "{c}" })
+  }
+
+  text
+}
+
+// Returns how long it takes for a listener to hear one report from each thing, and then STATUS.
+fn time_to_hear_house(port: net.Port, numbering: Numbering) -> Duration {
+  var appliance = Client(port), device = Client(port)
+  for n in 0..compared_count { appliance.request("THING {n} {numbering.describe(n)}") }
+
+  device.request("FOLLOW all")
+  began = Clock.monotonic()
+  for n in 0..compared_count { appliance.request("STATE {n} power: is on") }
+
+  device.connection.send("STATUS all\n")
+  for _ in 0..2 * compared_count {
+    if not device.next_line().ends_with(" is on.") { panic("not a state") }
+  }
+
+  device.await_line("OK")
+  time = Clock.monotonic() - began
+  for n in 0..compared_count { appliance.request("REMOVE {n}") }
+
+  time
+}
+
+// The times are compared with each other, so that a slow machine passes too.
+fn compare_numberings(port: net.Port) {
+  plain = time_to_hear_house(port, :lettered)
+  for numbering in Numbering.all[1..] {
+    time = time_to_hear_house(port, numbering)
+    Console.print("a house takes {time} with {numbering.name} numbers, and {plain} with none")
+    if time > plain * 10 { panic("{numbering.name} numbers make a house too slow") }
+  }
+}
+
 fn main() {
   client.with_broker(port => {
+    compare_numberings(port)
     sound_alarm_among_reports(port)
     ask_about_every_switch(port)
   })
