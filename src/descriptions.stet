@@ -1,7 +1,7 @@
 // Descriptions of things, such as "the tall kitchen lamp", and which things each one fits.
 import ./numbers { ends_with_digit, numbers_in, starts_with_digit }
 import ./things { Id, Kind, Thing, have_words, may_sound_alike }
-import ./words { Phrase, is_number_name }
+import ./words { Phrase, is_number_name, without_gaps }
 
 // The details are features and a room, in the order that they're said. `room` is the subject's, if
 // the description names it, which the kind may do without it being a detail.
@@ -219,4 +219,30 @@ proof fn joining_keeps_numbers(phrases: [Phrase]) {
     numbers.apart(left, ' ', right)
     numbers.apart(left, ',', " " + right)
   }
+}
+
+// So two descriptions that sound the same have the same spelling.
+pub proof fn sound_keeps_spelling(description: Description) {
+  claim without_gaps(as_heard(description.spoken()))
+    == description.details.flat_map(detail => detail.spelling) + description.kind.spelling
+
+  hearing_keeps_spelling(description.spoken())
+  joining_keeps_spelling(description.details + [description.kind])
+}
+
+proof fn hearing_keeps_spelling(text: [u8]) {
+  decreases text.size
+  claim without_gaps(as_heard(text)) == without_gaps(text)
+
+  if text.find_bytes("-") is some(at) {
+    hearing_keeps_spelling(text[at + 1..])
+    prove text == text[..at] + "-" + text[at + 1..]
+  }
+}
+
+proof fn joining_keeps_spelling(phrases: [Phrase]) {
+  decreases phrases.size
+  claim without_gaps(joined(phrases)) == phrases.flat_map(phrase => phrase.spelling)
+
+  if not phrases.is_empty() { joining_keeps_spelling(phrases[..phrases.size - 1]) }
 }

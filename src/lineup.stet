@@ -1,32 +1,41 @@
 // Finds the shortest description of an event's subject. Comparing words is the slow part, so it's
-// done once for each event, and each listener's search uses only the positions of the details.
+// done once for each event, and each listener's search mostly uses the positions of the details.
 import ./descriptions { Description }
-import ./things { Thing }
+import ./things { Thing, may_sound_alike }
 import ./topics { Topics }
 import ./shortening {
-  Selection, are_all_selections, could_mean, is_overlap, is_rival_name, is_selection, names_room,
-  overlap, selections, shorten,
+  Selection, are_all_selections, could_mean, is_overlap, is_selection, is_taken, names_room,
+  overlap, selections, shorten, spelling_of,
 }
 
-// A subject beside all the things in the household. `overlaps` has an entry for each thing, which
-// says whether each of the candidates could mean it, or is none if it's the subject or of another
-// kind.
+// A subject beside all the things in the household, with its candidates in order of preference.
+// `overlaps` has an entry for each thing, which says whether each of the candidates fits it, or is
+// none if it's the subject or of another kind. `soundalikes` says which things may sound like it.
 pub type Lineup {
   pub readonly subject: Thing,
   pub readonly things: List<Frozen<Thing>>,
   full: Description,
   candidates: List<Selection>,
   overlaps: List<List<Bool>?>,
+  soundalikes: List<Bool>,
 }
   claim @full.kind == @subject.kind and @full.room == @subject.room
   claim @full.details == descriptions.details_of(@subject)
   claim are_all_selections(@candidates, @full.details.size)
-  claim @overlaps.size == @things.size
+  claim every i, chosen in @candidates {
+    every earlier in 0..i {
+      word_count(@full, @candidates[earlier]) <= word_count(@full, chosen)
+    }
+  }
+
+  claim @overlaps.size == @things.size and @soundalikes.size == @things.size
   claim every at, thing in @things {
     if thing.id == @subject.id {
-      @overlaps[at] is none
+      @overlaps[at] is none and not @soundalikes[at]
     } else {
-      is_overlap(@overlaps[at], @subject, @full, @candidates, thing)
+      is_overlap(@overlaps[at], @full, @candidates, thing)
+        and @soundalikes[at]
+          == (@subject.narrowly_misses(thing) and thing.narrowly_misses(@subject))
     }
   }
 
@@ -35,13 +44,15 @@ pub fn Lineup.new(subject: Thing, take things: List<Frozen<Thing>>) -> Lineup {
 
   full = descriptions.full(subject)
   candidates = selections(full.details.size)
+    .sorted_by(chosen => (word_count(full, chosen), not names_room(full, chosen)))
   overlaps = things.map(thing => if thing.id == subject.id {
     none
   } else {
-    overlap(subject, full, candidates, thing)
+    overlap(full, candidates, thing)
   })
 
-  Lineup { subject, things, full, candidates, overlaps }
+  soundalikes = things.map(thing => thing.id != subject.id and may_sound_alike(subject, thing))
+  Lineup { subject, things, full, candidates, overlaps, soundalikes }
 }
 
 // Returns the description with the fewest words that could mean no other thing under these topics,
@@ -74,51 +85,37 @@ pub fn Lineup.shortest(self, topics: Topics) -> Description? {
     }
   }
 
-  clear = @clear_candidates(topics)
   prove @has_candidate(@full)
-  prove every other: Selection {
-    if is_selection(other, @full.details.size)
-        and not @is_ambiguous(shorten(@full, other), topics) {
-      clear.has(other)
-    }
-  }
-
-  best = try clear.min_by(chosen => (@word_count(chosen), not names_room(@full, chosen)))
-  prove every chosen in clear { @word_count(best) <= @word_count(chosen) }
-  shorten(@full, best)
-}
-
-fn Lineup.clear_candidates(self, topics: Topics) -> List<Selection> {
-  claim every chosen in result {
-    @candidates.has(chosen) and not @is_ambiguous(shorten(@full, chosen), topics)
-  }
-
-  claim every chosen in @candidates {
-    result.has(chosen) or @is_ambiguous(shorten(@full, chosen), topics)
-  }
-
   rivals = @followed_rivals(topics)
-  var clear = List<Selection>()
   for i, chosen in @candidates {
-    if not @could_mean_a_rival(i, rivals) { clear.push(chosen) }
-    proof @rivals_make_ambiguous(i, topics)
+    invariant every done in @candidates[..i] { @is_ambiguous(shorten(@full, done), topics) }
+
+    if not @could_mean_a_rival(i, rivals) { return shorten(@full, chosen) }
   }
 
-  clear
+  none
 }
 
+// Comparing sounds is slow, so it's left until a candidate is about to be picked.
 fn Lineup.could_mean_a_rival(self, candidate: Size, rivals: [Size]) -> Bool {
   proved require candidate < @candidates.size and every at in rivals { at < @things.size }
+  proved require every at in rivals { @things[at].id != @subject.id }
   claim never panics
+  claim result == any at in rivals {
+    could_mean(shorten(@full, @candidates[candidate]), @subject, @things[at])
+  }
 
-  rivals.any(at => @overlaps[at] is some(flags) and flags[candidate])
-}
+  if rivals.any(at => @overlaps[at] is some(flags) and flags[candidate]) { return true }
+  chosen = @candidates[candidate]
+  if chosen.size == @full.details.size { return false }
+  (description, spelling) = (shorten(@full, chosen), spelling_of(@full, chosen))
+  for i, at in rivals {
+    invariant every done in rivals[..i] { not could_mean(description, @subject, @things[done]) }
 
-// Looking in the overlaps gives the same answer as comparing words.
-proof fn Lineup.rivals_make_ambiguous(self, candidate: Size, topics: Topics) {
-  require candidate < @candidates.size
-  claim @could_mean_a_rival(candidate, @followed_rivals(topics))
-    == @is_ambiguous(shorten(@full, @candidates[candidate]), topics)
+    if @soundalikes[at] and is_taken(description, spelling, @subject, @things[at]) { return true }
+  }
+
+  false
 }
 
 spec fn detail_words(description: Description) -> Int {
@@ -131,27 +128,26 @@ pub spec fn Lineup.is_ambiguous(self, description: Description, topics: Topics) 
   }
 }
 
-// Returns the positions of the other things of the subject's kind that are followed.
+// Returns the positions of the other followed things that a candidate might mean.
 fn Lineup.followed_rivals(self, topics: Topics) -> List<Size> {
   claim every at in result { at < @things.size }
   claim every at, thing in @things {
-    result.has(at) == (@overlaps[at] is not none and topics.covers(thing))
+    result.has(at) == ((@overlaps[at] is not none or @soundalikes[at]) and topics.covers(thing))
   }
 
   var found = List<Size>()
   for at, thing in @things {
-    if @overlaps[at] is not none and topics.covers(thing) { found.push(at) }
+    if (@overlaps[at] is not none or @soundalikes[at]) and topics.covers(thing) { found.push(at) }
   }
 
   found
 }
 
-fn Lineup.word_count(self, chosen: Selection) -> Int {
-  proved require every at in chosen { at < @full.details.size }
-  claim never panics
-  claim result == detail_words(shorten(@full, chosen))
+fn word_count(full: Description, chosen: Selection) -> Int {
+  require every at in chosen { at < full.details.size }
+  claim result == detail_words(shorten(full, chosen))
 
-  chosen.sum(at => @full.details[at].words.size)
+  chosen.sum(at => full.details[at].words.size)
 }
 
 // Two things that a listener follows are never called the same, in an update or in full.

@@ -1,6 +1,7 @@
 // The ways to shorten a full description, and which of them could mean some other thing.
 import ./descriptions { Description, as_heard }
-import ./things { Thing, may_sound_alike }
+import ./things { Thing }
+import ./words { Phrase, without_gaps }
 
 // Some of the subject's details, given by their positions in its full description.
 pub type Selection = List<Size>
@@ -94,45 +95,20 @@ pub spec fn is_rival_name(text: [u8], subject: Thing, other: Thing) -> Bool {
 
 pub spec fn is_overlap(
   found: List<Bool>?,
-  subject: Thing,
   full: Description,
   candidates: [Selection],
   thing: Thing,
 ) -> Bool {
   (if found is some(flags) { flags.size == candidates.size }) and every i, chosen in candidates {
     is_selection(chosen, full.details.size)
-      and (found is some(flags) and flags[i]) == could_mean(shorten(full, chosen), subject, thing)
+      and (found is some(flags) and flags[i]) == shorten(full, chosen).fits(thing)
   }
-}
-
-// Returns whether each of the candidates could mean the thing, or none if its kind rules them out.
-pub fn overlap(
-  subject: Thing,
-  full: Description,
-  candidates: [Selection],
-  thing: Thing,
-) -> List<Bool>? {
-  proved require full.details == descriptions.details_of(subject)
-  proved require every chosen in candidates { is_selection(chosen, full.details.size) }
-  claim is_overlap(result, subject, full, candidates, thing)
-
-  fitting = which_fit(full, candidates, thing)
-  taken = rival_names(subject, thing)
-  if taken.is_empty() { return fitting }
-  List.filled_by(candidates.size, i => {
-    (fitting is some(flags) and flags[i])
-      or (candidates[i].size < full.details.size
-        and taken.has(shorten(full, candidates[i]).sound()))
-  })
 }
 
 // Returns whether each of the candidates fits the thing, or none if it's of another kind.
-fn which_fit(full: Description, candidates: [Selection], thing: Thing) -> List<Bool>? {
+pub fn overlap(full: Description, candidates: [Selection], thing: Thing) -> List<Bool>? {
   proved require every chosen in candidates { is_selection(chosen, full.details.size) }
-  claim if result is some(flags) { flags.size == candidates.size }
-  claim every i, chosen in candidates {
-    (result is some(flags) and flags[i]) == shorten(full, chosen).fits(thing)
-  }
+  claim is_overlap(result, full, candidates, thing)
 
   if not thing.is_a(full.kind) { return none }
   is_shared = full.details.map(detail => thing.matches(detail))
@@ -145,28 +121,120 @@ fn which_fit(full: Description, candidates: [Selection], thing: Thing) -> List<B
   })
 }
 
-// Returns what the other thing could be called beside the subject, unless they can't sound alike.
-fn rival_names(subject: Thing, other: Thing) -> List<Text> {
-  claim every name in result { is_rival_name(name, subject, other) }
-  claim every description: Description {
-    if is_rival_name(as_heard(description.spoken()), subject, other) {
-      result.any(name => name == as_heard(description.spoken()))
-    }
+// Returns a description's text without its gaps. Two that sound the same have the same spelling.
+pub fn spelling_of(full: Description, chosen: Selection) -> List<u8> {
+  proved require is_selection(chosen, full.details.size)
+  claim never panics
+  claim result == without_gaps(as_heard(shorten(full, chosen).spoken()))
+
+  spec description = shorten(full, chosen)
+  proof descriptions.sound_keeps_spelling(description)
+  proof flat_map_same(
+    chosen,
+    at => full.details[at].spelling,
+    description.details,
+    detail => detail.spelling,
+  )
+  chosen.flat_map(at => full.details[at].spelling) + full.kind.spelling
+}
+
+// Returns whether the other thing could be called by the subject's description, which has that
+// spelling, in a way that doesn't fit the subject.
+pub fn is_taken(description: Description, spelling: [u8], subject: Thing, other: Thing) -> Bool {
+  proved require spelling == without_gaps(as_heard(description.spoken()))
+  claim never panics
+  claim if subject.narrowly_misses(other) and other.narrowly_misses(subject) {
+    result == is_rival_name(as_heard(description.spoken()), subject, other)
   }
 
-  if not may_sound_alike(subject, other) { return [] }
+  // Nearly every thing is ruled out here, without listing its descriptions.
+  if not could_be_spelled(other, spelling) {
+    prove every chosen: Selection {
+      if is_selection(chosen, descriptions.details_of(other).size) {
+        as_heard(shorten(descriptions.full(other), chosen).spoken())
+          != as_heard(description.spoken())
+      }
+    } by {
+      names_are_spelled(other, chosen)
+    }
+
+    return false
+  }
+
   full = descriptions.full(other)
-  candidates = selections(full.details.size)
-  fitting = which_fit(full, candidates, subject)
-  var names = List<Text>()
-  for i, chosen in candidates {
-    invariant every done in candidates[..i] {
-      shorten(full, done).fits(subject)
-        or names.any(name => name == as_heard(shorten(full, done).spoken()))
+  names = selections(full.details.size)
+  for at, chosen in names {
+    invariant every done in names[..at] {
+      as_heard(shorten(full, done).spoken()) != as_heard(description.spoken())
+        or shorten(full, done).fits(subject)
     }
 
-    if not (fitting is some(flags) and flags[i]) { names.push(shorten(full, chosen).sound()) }
+    if spelling_of(full, chosen) != spelling { continue }
+    name = shorten(full, chosen)
+    if name.sound() == description.sound() and not name.fits(subject) { return true }
   }
 
-  names
+  false
+}
+
+fn could_be_spelled(thing: Thing, spelling: [u8]) -> Bool {
+  claim never panics
+  claim if has_spelling(thing, spelling) { result }
+
+  details = spelling.strip_suffix(thing.kind.spelling) else return false
+  var rests: List<[u8]> = [details]
+  if details.strip_suffix(thing.room.spelling) is some(rest) { rests.push(rest) }
+  for at, feature in reverse thing.features {
+    invariant if has_spelling(thing, spelling) {
+      any rest in rests { spell(thing.features[..at], rest) }
+    }
+
+    rests += rests.filter_map(rest => rest.strip_suffix(feature.spelling))
+  }
+
+  rests.any(rest => rest.is_empty())
+}
+
+spec fn has_spelling(thing: Thing, spelling: [u8]) -> Bool {
+  spelling.strip_suffix(thing.kind.spelling) is some(details)
+    and spell(thing.features + [thing.room], details)
+}
+
+// Whether some of the phrases, in their order, make up the spelling.
+spec fn spell(phrases: [Phrase], spelling: [u8]) -> Bool {
+  last = phrases.last() else return spelling.is_empty()
+  before = phrases[..phrases.size - 1]
+  spell(before, spelling)
+    or (spelling.strip_suffix(last.spelling) is some(rest) and spell(before, rest))
+}
+
+proof fn names_are_spelled(thing: Thing, chosen: Selection) {
+  require is_selection(chosen, descriptions.details_of(thing).size)
+  claim has_spelling(
+    thing,
+    without_gaps(as_heard(shorten(descriptions.full(thing), chosen).spoken())),
+  )
+
+  name = shorten(descriptions.full(thing), chosen)
+  descriptions.sound_keeps_spelling(name)
+  chosen_details_spell(thing, thing.features + [thing.room], chosen, name.details)
+}
+
+proof fn chosen_details_spell(thing: Thing, phrases: [Phrase], chosen: [Size], said: [Phrase]) {
+  spec details = phrases.filter(detail => not thing.goes_without_saying(detail))
+
+  require is_selection(chosen, details.size) and said.size == chosen.size
+  require every i, at in chosen { said[i] == details[at] }
+  decreases phrases.size
+
+  claim spell(phrases, said.flat_map(detail => detail.spelling))
+
+  if phrases.last() is some(last) {
+    before = phrases[..phrases.size - 1]
+    if not thing.goes_without_saying(last) and chosen.last() == details.size - 1 {
+      chosen_details_spell(thing, before, chosen[..chosen.size - 1], said[..said.size - 1])
+    } else {
+      chosen_details_spell(thing, before, chosen, said)
+    }
+  }
 }

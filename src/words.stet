@@ -27,13 +27,16 @@ pub type Parts = List<Part> where not it.is_empty()
 
 // A kind, a room or a feature, such as "living room". It's said whole or not at all. Its words are
 // what's said, counted and saved, and their parts are what's compared. `has_hash` saves looking
-// through them for most parts that aren't there.
+// through them for most parts that aren't there, and `spelling` saves wording most descriptions
+// that don't sound alike.
 pub type Phrase {
   pub readonly words: Words,
   pub readonly parts: Frozen<Parts>,
+  pub readonly spelling: List<u8>,
   has_hash: Frozen<[Bool; 256]>,
 }
   claim @parts.map(part => part.text) == @words.flat_map(word => word.parts('-'))
+  claim @spelling == without_gaps(@words.join(" "))
   claim every part in @parts { @has_hash[part.hash] }
 
 fn Phrase.new(take words: Words) -> Phrase {
@@ -43,8 +46,11 @@ fn Phrase.new(take words: Words) -> Phrase {
   var has_hash = [false; 256]
   for part in parts { has_hash[part.hash] = true }
 
-  Phrase { words, parts: Frozen.of(parts), has_hash: Frozen.of(has_hash) }
+  spelling = words.join(" ").bytes.filter(c => c is not ' ' | '-' | ',')
+  Phrase { words, parts: Frozen.of(parts), spelling, has_hash: Frozen.of(has_hash) }
 }
+
+pub spec fn without_gaps(text: [u8]) -> [u8] { text.filter(c => c is not ' ' | '-' | ',') }
 
 fn parts_of(words: [Word]) -> List<Part> {
   claim result.map(part => part.text) == words.flat_map(word => word.parts('-'))
