@@ -154,6 +154,50 @@ test "a 2 kw heater in bedroom 3 isn't taken for the one in bedroom 2" {
   })
 }
 
+test "a phrase with two numbers isn't taken for another with the same ones" {
+  with_server(() => {
+    send_all("speaker", ["FOLLOW all"])
+    expect_each_heard([
+      ("THING a valve, garden, zone 1-1", ""),
+      ("THING b valve, garden, zone 1-2", ""),
+      ("EVENT b is leaking", "The zone 1-2 valve is leaking."),
+      ("EVENT a is shut", "The zone 1-1 valve is shut."),
+    ])
+    expect send("appliance", "THING x valve, garden, zone 1") is "ERR confusable a"
+      | "ERR confusable b"
+
+    send_all("porch", ["FOLLOW kind 2-gang 2-way switch"])
+    expect_each_heard([
+      ("THING c heater, floor 1 bedroom 2", ""),
+      ("THING d heater, floor 2 bedroom 1", ""),
+      ("EVENT d is on", "The floor 2 bedroom 1 heater is on."),
+      ("THING e 2-gang 1-way switch, porch", ""),
+      ("EVENT e is on", "The 2-gang 1-way switch is on."),
+    ])
+    expect heard("porch") == ""
+  })
+}
+
+test "a number in two words isn't taken for either of them" {
+  with_server(() => {
+    send_all("speaker", ["FOLLOW all"])
+    expect_each_heard([
+      ("THING c fan, hall, twenty-inch", ""),
+      ("THING d fan, hall, twenty-four-inch", ""),
+      ("THING e fan, hall, four-inch", ""),
+      ("EVENT c is on", "The twenty-inch fan is on."),
+      ("EVENT d is on", "The twenty-four-inch fan is on."),
+      ("EVENT e is on", "The four-inch fan is on."),
+    ])
+    expect send("appliance", "THING f fan, hall, twenty four inch") == "ERR confusable d"
+    expect_each_heard([
+      ("THING g valve, garden, zone twenty", ""),
+      ("THING h valve, garden, zone twenty-one", ""),
+      ("EVENT g is shut", "The zone twenty valve is shut."),
+    ])
+  })
+}
+
 test "smoke alarms in the bedroom and the guest bedroom are both heard, even after a restart" {
   (a, b) = ("THING a smoke alarm, bedroom", "THING b smoke alarm, guest bedroom")
   alarms = each([a, b], [b, a])
