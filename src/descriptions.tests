@@ -55,6 +55,37 @@ test "a numbered kind, room or feature fits just the things that have that numbe
   }
 }
 
+// Returns the phrase with each choice of those numbers in place of its #s.
+fn fillings(pattern: Str, numbers: [Str]) -> List<Text> {
+  (before, rest) = pattern.cut('#')
+  after = rest else return [Text(pattern)]
+  fillings(after, numbers).flat_map(ending => numbers.map(number => "{before}{number}{ending}"))
+}
+
+// The thing has every word of each phrase, so only the places of its numbers can rule one out.
+fn expect_only_own_numbers_fit(pattern: Str, numbers: [Str]) {
+  phrases = fillings(pattern, numbers)
+  spare = numbers.map(number => "spare {number} key").join(", ")
+  for own in phrases {
+    for fan in ["{own} fan, hall", "fan, {own}", "fan, hall, {own}"].map(
+      described => thing("a {described}, {spare}")
+    ) {
+      for said in phrases {
+        expect Description { details: [phrase(said)], kind: phrase("fan") }.fits(fan)
+          == (said == own)
+      }
+    }
+  }
+}
+
+test "a phrase fits just the things that have each of its numbers, whole and in its place" {
+  expect_only_own_numbers_fit(
+    each("zone #", "#-inch", "floor # bedroom #", "#-gang #-way", "#-by-#"),
+    ["1", "2nd", "twenty", "four", "twenty-four"],
+  )
+  expect_only_own_numbers_fit("zone #-#-#", ["1", "2", "12"])
+}
+
 test "a room or a feature is left out just when the kind says it, and it has no number" {
   kind = "side two car mp3 garage door"
   vocabulary = "{kind} gar".words().map(word => copy word)

@@ -28,6 +28,12 @@ const mixed_spellings = Vocabulary {
   features: ["red", "desk", "dark red", "dark-red", "wall-mounted", "60-watt"],
 }
 
+const several_numbers = Vocabulary {
+  kinds: ["fan", "fan", "fan", "2-gang 1-way fan", "2-gang 2-way fan", "twenty-inch fan"],
+  rooms: ["zone 1", "zone 1-1", "zone 1-2", "zone 2-1", "zone twenty", "zone twenty-four"],
+  features: ["red", "1-gang 2-way", "twenty-inch", "four-inch", "twenty-four-inch"],
+}
+
 const id_count = 6
 
 data Known { id: Int, kind: Text, room: Text, features: List<Text> }
@@ -83,8 +89,8 @@ fn Named.read_out(self) -> Text {
   if @room is some(room) { details.push(room) }
   for detail in reverse details {
     is_in_kind = by_ear(" {@kind} ").contains(by_ear(" {detail} "))
-    if is_in_kind and not detail.bytes.any(c => c.is_digit()) { continue }
-    numbers_meet = detail[detail.size - 1].is_digit() and text[0].is_digit()
+    if is_in_kind and not words_of(detail).any(word => is_number(word)) { continue }
+    numbers_meet = ends_with_number(detail) and is_number(words_of(text)[0])
     text = "{detail}{if numbers_meet { "," } else { "" }} {text}"
   }
 
@@ -96,9 +102,36 @@ fn has_every_word(text: Str, of: Str) -> Bool {
   words_of(of).all(word => own.has(word))
 }
 
+fn is_number(word: Str) -> Bool {
+  word[0].is_digit() or word is "twenty" | "four" | "twentyfour"
+}
+
+fn ends_with_number(text: Str) -> Bool {
+  text[text.size - 1].is_digit() or text.ends_with("twenty") or text.ends_with("four")
+}
+
+// The phrase between spaces, with each number as one word.
+fn exactly(phrase: Str) -> Text { " {by_ear(phrase).replace("twenty four", "twentyfour")} " }
+
+fn but_for_numbers(phrase: Str) -> Text {
+  blanked = words_of(exactly(phrase)).map(word => {
+    if is_number(word) and word != "3d" { Text("#") } else { copy word }
+  })
+
+  " {blanked.join(" ")} "
+}
+
+fn Known.only_has_with_other_numbers(self, phrase: Str) -> Bool {
+  phrases = @features + [@room, @kind]
+  but_for_numbers(phrase).contains("#")
+    and phrases.any(own => but_for_numbers(own).contains(but_for_numbers(phrase)))
+    and not phrases.any(own => exactly(own).contains(exactly(phrase)))
+}
+
 fn Known.is_fitted_by(self, named: Named) -> Bool {
-  // Being number 2 doesn't move a lamp from bedroom 12 to bedroom 2.
-  if named.room == "bedroom 2" and @room == "bedroom 12" { return false }
+  var said = named.features + [named.kind]
+  if named.room is some(room) { said.push(room) }
+  if said.any(phrase => @only_has_with_other_numbers(phrase)) { return false }
   (heard, own) = (named.read_out(), @in_full().read_out())
   if named.room is some(shorter)
       and has_every_word(@room, shorter)
@@ -224,7 +257,7 @@ fn describe_thing(edit house: House, id: Int, vocabulary: Vocabulary) {
     other.id != id and (other.is_fitted_by(thing.in_full()) or thing.is_fitted_by(other.in_full()))
   })
 
-  if parts.contains("2,60") or parts.contains("2,1.5") {
+  if ["2,60", "2,1", "1,1"].any(digits => parts.contains(digits)) {
     expect reply == "ERR bad number"
   } else if rivals.is_empty() {
     expect reply == "OK"
@@ -369,6 +402,11 @@ test "the same holds where words have hyphens, and each is heard just where it w
 ) {
   set_time_limit(120s)
   with_server(() => play_day(40, mixed_spellings, has_states: Sim.below(2) == 0))
+}
+
+test "the same holds where a phrase has two numbers, or a number has two words" (_day: Int) {
+  set_time_limit(120s)
+  with_server(() => play_day(40, several_numbers, has_states: Sim.below(2) == 0))
 }
 
 test "the same holds of reports and answers, and just the reports that were given are spared" (
