@@ -8,7 +8,7 @@
 
 ## Rules that must always hold
 1. A description fits exactly one of the things that I follow, and it's the one that the update is
-   about.
+   about. A phrase never fits a thing that only has it with another number.
 2. I never hear a longer description than I need.
 3. "It" is always the subject of the last sentence that this device was sent, and only while that's
    recent.
@@ -38,8 +38,13 @@ thing. So the rules about descriptions, "it" and numbers hold of them too.
   garage door in the garage is "the garage door", which names its room.
 - A description fits a thing that has the same noun and all of its words, wherever they were filed.
   So "the lamp" fits a desk lamp.
-- But a phrase doesn't fit a thing that only has it with another number. "The bedroom 2 heater"
-  isn't the 2 kw heater in bedroom 3.
+- But a phrase doesn't fit a thing that has it with other numbers, unless the thing also has it
+  exactly: together, in order, and with each number whole. "The bedroom 2 heater" isn't the 2 kw
+  heater in bedroom 3, and "zone 1-1" isn't zone 1-2.
+- Number words that stand next to each other in one phrase are one number, so "twenty-inch" doesn't
+  fit a twenty-four-inch fan. Numbers in digits stay separate, so "zone 1" fits zone 1-2.
+- A thing also has a phrase with other numbers if it does word for word. So "zone 1-2" doesn't fit a
+  thing in zone twenty-one, even if it has a 1 and a 2. An older broker may have saved such a pair.
 - Nor does a description that names its subject's room fit a thing in a room with a longer name,
   which has all of those words and another. "The bedroom lamp" isn't in the guest bedroom. That
   doesn't apply if the description has every word of the longer name, or if the other thing's kind

@@ -13,7 +13,13 @@ test "a description fits a thing that has its noun and all of its words" {
     ("lamp, bedroom 1", "lamp, bedroom 12", false),
     ("lamp, hall, bedroom 2", "lamp, hall, guest bedroom 2", true),
     ("lamp, hall, bedroom 2", "lamp, hall, bedroom number 2", true),
-    ("lamp, hall, bedroom 2", "lamp, hall, bedroom 1 and 2", true),
+    ("lamp, hall, bedroom 2", "lamp, hall, bedroom 1 and 2", false),
+    ("lamp, hall, bedroom 1", "lamp, hall, bedroom 1 and 2", true),
+    ("valve, hall, zone 1", "valve, hall, zone 1-2", true),
+    ("valve, hall, zone 2", "valve, hall, zone 1-2", false),
+    ("valve, hall, zone 1-2", "valve, hall, zone 1, 2 way", true),
+    ("fan, hall, twenty-inch", "fan, hall, twenty-four-inch, twenty inch", true),
+    ("fan, hall, four inch", "fan, hall, size twenty, four inch", true),
     ("lamp, bedroom 2", "lamp, bedroom, number 2", true),
     ("lamp, hall, channel 2", "lamp, hall, channel 1, channel 2", true),
     ("2 slice toaster, hall", "800 watt toaster, hall, 2 slice", true),
@@ -80,7 +86,7 @@ fn expect_only_own_numbers_fit(pattern: Str, numbers: [Str]) {
 
 test "a phrase fits just the things that have each of its numbers, whole and in its place" {
   expect_only_own_numbers_fit(
-    each("zone #", "#-inch", "floor # bedroom #", "#-gang #-way", "#-by-#"),
+    each("zone #", "#-inch", "floor # bedroom #", "#-gang #-way", "# by #"),
     ["1", "2nd", "twenty", "four", "twenty-four"],
   )
   expect_only_own_numbers_fit("zone #-#-#", ["1", "2", "12"])

@@ -1,5 +1,5 @@
 import server/saved_state { fake_tx, run_rules }
-import ./helpers { everything, thing }
+import ./helpers { everything, phrase, thing }
 
 test "a thing replaces the one that has its id" {
   var household = Household {}
@@ -106,6 +106,32 @@ test "however two things cut the same words into features, they're never called 
           expect said.get_or_insert(description.text().replace("-", " "), subject.id) == subject.id
         }
       }
+    }
+  }
+}
+
+// Whether a broker from before numbers were taken whole would rule the phrase out for a thing that
+// has the other one, and each word in a feature of its own.
+fn was_ruled_out(said: [Str], own: [Str]) -> Bool {
+  has_pattern = any start in 0..=own.size - said.size {
+    every at, word in said { (word == "zone") == (own[start + at] == "zone") }
+  }
+
+  has_pattern and not said.all(word => own.has(word)) and not said.all(word => word == said[0])
+}
+
+test "a number in two words never makes two things confusable that an older broker told apart" {
+  vocabulary = ["zone", "1", "2", "twenty", "one"]
+  var phrases: List<List<Str>> = [[]]
+  for _ in 0..3 {
+    phrases = [[]] + phrases.flat_map(start => vocabulary.map(word => start + [word]))
+  }
+
+  spare = vocabulary.map(word => "spare {word} key").join(", ")
+  for own in phrases[1..] {
+    other = thing("b valve, hall, {own.join(" ")}, {spare}")
+    for said in phrases[1..] {
+      if was_ruled_out(said, own) { expect not other.matches(phrase(said.join(" "))) }
     }
   }
 }

@@ -114,7 +114,7 @@ fn ends_with_number(text: Str) -> Bool {
 fn exactly(phrase: Str) -> Text { " {by_ear(phrase).replace("twenty four", "twentyfour")} " }
 
 fn but_for_numbers(phrase: Str) -> Text {
-  blanked = words_of(exactly(phrase)).map(word => {
+  blanked = words_of(phrase).map(word => {
     if is_number(word) and word != "3d" { Text("#") } else { copy word }
   })
 
@@ -124,7 +124,10 @@ fn but_for_numbers(phrase: Str) -> Text {
 fn Known.only_has_with_other_numbers(self, phrase: Str) -> Bool {
   phrases = @features + [@room, @kind]
   but_for_numbers(phrase).contains("#")
-    and phrases.any(own => but_for_numbers(own).contains(but_for_numbers(phrase)))
+    and phrases.any(own => {
+      but_for_numbers(exactly(own)).contains(but_for_numbers(exactly(phrase)))
+        or but_for_numbers(own).contains(but_for_numbers(phrase))
+    })
     and not phrases.any(own => exactly(own).contains(exactly(phrase)))
 }
 

@@ -141,8 +141,8 @@ fn Thing.renumbers(self, phrase: Phrase) -> Bool {
   @is_numbered_otherwise(phrase) and phrase.parts.all(word => @has_word(word))
 }
 
-// Returns whether the thing only has this phrase with another number. So "bedroom 2" isn't true of
-// a 2 kw heater in bedroom 3, though it has both words.
+// Returns whether the thing has this phrase with other numbers, and nowhere exactly. So "bedroom 2"
+// isn't true of a 2 kw heater in bedroom 3, though it has both words.
 fn Thing.is_numbered_otherwise(self, phrase: Phrase) -> Bool {
   claim never panics
   claim if result {
@@ -150,22 +150,52 @@ fn Thing.is_numbered_otherwise(self, phrase: Phrase) -> Bool {
   }
 
   claim if result {
-    every own in @features + [@room, @kind] {
-      any word in phrase.parts { not own.parts.has(word) }
-    }
+    every own in @features + [@room, @kind] { not has_exactly(own.parts, phrase.parts) }
   }
 
   phrase.parts.any(word => word.is_number)
-    and @has_phrase_where(own => contains_but_for_numbers(own.parts, phrase.parts))
-    and not @has_phrase_where(own => phrase.parts.all(word => own.has(word)))
+    and @has_phrase_where(own => has_but_for_numbers(own.parts, phrase.parts))
+    and not @has_phrase_where(own => has_exactly(own.parts, phrase.parts))
 }
 
-fn contains_but_for_numbers(whole: [Part], wanted: [Part]) -> Bool {
+// Returns whether the words stand together and in order, with each of their numbers whole.
+fn has_exactly(whole: [Part], wanted: [Part]) -> Bool {
+  claim if whole == wanted { result }
+
   any start in 0..=whole.size - wanted.size {
-    every at, word in wanted {
-      if word.is_number { whole[start + at].is_number } else { word == whole[start + at] }
-    }
+    whole[start..].starts_with(wanted)
+      and not continues_number(whole, start)
+      and not continues_number(whole, start + wanted.size)
   }
+}
+
+// Number words that stand next to each other are one number. Numbers in digits stay separate.
+fn continues_number(parts: [Part], at: Int) -> Bool {
+  0 < at < parts.size and parts[at].is_number_name and parts[at - 1].is_number_name
+}
+
+// "Zone twenty-one" is "zone 1" with another number. Word for word, it's "zone 1-2" with others
+// too, and an older broker may have saved two things that only differ in that way.
+fn has_but_for_numbers(whole: [Part], wanted: [Part]) -> Bool {
+  any start in 0..whole.size {
+    begins_like(whole[start..], wanted) or begins_like_word_for_word(whole[start..], wanted)
+  }
+}
+
+fn begins_like(whole: [Part], wanted: [Part]) -> Bool {
+  var next = 0
+  for at, word in wanted {
+    if continues_number(wanted, at) { continue }
+    if next >= whole.size or not word.is_like(whole[next]) { return false }
+    next += 1
+    while continues_number(whole, next) { next += 1 }
+  }
+
+  true
+}
+
+fn begins_like_word_for_word(whole: [Part], wanted: [Part]) -> Bool {
+  wanted.size <= whole.size and every at, word in wanted { word.is_like(whole[at]) }
 }
 
 fn Thing.has_word(self, word: Part) -> Bool { @has_phrase_where(own => own.has(word)) }

@@ -14,11 +14,27 @@ type Words = List<Word> where 1 <= it.size <= max_phrase_words
 
 // What a listener hears as one word. "Wi-fi" has two parts, and "router" has one. An event may
 // look for millions of these, so what it needs of each is worked out in advance.
-pub type Part { hash: u8, pub readonly text: Text, pub readonly is_number: Bool }
+pub type Part {
+  hash: u8,
+  pub readonly text: Text,
+  pub readonly is_number: Bool,
+  pub readonly is_number_name: Bool,
+}
   claim @hash == u8.wrap(fnv.hash_32(@text)) and @is_number == is_number(@text)
+  claim @is_number_name == is_number_name(@text)
 
 fn Part.new(text: Str) -> Part {
-  Part { hash: u8.wrap(fnv.hash_32(text)), text, is_number: is_number(text) }
+  Part {
+    hash: u8.wrap(fnv.hash_32(text)),
+    text,
+    is_number: is_number(text),
+    is_number_name: is_number_name(text),
+  }
+}
+
+// Returns whether they're the same word, or two numbers that could take each other's place.
+pub fn Part.is_like(self, other: Part) -> Bool {
+  if @is_number { other.is_number } else { self == other }
 }
 
 pub Part is Equal
