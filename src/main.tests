@@ -198,6 +198,45 @@ test "a number in two words isn't taken for either of them" {
   })
 }
 
+test "a number with a letter after it isn't taken for another" {
+  with_server(() => {
+    send_all("speaker", ["FOLLOW all"])
+    send_all("lounge", ["FOLLOW kind 4k tv"])
+    expect_each_heard([
+      ("THING a charger, garage, 12v input, 24v output", ""),
+      ("THING b charger, garage, 24v input, 12v output", ""),
+      ("EVENT b has overheated", "The 24v input charger has overheated."),
+      ("THING c heater, bedroom 2", ""),
+      ("THING d heater, bedroom 3a, 2 kw", ""),
+      ("EVENT c is on", "The bedroom 2 heater is on."),
+      ("EVENT d is on", "The bedroom 3a heater is on."),
+      ("THING t 3d tv, lounge, 4k", ""),
+      ("EVENT t is on", "The 3d tv is on."),
+    ])
+    expect heard("lounge") == "SAY The 3d tv is on."
+  })
+}
+
+test "FULL and kind topics tell a 12v input from a 24v one" {
+  with_server(() => {
+    send_all("speaker", ["FOLLOW all"])
+    expect_each_heard([
+      ("THING a charger, garage, 12v input, 24v output", ""),
+      ("EVENT a is on", "The charger is on."),
+      ("THING a charger, garage, 24v input, 12v output", ""),
+    ])
+    expect send("speaker", "FULL") == "SAY The last update is out of date.\nOK"
+
+    send_all("garage", ["FOLLOW kind 24v input charger"])
+    expect_each_heard([
+      ("REMOVE a", ""),
+      ("THING c 12v input charger, garage, 24v output", ""),
+      ("EVENT c is on", "The 12v input charger is on."),
+    ])
+    expect heard("garage") == ""
+  })
+}
+
 test "smoke alarms in the bedroom and the guest bedroom are both heard, even after a restart" {
   (a, b) = ("THING a smoke alarm, bedroom", "THING b smoke alarm, guest bedroom")
   alarms = each([a, b], [b, a])
