@@ -92,6 +92,27 @@ test "a phrase fits just the things that have each of its numbers, whole and in 
   expect_only_own_numbers_fit("zone #-#-#", ["1", "2", "12"])
 }
 
+test "so does one whose numbers have letters after them" {
+  expect_only_own_numbers_fit(
+    each("bedroom #", "# input", "# in # out"),
+    each(
+      ["12v", "24v", "1.5v", "12", "twenty-four"],
+      ["3a", "4a", "3", "three", "3a1"],
+      ["500w", "2kw", "60w", "60", "one"],
+      ["1st", "2nd", "3rd", "4th", "5"],
+      ["5л", "10л", "1.5л", "5", "five"],
+    ),
+  )
+}
+
+test "two numbers that end in different letters don't rule each other out, unless they're ordinals" {
+  for (a, b) in [("3d", "4k"), ("3a", "3b"), ("2nd", "12v"), ("5é", "6ũ")] {
+    for (kind, feature) in [(a, b), (b, a)] {
+      expect thing("t {kind} tv, lounge, {feature}").is_a(phrase("{feature} tv"))
+    }
+  }
+}
+
 test "a room or a feature is left out just when the kind says it, and it has no number" {
   kind = "side two car mp3 garage door"
   vocabulary = "{kind} gar".words().map(word => copy word)

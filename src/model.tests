@@ -34,6 +34,12 @@ const several_numbers = Vocabulary {
   features: ["red", "1-gang 2-way", "twenty-inch", "four-inch", "twenty-four-inch"],
 }
 
+const lettered_numbers = Vocabulary {
+  kinds: ["charger", "charger", "charger", "12v input charger", "24v input charger"],
+  rooms: ["bay 2", "bay 3a", "bay 4a", "bay 12", "garage"],
+  features: ["12v input", "24v input", "12v output", "24v output", "2 amp", "3a fuse"],
+}
+
 const id_count = 6
 
 data Known { id: Int, kind: Text, room: Text, features: List<Text> }
@@ -113,12 +119,9 @@ fn ends_with_number(text: Str) -> Bool {
 // The phrase between spaces, with each number as one word.
 fn exactly(phrase: Str) -> Text { " {by_ear(phrase).replace("twenty four", "twentyfour")} " }
 
+// No vocabulary has two numbers in the same place that end in different letters.
 fn but_for_numbers(phrase: Str) -> Text {
-  blanked = words_of(phrase).map(word => {
-    if is_number(word) and word != "3d" { Text("#") } else { copy word }
-  })
-
-  " {blanked.join(" ")} "
+  " {words_of(phrase).map(word => if is_number(word) { Text("#") } else { copy word }).join(" ")} "
 }
 
 fn Known.only_has_with_other_numbers(self, phrase: Str) -> Bool {
@@ -260,7 +263,7 @@ fn describe_thing(edit house: House, id: Int, vocabulary: Vocabulary) {
     other.id != id and (other.is_fitted_by(thing.in_full()) or thing.is_fitted_by(other.in_full()))
   })
 
-  if ["2,60", "2,1", "1,1"].any(digits => parts.contains(digits)) {
+  if ["2,60", "2,1", "2,2", "2,3", "1,1"].any(digits => parts.contains(digits)) {
     expect reply == "ERR bad number"
   } else if rivals.is_empty() {
     expect reply == "OK"
@@ -410,6 +413,11 @@ test "the same holds where words have hyphens, and each is heard just where it w
 test "the same holds where a phrase has two numbers, or a number has two words" (_day: Int) {
   set_time_limit(120s)
   with_server(() => play_day(40, several_numbers, has_states: Sim.below(2) == 0))
+}
+
+test "the same holds where a number has a letter after it" (_day: Int) {
+  set_time_limit(120s)
+  with_server(() => play_day(40, lettered_numbers, has_states: Sim.below(2) == 0))
 }
 
 test "the same holds of reports and answers, and just the reports that were given are spared" (
