@@ -1,10 +1,9 @@
 # Notes
 
 ## Open questions
-- Can a hyphen tell two things apart? The ticket on hyphens doesn't say. "Wall-mounted" is read out
-  just like "wall mounted", so to keep rules 1 and 8, a hyphen is compared as a space. The price is
-  that a plain "bike charger" can't share a room with an "e-bike charger" until it's given a feature
-  of its own, just as a plain lamp can't with a desk lamp.
+- Do `500w` and `2kw` "end in different letters"? The ticket on numbered things only gives `3d` and
+  `4k`. Just the last letter is compared, since that mixes up fewer things: a "500w input" isn't
+  taken for a "2kw input". The price is that `2nd` and `3d` can rule each other out too.
 
 ## Rules that must always hold
 1. A description fits exactly one of the things that I follow, and it's the one that the update is
@@ -43,6 +42,9 @@ thing. So the rules about descriptions, "it" and numbers hold of them too.
   heater in bedroom 3, and "zone 1-1" isn't zone 1-2.
 - Number words that stand next to each other in one phrase are one number, so "twenty-inch" doesn't
   fit a twenty-four-inch fan. Numbers in digits stay separate, so "zone 1" fits zone 1-2.
+- For that rule, a number is a number word, or any word that begins with a digit, such as "12v". But
+  two that end in different letters don't take each other's place, unless both are ordinals, so "the
+  4k tv" fits a 3d tv that's also 4k.
 - A thing also has a phrase with other numbers if it does word for word. So "zone 1-2" doesn't fit a
   thing in zone twenty-one, even if it has a 1 and a 2. An older broker may have saved such a pair.
 - Nor does a description that names its subject's room fit a thing in a room with a longer name,
@@ -59,8 +61,9 @@ thing. So the rules about descriptions, "it" and numbers hold of them too.
 - Words that only sound alike are different, as "2" and "two" are, "anns" and "ann's", or "wifi" and
   "wi-fi".
 - A hyphenated word is one word for a description's length and for every limit. In all the other
-  rules here, its hyphens are taken as spaces. So "the dryer" fits a washer-dryer, a garage-door
-  opener says "garage", and "size twenty" and "two-slice" have a comma between them.
+  rules here, its hyphens are taken as spaces, and a hyphen can't tell two things apart. So "the
+  dryer" fits a washer-dryer, a garage-door opener says "garage", and "size twenty" and "two-slice"
+  have a comma between them.
 - "En-suite" and "en suite" are one room, also in the order of a `STATUS` answer. Topics that differ
   only in that way are one topic, so an `UNFOLLOW` of either undoes a `FOLLOW` of the other.
 - A description has to fit just one thing when its event is published. A listener that's behind may

@@ -16,25 +16,32 @@ type Words = List<Word> where 1 <= it.size <= max_phrase_words
 // look for millions of these, so what it needs of each is worked out in advance.
 pub type Part {
   hash: u8,
+  unit: Char?,
   pub readonly text: Text,
   pub readonly is_number: Bool,
   pub readonly is_number_name: Bool,
 }
   claim @hash == u8.wrap(fnv.hash_32(@text)) and @is_number == is_number(@text)
-  claim @is_number_name == is_number_name(@text)
+  claim @is_number_name == is_number_name(@text) and @unit == unit_of(@text)
 
 fn Part.new(text: Str) -> Part {
   Part {
     hash: u8.wrap(fnv.hash_32(text)),
+    unit: unit_of(text),
     text,
     is_number: is_number(text),
     is_number_name: is_number_name(text),
   }
 }
 
-// Returns whether they're the same word, or two numbers that could take each other's place.
+// Returns whether they're the same word, or two numbers that could take each other's place. "3d"
+// and "4k" couldn't, but "1st" and "2nd" could.
 pub fn Part.is_like(self, other: Part) -> Bool {
-  if @is_number { other.is_number } else { self == other }
+  if not (@is_number and other.is_number) { return self == other }
+  @unit is none
+    or other.unit is none
+    or @unit == other.unit
+    or (is_ordinal(@text) and is_ordinal(other.text))
 }
 
 pub Part is Equal
@@ -183,11 +190,14 @@ const number_names = Set.of(
 // Returns whether the word can be part of a number that's spelled out in English.
 pub fn is_number_name(word: Str) -> Bool { number_names.has(word) }
 
-// Returns whether the word is a number with no unit, as "1.5", "2nd" and "two" are, but not "3d".
-fn is_number(word: Str) -> Bool {
-  if word.get(0) is not some('0'..='9') { return is_number_name(word) }
-  word.bytes.last() is some('0'..='9') or ["st", "nd", "rd", "th"].any(end => word.ends_with(end))
+fn is_number(word: Str) -> Bool { word.get(0) is some('0'..='9') or is_number_name(word) }
+
+// Returns the letter that ends a word such as "12v", which begins with a digit.
+fn unit_of(word: Str) -> Char? {
+  if word.get(0) is some('0'..='9') and ends_with_letter(word) { word.chars.last() } else { none }
 }
+
+fn is_ordinal(word: Str) -> Bool { ["st", "nd", "rd", "th"].any(end => word.ends_with(end)) }
 
 // Returns whether the phrase has a number word, or a digit anywhere, as "mp3" does.
 pub fn has_digit_or_number(phrase: Phrase) -> Bool {

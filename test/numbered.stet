@@ -57,13 +57,13 @@ const compared_count = 300
 const spelled_numbers = ["one", "two", "three", "four", "five", "six", "seven"]
 
 // The ways of describing the things of one house, each of which can be told from the others.
-type Numbering = lettered | digits | with_units | spelled | run_together
+type Numbering = lettered | digits | suffixed | spelled | run_together
 
 fn Numbering.describe(self, n: Int) -> Text {
   match self {
     :lettered => respelled_switch(n, (digit, at) => "p{at}n{digit}")
     :digits => numbered_switch(n)
-    :with_units => respelled_switch(n, (digit, _) => "{digit}a")
+    :suffixed => respelled_switch(n, (digit, _) => "{digit}a")
     :spelled => respelled_switch(n, (digit, _) => spelled_numbers[digit - 1])
 
     // Each of these could be called "the zone 2 kw heater", and seven more of the others' names.
