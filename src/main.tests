@@ -440,6 +440,15 @@ test "a misplaced hyphen or another dash gets the reply for its part of the requ
   })
 }
 
+test "a smoke alarm-2 is refused, since no follower of alarms would hear it" {
+  with_server(() => {
+    expect send("appliance", "THING a smoke alarm-2, hall") == "ERR bad kind"
+    expect send("speaker", "FOLLOW kind alarm-2") == "ERR bad kind"
+    expect send("speaker", "STATUS kind alarm-2") == "ERR bad topic"
+    send_all("appliance", ["THING b co2-meter, hall", "THING c type-2 charger, garage"])
+  })
+}
+
 test "a hyphenated word is one of a phrase's six, and its hyphens are among its 40 bytes" {
   with_server(() => {
     for (feature, reply) in [
