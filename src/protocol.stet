@@ -37,6 +37,9 @@ pub fn parse(line: [u8]) -> Request {
       and numbers_in(line) == numbers_in(id) + numbers_in(name) + numbers_in(message)
   }
 
+  // A kind's noun, by which it's followed, is never a number in digits.
+  claim if succeeds and kind_in(result) is some(kind) { words.starts_with_letter(kind.last_part()) }
+
   prove numbers_in("STATE").is_empty()
   prove numbers_in("THING").is_empty() and numbers_in("EVENT").is_empty()
   (command, rest) = first_word(line.utf8() else fail Rejection.unknown)
@@ -65,6 +68,14 @@ pub fn parse(line: [u8]) -> Request {
     "STATUS" => :status(parse_topic(rest) catch _ { fail Rejection.bad(:topic) })
     "FULL" if rest.is_empty() => :repeat_in_full
     else => fail Rejection.unknown
+  }
+}
+
+spec fn kind_in(request: Request) -> Kind? {
+  match request {
+    :thing(thing) => thing.kind
+    :follow(:kind(kind)) | :unfollow(:kind(kind)) | :status(:kind(kind)) => kind
+    else => none
   }
 }
 

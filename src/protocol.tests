@@ -157,6 +157,23 @@ test "a word of any phrase may have three hyphens, each between two letters or d
   }
 }
 
+test "a kind with hyphens is accepted just when its last word and its noun begin with letters" {
+  place = each("THING a *, hall", "FOLLOW kind *", "UNFOLLOW kind *", "STATUS kind *")
+  refusal = rejection_of(place.replace("*", "?")) else panic("that isn't a word")
+  parts = ["alarm", "co2", "été", "two", "2", "2nd", "3d", "1.5"]
+  for first in parts {
+    for middle in ["", "2-", "smoke-"] {
+      for noun in parts {
+        is_good = not first[0].is_digit() and not noun[0].is_digit()
+        word = "{first}-{middle}{noun}"
+        expect rejection_of(place.replace("*", "big {word}"))
+          == if is_good { none } else { some(refusal) }
+        expect rejection_of(place.replace("*", "{word} alarm")) is none
+      }
+    }
+  }
+}
+
 fn rejection_of(line: [u8]) -> Text? {
   _ = parse(line) catch reason { return reason.reply() }
   none
