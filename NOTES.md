@@ -77,6 +77,8 @@ thing. So the rules about descriptions, "it" and numbers hold of them too.
   digits or in English words.
 - A thing that an older broker saved from a line with "1,200 watt" keeps its two features, "1" and
   "200 watt", until it's described again.
+- A thing that an older broker saved as a "smoke alarm-2" is still heard, but its noun is "2", so no
+  `kind` topic covers it. Repeating its `THING` gets `ERR bad kind`, and leaves it as it is.
 - Things are singular. There's no "they".
 - An update is sent even if its subject is removed right afterward.
 - A listener is one connection. Nothing that one device said is taken as heard from another.

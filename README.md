@@ -61,8 +61,9 @@ begin with `SAY`, at any time, and should read out the rest of each.
 An id is up to 64 visible ASCII characters, and is never spoken. A kind, a room or a feature is up
 to six words of up to 40 bytes, made of visible letters and digits, with `'` or `.` allowed inside.
 Between two letters, `’` is taken as `'`. A thing has up to six features. A message, and the last
-word of a kind, begin with a letter. A state's name is 1 to 32 of `a`–`z` and `0`–`9`, and is never
-spoken.
+word of a kind, begin with a letter. So does what follows that word's last hyphen, so give a
+`smoke alarm-2` its number as a feature. A state's name is 1 to 32 of `a`–`z` and `0`–`9`, and is
+never spoken.
 
 A word may also have up to three hyphens (`-`), each directly between two letters or digits, as in
 `Wi-Fi router` or `4-slice`. No other dash is allowed. It's said with its hyphens, which count

@@ -2,9 +2,12 @@
 import net
 import tasks
 import server/listener
+import server/rules
 import server/scenarios {
   checkpoint, move_clock, power_loss, send_sigterm, set_disk_fault, start, wait, write_bytes, close,
 }
+import ./helpers { phrase }
+import ./things { Thing }
 
 with scenarios
 
@@ -446,6 +449,27 @@ test "a smoke alarm-2 is refused, since no follower of alarms would hear it" {
     expect send("speaker", "FOLLOW kind alarm-2") == "ERR bad kind"
     expect send("speaker", "STATUS kind alarm-2") == "ERR bad topic"
     send_all("appliance", ["THING b co2-meter, hall", "THING c type-2 charger, garage"])
+  })
+}
+
+// Starts on a household in which an older broker has saved a kind that's now refused.
+fn main_with_older_alarm() -> u8 {
+  alarm = Thing { id: "a", kind: phrase("smoke alarm-2"), room: phrase("hall"), features: [] }
+  {
+    with saved_state.Store = database.open_in("data", saved_state.Options {}) {
+      database.change(rules.no_caller(), (household, _) => household.put(alarm))
+    }
+  } catch _ {
+    panic("the disk works")
+  }
+
+  main()
+}
+
+test "a smoke alarm-2 that an older broker saved is still heard" {
+  scenarios.run(main_with_older_alarm, settings: ["--listen", "127.0.0.1:8090"], () => {
+    send_all("speaker", ["FOLLOW all"])
+    expect_each_heard([("EVENT a has detected smoke", "The smoke alarm-2 has detected smoke.")])
   })
 }
 

@@ -154,7 +154,12 @@ fn parse_name(text: Str) -> Name { Name.of(text) else fail Rejection.bad(:name) 
 fn parse_message(text: Str) -> Message { Message.of(text) else fail Rejection.bad(:message) }
 
 fn parse_kind(text: Str) -> Kind {
+  claim if succeeds { words.starts_with_letter(result.last_part()) }
+
   phrase = words.parse_phrase(text) else fail Rejection.bad(:kind)
+
+  // Kind has to allow "smoke alarm-2", or a household saved with one wouldn't load.
+  if not words.starts_with_letter(phrase.last_part()) { fail Rejection.bad(:kind) }
   Kind.of(phrase) else fail Rejection.bad(:kind)
 }
 
