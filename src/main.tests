@@ -331,6 +331,22 @@ test "Ann’s room is Ann's room, and a message keeps its own apostrophe" {
   })
 }
 
+test "İpek's room is ipek's room, even after a restart, and a message keeps its own İ" {
+  with_server(() => {
+    send_all("installer", ["THING a lamp, İpek's room", "THING b lamp, hall"])
+    for run in 0..2 {
+      send_all("first {run}", ["FOLLOW all"])
+      send_all("second {run}", ["FOLLOW room İPEK'S ROOM"])
+      send_all("appliance {run}", ["EVENT a is on for İpek"])
+      expect heard("first {run}") == "SAY The ipek's room lamp is on for İpek."
+      expect heard("second {run}") == "SAY The lamp is on for İpek."
+      expect send("appliance {run}", "THING c lamp, ipek's room") == "ERR confusable a"
+      power_loss()
+      start([])
+    }
+  })
+}
+
 test "two things whose phrases run into the same words aren't shortened to them" {
   with_server(() => {
     send_all("speaker", ["FOLLOW all"])
