@@ -130,6 +130,19 @@ test "between two letters of any phrase, a curly apostrophe is a straight one" {
   }
 }
 
+test "in any phrase, İ is an i, even in counting a word's bytes" {
+  for place in phrase_places {
+    for word in ["İpek", "İZMİR", "ALİ’S", "wİ-fİ", "1İ2", "İ".repeat(40)] {
+      for letter in ["İ", "I\u{307}"] {
+        expect parse(place.replace("*", word.replace("İ", letter)))
+          == parse(place.replace("*", word.replace("İ", "i")))
+      }
+    }
+
+    expect rejection_of(place.replace("*", "İ".repeat(41))) is not none
+  }
+}
+
 test "anywhere else in a phrase, a curly apostrophe is refused" {
   for place in phrase_places {
     for word in [

@@ -36,6 +36,22 @@ test "putting any character in lower case leaves the numbers beside it alone" {
   }
 }
 
+test "every visible letter can be in a word, unless it's written with a separate mark" {
+  set_time_limit(120s)
+  for code in 0..=0x10ffff {
+    c = Char.of(u32(code)) else continue
+    if not unicode.is_letter(c) or unicode.is_default_ignorable(c) { continue }
+    composed = unicode.nfc("{c}")
+    is_accepted = composed.chars.all(each => unicode.is_letter(each))
+    expect (parse_phrase("{c}") is not none) == is_accepted
+    expect respelled(unicode.nfd(composed)) == respelled("{c}")
+  }
+}
+
+test "a word that needs a separate mark is refused" {
+  expect parse_phrase(each("रसोई", "ห้องนอน", "i\u{307}pek")) is none
+}
+
 test "no other dash is taken for a hyphen, and nothing else becomes one" {
   set_time_limit(120s)
   for code in 0..=0x10ffff {
