@@ -71,6 +71,7 @@ thing. So the rules about descriptions, "it" and numbers hold of them too.
 - `FOLLOW kind alarm` covers whatever "the alarm" fits, such as a smoke alarm. A room has to match
   exactly. A topic needn't cover anything yet.
 - Kinds, rooms and features are compared and said with their case folded, so "Straße" is "strasse".
+  `İ` is `i`, even in counting a word's 40 bytes, and even if its dot is sent as a separate mark.
 - Between two letters of a kind, a room or a feature, in a thing or a topic, `’` is `'`, even in
   counting a word's 40 bytes. Anywhere else in one it's refused. A message keeps its own.
 - A comma separates two numbers that would otherwise meet in a description, whether they're in

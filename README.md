@@ -60,10 +60,13 @@ begin with `SAY`, at any time, and should read out the rest of each.
 
 An id is up to 64 visible ASCII characters, and is never spoken. A kind, a room or a feature is up
 to six words of up to 40 bytes, made of visible letters and digits, with `'` or `.` allowed inside.
-Between two letters, `’` is taken as `'`. A thing has up to six features. A message, and the last
-word of a kind, begin with a letter. So does what follows that word's last hyphen, so give a
-`smoke alarm-2` its number as a feature. A state's name is 1 to 32 of `a`–`z` and `0`–`9`, and is
-never spoken.
+Between two letters, `’` is taken as `'`, and `İ` is always taken as `i`. A word that needs a
+separate mark, such as a Hindi vowel sign or a Thai tone mark, is refused. So are the few letters
+that Unicode splits into a letter and a mark, such as `ज़`.
+
+A thing has up to six features. A message, and the last word of a kind, begin with a letter. So does
+what follows that word's last hyphen, so give a `smoke alarm-2` its number as a feature. A state's
+name is 1 to 32 of `a`–`z` and `0`–`9`, and is never spoken.
 
 A word may also have up to three hyphens (`-`), each directly between two letters or digits, as in
 `Wi-Fi router` or `4-slice`. No other dash is allowed. It's said with its hyphens, which count

@@ -50,11 +50,19 @@ pub proof fn apart(left: [u8], byte: u8, right: [u8]) {
   if not left.is_empty() { apart(left[max(number_size(left), 1)..], byte, right) }
 }
 
-pub proof fn apart_at_curly_apostrophe(left: [u8], right: [u8]) {
-  claim numbers_in(left + "’" + right) == numbers_in(left) + numbers_in(right)
+// Whether the text has some bytes, and none that a number could have.
+spec fn is_wordy(text: [u8]) -> Bool {
+  text.size > 0 and every byte in text { not byte.is_digit() and not is_mark(byte) }
+}
 
-  rest = [0x80, 0x99] + right
-  apart(left, 0xe2, rest)
+pub proof fn apart_at(left: [u8], middle: [u8], right: [u8]) {
+  require is_wordy(middle)
+  claim numbers_in(left + middle + right) == numbers_in(left) + numbers_in(right)
+
+  rest = middle[1..] + right
+  apart(left, middle[0], rest)
+  no_digits_before(rest, middle.size - 1)
+  prove left + middle + right == left + [middle[0]] + rest
 }
 
 proof fn number_ends_at(left: [u8], byte: u8, right: [u8]) {
@@ -92,6 +100,20 @@ pub proof fn kept_by_words(text: [u8]) {
       apart(text[start..end], text[end], text[end + 1..])
       prove text[start..] == text[start..end] + [text[end]] + text[end + 1..]
     }
+  }
+}
+
+pub proof fn kept_by_replace(text: [u8], part: [u8], by: [u8]) {
+  require is_wordy(part) and is_wordy(by)
+  decreases text.size
+  claim numbers_in(text.replace(part, by)) == numbers_in(text)
+
+  if text.find_bytes(part) is some(at) {
+    (left, right) = (text[..at], text[at + part.size..])
+    kept_by_replace(right, part, by)
+    apart_at(left, part, right)
+    apart_at(left, by, right.replace(part, by))
+    prove text == left + part + right
   }
 }
 

@@ -130,7 +130,7 @@ pub fn parse_phrase(text: Str) -> Phrase? {
 
   // A few letters are blanks. Word has to allow them, or a household saved with one wouldn't load.
   if text.chars.any(c => unicode.is_default_ignorable(c)) { return none }
-  key = try straighten_apostrophes(unicode.name_key(text))
+  key = try straighten_apostrophes(unicode.name_key(with_plain_i(text)))
   var words = List<Word>()
   for word in key.words() {
     invariant words + _rest.remaining() == key.word_list()
@@ -140,6 +140,16 @@ pub fn parse_phrase(text: Str) -> Phrase? {
 
   proof numbers.kept_by_words(key)
   Phrase(try Words.of(words))
+}
+
+// The library's lower case of İ, in either of its encodings, is an i with a dot that isn't a
+// letter.
+fn with_plain_i(text: Str) -> Text {
+  claim numbers_in(result) == numbers_in(text)
+
+  proof numbers.kept_by_replace(text, "İ", "i")
+  proof numbers.kept_by_replace(text.replace("İ", "i"), "I\u{307}", "i")
+  text.replace("İ", "i").replace("I\u{307}", "i")
 }
 
 // Phones type ’ for an apostrophe. Returns none if there's one that isn't between two letters.
@@ -157,7 +167,7 @@ fn straighten_apostrophes(text: Str) -> Text? {
   // allow(deep-input): a request's line has room for only some 500 of these.
   ending = try straighten_apostrophes(after)
   proof numbers.apart(before, '\'', ending)
-  proof numbers.apart_at_curly_apostrophe(before, after)
+  proof numbers.apart_at(before, "’", after)
   "{before}'{ending}"
 }
 
