@@ -23,7 +23,7 @@
 11. I never hear an older report of a state after a newer one.
 12. A word that I hear has its hyphens just where they were given.
 13. Where no thing and no topic has a hyphenated word, everything sounds as it did before hyphens
-    were allowed.
+    were allowed, apart from what the rules below say about other numbers and about `İ`.
 
 A report that isn't spared is an update, and so is each sentence of a `STATUS` answer that's about a
 thing. So the rules about descriptions, "it" and numbers hold of them too.

@@ -87,6 +87,27 @@ number.
 | `ERR down` | The disk failed, and the change may not have been saved. Or the broker is shutting down, and the event or report wasn't published. Send it again. |
 | `ERR unknown`, `ERR long`, `ERR busy` | It's blank or isn't a command, it's over 2,048 bytes, or the broker has no room. The connection is closed. |
 
+## Numbered things
+A phrase doesn't fit a thing that has it with other numbers, unless the thing also has it exactly.
+So `zone 1-1` isn't `zone 1-2`, `twenty-inch` isn't `twenty-four-inch`, and `12v input` isn't
+`24v input`. That goes for refusals, shortening, `FULL` and `kind` topics alike.
+
+No rule gets every name right. These are still mixed up, so the second thing may be refused, or the
+wrong `kind` topic may cover it:
+- Numbers in digits stay separate, so the feature `zone 1` fits a thing with `zone 1-2`. An "and"
+  splits a number too, so `zone one hundred` fits `zone one hundred and one`.
+- Two numbers that end in different letters don't rule each other out, unless both are ordinals. So
+  `bedroom 3a` fits a thing in `bedroom 3b` that has a `3a fuse`.
+- A word that begins with a letter, such as `b2`, is only a number if it's an English number word.
+  So `input b1, output b2` can't be told from `input b2, output b1`.
+- The other words of the phrase have to be the same. So `bedroom 2` fits a `2 kw` heater in
+  `bedroom number 3`.
+
+And these are kept apart, though they may be meant as the same:
+- Any other number in a phrase's place rules it out. So `kind 3d printer` doesn't cover a
+  `second printer` with the feature `3d`, and `bedroom 2` doesn't fit `bedroom 1 and 2`.
+- A number is compared as it's written, so `20-inch` isn't `twenty-inch`, and `12v` isn't `12 v`.
+
 ## Writing an appliance
 Send your `THING` whenever you connect, and then each `STATE`, since states aren't saved. It does no
 harm to repeat either. Describing the thing differently, or removing it, forgets its states. Use
@@ -121,12 +142,11 @@ reconnect and send it again. An event whose `OK` was lost is then heard twice.
   tested.
 - A listener follows just the things that its topics cover, as NOTES.md defines them. `FOLLOW` and
   `UNFOLLOW` change just that topic, for just that listener, whether it has hyphens or spaces.
+- No request is accepted with a kind whose noun doesn't begin with a letter.
 
 These rules share one gap. They use "fits" as NOTES.md defines it, except for its rule that a phrase
-doesn't fit a thing that only has it with another number. That rule is only tested, and it can fail
-when a phrase has two numbers: "zone 1-1" is taken to fit a thing in "zone 1-2". A thing may then be
-refused, get a longer description than it needs, or be covered by the wrong `kind` topic. REVIEWS.md
-has examples.
+doesn't fit a thing that only has it with another number. That rule is only tested, and "Numbered
+things" above says where it stops.
 
 **Numbers**
 - A thing has the numbers that come after the id in its `THING` line, each one whole, and no others.
@@ -182,7 +202,8 @@ These are proved of one request at a time. It's only tested that they add up, ov
 
 ## What's only tested
 - The rest of parsing: that a valid line is accepted, and that its words become the right command,
-  kind, room, features, message or topic, with `’` straightened and each hyphen where it was given.
+  kind, room, features, message or topic, with `’` straightened, `İ` as `i`, and each hyphen where
+  it was given.
 - That a connection passes the proved functions the right values: its request, its own id and
   conversation, the current household and the time.
 - That a listener is woken for its updates, that the bytes reach it, and that a stalled one delays
