@@ -47,7 +47,7 @@ pub fn are_confusable(a: Thing, b: Thing) -> Bool {
   claim result == not can_be_told_apart(a, b)
 
   proof full_loses_nothing(a, b)
-  proof full_loses_nothing(b, a)
+  proof full_loses_nothing(b, a)  // The same goes the other way round.
   full(a).fits(b)
     or full(b).fits(a)
     or (may_sound_alike(a, b) and full(a).sound() == full(b).sound())
@@ -234,10 +234,7 @@ proof fn hearing_keeps_spelling(text: [u8]) {
   decreases text.size
   claim without_gaps(as_heard(text)) == without_gaps(text)
 
-  if text.find_bytes("-") is some(at) {
-    hearing_keeps_spelling(text[at + 1..])
-    prove text == text[..at] + "-" + text[at + 1..]
-  }
+  if text.find_bytes("-") is some(at) { hearing_keeps_spelling(text[at + 1..]) }
 }
 
 proof fn joining_keeps_spelling(phrases: [Phrase]) {

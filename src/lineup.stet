@@ -109,9 +109,7 @@ fn Lineup.could_mean_a_rival(self, candidate: Size, rivals: [Size]) -> Bool {
   chosen = @candidates[candidate]
   if chosen.size == @full.details.size { return false }
   (description, spelling) = (shorten(@full, chosen), spelling_of(@full, chosen))
-  for i, at in rivals {
-    invariant every done in rivals[..i] { not could_mean(description, @subject, @things[done]) }
-
+  for at in rivals {
     if @soundalikes[at] and is_taken(description, spelling, @subject, @things[at]) { return true }
   }
 

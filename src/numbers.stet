@@ -62,7 +62,6 @@ pub proof fn apart_at(left: [u8], middle: [u8], right: [u8]) {
   rest = middle[1..] + right
   apart(left, middle[0], rest)
   no_digits_before(rest, middle.size - 1)
-  prove left + middle + right == left + [middle[0]] + rest
 }
 
 proof fn number_ends_at(left: [u8], byte: u8, right: [u8]) {
@@ -113,7 +112,6 @@ pub proof fn kept_by_replace(text: [u8], part: [u8], by: [u8]) {
     kept_by_replace(right, part, by)
     apart_at(left, part, right)
     apart_at(left, by, right.replace(part, by))
-    prove text == left + part + right
   }
 }
 

@@ -148,6 +148,8 @@ fn with_plain_i(text: Str) -> Text {
   claim numbers_in(result) == numbers_in(text)
 
   proof numbers.kept_by_replace(text, "İ", "i")
+
+  // The second replacement keeps them as the first does.
   proof numbers.kept_by_replace(text.replace("İ", "i"), "I\u{307}", "i")
   text.replace("İ", "i").replace("I\u{307}", "i")
 }
