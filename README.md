@@ -106,6 +106,8 @@ wrong `kind` topic may cover it:
 And these are kept apart, though they may be meant as the same:
 - Any other number in a phrase's place rules it out. So `kind 3d printer` doesn't cover a
   `second printer` with the feature `3d`, and `bedroom 2` doesn't fit `bedroom 1 and 2`.
+- Only a number's last letter is compared, so `500w` and `2kw` rule each other out, and so do `2nd`
+  and `3d`.
 - A number is compared as it's written, so `20-inch` isn't `twenty-inch`, and `12v` isn't `12 v`.
 
 ## Writing an appliance
@@ -118,6 +120,16 @@ silence, and it isn't one of the 100 listeners.
 
 A connection can still be lost, as when the broker restarts. If no reply comes to a request,
 reconnect and send it again. An event whose `OK` was lost is then heard twice.
+
+## Limits
+- Sentences in the network's buffers don't count as waiting. So a stalled device can be many
+  thousands behind, and can be disconnected while it's slowly catching up.
+- A `STATUS` answer holds back that listener's updates until its `OK`, even an alarm.
+- An `EVENT` doesn't change a state, so a repeated "is closed" is still spared after the event
+  "is open".
+- "Non-" is just another word, so a `non-dimmable` lamp can't be told from a `dimmable` one.
+- While the disk is failing, even an unchanged `THING` gets `ERR down`.
+- A data file that's cut short after a crash can lose its things, with only a line in the log.
 
 ## What's proved
 **Descriptions**
