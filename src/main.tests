@@ -240,6 +240,35 @@ test "FULL and kind topics tell a 12v input from a 24v one" {
   })
 }
 
+test "an 'and' splits a number, b2 isn't one, and 'non-' is just another word" {
+  with_server(() => {
+    send_all("speaker", ["FOLLOW all"])
+    for (first, second, refused_for) in [
+      ("a valve, garden, zone one hundred and one", "b valve, garden, zone one hundred", "a"),
+      ("c mixer, hall, input b1, output b2", "d mixer, hall, input b2, output b1", "c"),
+      ("e lamp, hall, dimmable", "f lamp, hall, non-dimmable", "e"),
+    ] {
+      send_all("appliance", ["THING {first}"])
+      expect send("appliance", "THING {second}") == "ERR confusable {refused_for}"
+    }
+  })
+}
+
+test "500w rules out 2kw, and 'second' rules out 3d" {
+  with_server(() => {
+    send_all("speaker", ["FOLLOW all"])
+    send_all("study", ["FOLLOW kind 3d printer"])
+    expect_each_heard([
+      ("THING a charger, garage, 500w input, 2kw output", ""),
+      ("THING b charger, garage, 2kw input, 500w output", ""),
+      ("EVENT b is on", "The 2kw input charger is on."),
+      ("THING p second printer, study, 3d", ""),
+      ("EVENT p is on", "The second printer is on."),
+    ])
+    expect heard("study") == ""
+  })
+}
+
 test "smoke alarms in the bedroom and the guest bedroom are both heard, even after a restart" {
   (a, b) = ("THING a smoke alarm, bedroom", "THING b smoke alarm, guest bedroom")
   alarms = each([a, b], [b, a])
@@ -344,6 +373,21 @@ test "İpek's room is ipek's room, even after a restart, and a message keeps its
       power_loss()
       start([])
     }
+  })
+}
+
+test "wifi isn't wi-fi, but Straße is strasse" {
+  with_server(() => {
+    send_all("speaker", ["FOLLOW all"])
+    expect_each_heard([
+      ("THING a router, hall, wifi", ""),
+      ("THING b router, hall, wi-fi", ""),
+      ("EVENT a is on", "The wifi router is on."),
+      ("THING c lamp, Straße", ""),
+    ])
+    expect send("appliance", "THING d lamp, strasse") == "ERR confusable c"
+    expect_each_heard([("EVENT c is on", "The lamp is on.")])
+    expect send("speaker", "FULL") == "SAY The strasse lamp is on.\nOK"
   })
 }
 
@@ -486,6 +530,22 @@ test "a smoke alarm-2 that an older broker saved is still heard" {
   scenarios.run(main_with_older_alarm, settings: ["--listen", "127.0.0.1:8090"], () => {
     send_all("speaker", ["FOLLOW all"])
     expect_each_heard([("EVENT a has detected smoke", "The smoke alarm-2 has detected smoke.")])
+  })
+}
+
+test "no kind topic covers a saved smoke alarm-2, until its number is made a feature" {
+  scenarios.run(main_with_older_alarm, settings: ["--listen", "127.0.0.1:8090"], () => {
+    send_all("speaker", ["FOLLOW all"])
+    send_all("bedside", ["FOLLOW kind alarm"])
+    expect send("appliance", "THING a smoke alarm-2, hall") == "ERR bad kind"
+    expect_each_heard([("EVENT a is sounding", "The smoke alarm-2 is sounding.")])
+    expect heard("bedside") == ""
+
+    expect_each_heard([
+      ("THING a smoke alarm, hall, number 2", ""),
+      ("EVENT a is sounding", "The smoke alarm is sounding."),
+    ])
+    expect heard("bedside") == "SAY The smoke alarm is sounding."
   })
 }
 
@@ -776,6 +836,20 @@ test "a line that isn't a command, or is too long, closes the connection" {
   })
 }
 
+test "a line may end in CR LF, but has to be UTF-8, and has up to 2,048 bytes" {
+  with_server(() => {
+    send_all("speaker", ["FOLLOW all\r"])
+    expect_each_heard([("THING o oven, kitchen\r", ""), ("EVENT o is on\r", "The oven is on.")])
+
+    latin_1 = write_bytes("appliance", concat(["EVENT o is at 20", [0xb0], "C\r\n"]), 1s)
+    expect latin_1.bytes() == "ERR unknown\n" and latin_1.is_closed()
+    expect heard("speaker") == ""
+
+    expect send("longest", "EVENT o {"a".repeat(2_040)}") == "OK"
+    expect send("too long", "EVENT o {"a".repeat(2_041)}") == "ERR long"
+  })
+}
+
 test "a thing that can't be saved isn't confirmed" {
   with_server(() => {
     set_disk_fault(:full)
@@ -1054,6 +1128,20 @@ test "a state is kept through the same THING, and forgotten by a different one o
     expect_each_heard([("STATE h power: is on", "The heater is on.")])
     send_all("appliance", requests.lines())
     expect_each_heard([("STATE h power: is on", sentence), ("STATE h power: is on", "")])
+  })
+}
+
+test "a state stays given through an UNFOLLOW, but not through another order of the features" {
+  with_server(() => {
+    send_all("speaker", ["FOLLOW all"])
+    expect_each_heard([
+      ("THING h heater, hall, red, tall", ""),
+      ("STATE h power: is on", "The heater is on."),
+    ])
+    send_all("speaker", ["UNFOLLOW all", "FOLLOW all"])
+    expect_each_heard([("STATE h power: is on", ""), ("THING h heater, hall, tall, red", "")])
+    expect send("speaker", "STATUS all") == nothing_to_report
+    expect_each_heard([("STATE h power: is on", "The heater is on.")])
   })
 }
 
