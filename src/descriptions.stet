@@ -1,5 +1,5 @@
 // Descriptions of things, such as "the tall kitchen lamp", and which things each one fits.
-import ./numbers { ends_with_digit, numbers_in, starts_with_digit }
+import ./numerals { ends_with_digit, numerals_in, numerals_in_each, starts_with_digit }
 import ./things { Id, Kind, Thing, have_words, may_sound_alike }
 import ./words { Phrase, is_number_name, without_gaps }
 
@@ -115,10 +115,10 @@ pub fn Description.singles_out(self, id: Id, among: [Frozen<Thing>]) -> Bool {
 pub fn Description.text(self) -> Text {
   claim result == @spoken()
 
-  // The listener hears the numbers of the phrases, in order, with none split or run together.
-  claim numbers_in(result)
-      == (@details + [@kind]).flat_map(phrase => numbers.numbers_in_each(phrase.words)) by {
-    joining_keeps_numbers(@details + [@kind])
+  // The listener hears the numerals of the phrases, in order, with none split or run together.
+  claim numerals_in(result)
+      == (@details + [@kind]).flat_map(phrase => numerals_in_each(phrase.words)) by {
+    joining_keeps_numerals(@details + [@kind])
   }
 
   var text = ""
@@ -196,28 +196,27 @@ spec fn joined(phrases: [Phrase]) -> [u8] {
   left + (if numbers_meet { ", " } else { " " }) + right
 }
 
-pub proof fn numbers_are_own(description: Description, thing: Thing) {
+pub proof fn numerals_are_own(description: Description, thing: Thing) {
   require description.kind == thing.kind
   require every detail in description.details { detail == thing.room or thing.features.has(detail) }
-  claim every number in numbers_in(description.spoken()) { thing.has_number(number) }
+  claim every numeral in numerals_in(description.spoken()) { thing.has_numeral(numeral) }
 
   said = description.details + [description.kind]
-  joining_keeps_numbers(said)
+  joining_keeps_numerals(said)
   prove every phrase in said { (thing.features + [thing.room, thing.kind]).has(phrase) }
 }
 
-proof fn joining_keeps_numbers(phrases: [Phrase]) {
+proof fn joining_keeps_numerals(phrases: [Phrase]) {
   decreases phrases.size
-  claim numbers_in(joined(phrases))
-    == phrases.flat_map(phrase => numbers.numbers_in_each(phrase.words))
+  claim numerals_in(joined(phrases)) == phrases.flat_map(phrase => numerals_in_each(phrase.words))
 
   if phrases.last() is some(last) {
     before = phrases[..phrases.size - 1]
     (left, right) = (joined(before), last.words.join(" "))
-    joining_keeps_numbers(before)
-    numbers.kept_by_join(last.words)
-    numbers.apart(left, ' ', right)
-    numbers.apart(left, ',', " " + right)
+    joining_keeps_numerals(before)
+    numerals.kept_by_join(last.words)
+    numerals.apart(left, ' ', right)
+    numerals.apart(left, ',', " " + right)
   }
 }
 

@@ -1,11 +1,11 @@
 // Parses a line into a request. README.md lists the commands.
-import ./numbers { numbers_in, numbers_in_each }
+import ./numerals { numerals_in, numerals_in_each }
 import ./rejection { Rejection }
 import ./states { Name }
 import ./things { Features, Id, Kind, Thing }
 import ./topics { Topic }
 import ./updates { Message }
-import ./words { Phrase, lower_case_keeps_numbers }
+import ./words { Phrase, lower_case_keeps_numerals }
 
 pub type Request =
   | thing(Thing)
@@ -19,29 +19,30 @@ pub type Request =
   | repeat_in_full
 
 pub fn parse(line: [u8]) -> Request {
-  // A thing has the numbers that its line has, each one whole, and no others.
-  claim if succeeds and result is :thing(thing) and lower_case_keeps_numbers() {
-    every number: List<u8> {
-      numbers_in(line).has(number) == (numbers_in(thing.id).has(number) or thing.has_number(number))
+  // A thing has the numerals that its line has, each one whole, and no others.
+  claim if succeeds and result is :thing(thing) and lower_case_keeps_numerals() {
+    every numeral: List<u8> {
+      numerals_in(line).has(numeral)
+        == (numerals_in(thing.id).has(numeral) or thing.has_numeral(numeral))
     }
   }
 
-  // A message is the end of its line, with every number that comes after the id.
+  // A message is the end of its line, with every numeral that comes after the id.
   claim if succeeds and result is :event(id, message) {
-    line.trim().ends_with(message) and numbers_in(line) == numbers_in(id) + numbers_in(message)
+    line.trim().ends_with(message) and numerals_in(line) == numerals_in(id) + numerals_in(message)
   }
 
-  // A state's message is the end of its line too, with every number that comes after the name.
+  // A state's message is the end of its line too, with every numeral that comes after the name.
   claim if succeeds and result is :state(id, name, message) {
     line.trim().ends_with(message)
-      and numbers_in(line) == numbers_in(id) + numbers_in(name) + numbers_in(message)
+      and numerals_in(line) == numerals_in(id) + numerals_in(name) + numerals_in(message)
   }
 
   // A kind's noun, by which it's followed, is never a number in digits.
   claim if succeeds and kind_in(result) is some(kind) { words.starts_with_letter(kind.last_part()) }
 
-  prove numbers_in("STATE").is_empty()
-  prove numbers_in("THING").is_empty() and numbers_in("EVENT").is_empty()
+  prove numerals_in("STATE").is_empty()
+  prove numerals_in("THING").is_empty() and numerals_in("EVENT").is_empty()
   (command, rest) = first_word(line.utf8() else fail Rejection.unknown)
   match command {
     "THING" => {
@@ -81,28 +82,30 @@ spec fn kind_in(request: Request) -> Kind? {
 
 // Returns the first word, and what follows it.
 fn first_word(text: Str) -> (Str, Str) {
-  claim numbers_in(text) == numbers_in(result.0) + numbers_in(result.1)
+  claim numerals_in(text) == numerals_in(result.0) + numerals_in(result.1)
   claim text.trim().ends_with(result.1) and result.1.trim() == result.1
 
   (word, rest) = text.trim().cut(' ')
-  proof numbers.kept_by_trim(text)
-  proof numbers.apart(word, ' ', rest else "")
+  proof numerals.kept_by_trim(text)
+  proof numerals.apart(word, ' ', rest else "")
   (word, (rest else "").trim())
 }
 
 // Reads "lamp, living room, tall, red".
 fn parse_thing(id: Id, text: Str) -> Thing {
-  claim (fails :bad(:number)) == numbers.has_grouped_digits(text)
+  claim (fails :bad(:number)) == numerals.has_grouped_digits(text)
   claim if succeeds { result.id == id }
-  claim if succeeds and lower_case_keeps_numbers() {
-    every number: List<u8> { result.has_number(number) == numbers_in(text).has(number) }
+  claim if succeeds and lower_case_keeps_numerals() {
+    every numeral: List<u8> {
+      result.has_numeral(numeral) == numerals_in(text).has(numeral)
+    }
   }
 
   if has_comma_in_number(text) { fail Rejection.bad(:number) }
   parts = text.split(',').list()
-  proof numbers.kept_by_split(text)
-  prove every number: List<u8> {
-    numbers_in(text).has(number) == any part in parts { numbers_in(part).has(number) }
+  proof numerals.kept_by_split(text)
+  prove every numeral: List<u8> {
+    numerals_in(text).has(numeral) == any part in parts { numerals_in(part).has(numeral) }
   }
 
   Thing {
@@ -116,7 +119,7 @@ fn parse_thing(id: Id, text: Str) -> Thing {
 // Cutting "1,200 watt" at its comma would make "200 watt" a feature, which could be said alone. Nor
 // can the comma be kept, since in "bedroom 2,100 watt" it may be meant to end the room.
 fn has_comma_in_number(text: Str) -> Bool {
-  claim result == numbers.has_grouped_digits(text)
+  claim result == numerals.has_grouped_digits(text)
 
   any at in 2..text.size {
     text[at - 2].is_digit() and text[at - 1] == ',' and text[at].is_digit()
@@ -126,14 +129,14 @@ fn has_comma_in_number(text: Str) -> Bool {
 // Reads "temp: reads 20 degrees".
 fn parse_state(text: Str) -> (Name, Message) {
   claim if succeeds {
-    numbers_in(text) == numbers_in(result.0) + numbers_in(result.1)
+    numerals_in(text) == numerals_in(result.0) + numerals_in(result.1)
       and text.trim().ends_with(result.1)
   }
 
   (name, rest) = text.cut(':')
   message = rest else fail Rejection.bad(:name)
-  proof numbers.apart(name, ':', message)
-  proof numbers.kept_by_trim(message)
+  proof numerals.apart(name, ':', message)
+  proof numerals.kept_by_trim(message)
   (parse_name(name), parse_message(message.trim()))
 }
 
@@ -167,7 +170,7 @@ fn parse_room(text: Str) -> Phrase { words.parse_phrase(text) else fail Rejectio
 
 fn parse_features(texts: [Str]) -> Features {
   claim if fails { fails :bad(:features) }
-  claim if succeeds and lower_case_keeps_numbers() { has_same_numbers(result, texts) }
+  claim if succeeds and lower_case_keeps_numerals() { has_same_numerals(result, texts) }
 
   var features = List<Phrase>()
   for text in texts {
@@ -177,11 +180,11 @@ fn parse_features(texts: [Str]) -> Features {
   Features.of(features) else fail Rejection.bad(:features)
 }
 
-spec fn has_same_numbers(features: [Phrase], texts: [Str]) -> Bool {
+spec fn has_same_numerals(features: [Phrase], texts: [Str]) -> Bool {
   every feature in features {
-    any text in texts { numbers_in_each(feature.words) == numbers_in(text) }
+    any text in texts { numerals_in_each(feature.words) == numerals_in(text) }
   }
     and every text in texts {
-      any feature in features { numbers_in_each(feature.words) == numbers_in(text) }
+      any feature in features { numerals_in_each(feature.words) == numerals_in(text) }
     }
 }

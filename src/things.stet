@@ -1,6 +1,6 @@
 // The things that appliances publish events about. Where their words are compared, each part of a
 // hyphenated word is a word.
-import ./numbers { numbers_in_each }
+import ./numerals { numerals_in_each }
 import ./words { Part, Phrase }
 
 const max_id_size = 64
@@ -75,8 +75,8 @@ spec fn stands_in(wanted: [Part], whole: [Part]) -> Bool {
   any start in 0..=whole.size - wanted.size { whole[start..start + wanted.size] == wanted }
 }
 
-pub spec fn Thing.has_number(self, number: [u8]) -> Bool {
-  any phrase in @features + [@room, @kind] { numbers_in_each(phrase.words).has(number) }
+pub spec fn Thing.has_numeral(self, numeral: [u8]) -> Bool {
+  any phrase in @features + [@room, @kind] { numerals_in_each(phrase.words).has(numeral) }
 }
 
 // Returns whether the kind says the detail already, as "garage door" says "garage". A number is

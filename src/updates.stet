@@ -1,7 +1,7 @@
 // Turns an event into an update for one listener, which has the description that they need.
 import ./descriptions { Description }
 import ./lineup { Lineup }
-import ./numbers { numbers_in }
+import ./numerals { numerals_in }
 import ./things { Thing }
 import ./topics { Topics }
 import ./words
@@ -64,14 +64,16 @@ pub fn Publication.for_listener(self, topics: Topics) -> Update? {
     }
   }
 
-  // Each number that they hear in the description is one of the subject's own.
+  // Each numeral that they hear in the description is one of the subject's own.
   claim if result is some(update) {
-    every number in numbers_in(update.description.spoken()) { @event.subject.has_number(number) }
+    every numeral in numerals_in(update.description.spoken()) {
+      @event.subject.has_numeral(numeral)
+    }
   }
 
   if not topics.covers(@event.subject) { return none }
   description = @lineup.shortest(topics) else panic("the household never has two confusable things")
-  proof descriptions.numbers_are_own(description, @event.subject)
+  proof descriptions.numerals_are_own(description, @event.subject)
   Update { event: @event, description }
 }
 
@@ -88,7 +90,7 @@ pub fn about(
       and Lineup(subject, followed).shortest(Topics.everything()) == update.description
   }
 
-  // As for an event, nobody can take it for another thing, or hear a number that isn't its own.
+  // As for an event, nobody can take it for another thing, or hear a numeral that isn't its own.
   claim every update in result {
     every thing in followed {
       if update.description.fits(thing) { thing.id == subject.id }
@@ -96,12 +98,12 @@ pub fn about(
   }
 
   claim every update in result {
-    every number in numbers_in(update.description.spoken()) { subject.has_number(number) }
+    every numeral in numerals_in(update.description.spoken()) { subject.has_numeral(numeral) }
   }
 
   description = Lineup(subject, followed).shortest(Topics.everything())
     else panic("the household never has two confusable things")
-  proof descriptions.numbers_are_own(description, subject)
+  proof descriptions.numerals_are_own(description, subject)
   messages.map(message => Update {
     event: Frozen.of(Event { subject, message: message.value }),
     description,

@@ -2,7 +2,7 @@
 // case doesn't count, and "living-room" is the same as "living room".
 import fnv
 import unicode
-import ./numbers { numbers_in, numbers_in_each }
+import ./numerals { numerals_in, numerals_in_each }
 
 const max_word_size = 40
 const max_word_hyphens = 3
@@ -115,17 +115,17 @@ const inner_marks = ascii_set("'.-")
 
 fn is_spoken(c: Char) -> Bool { unicode.is_letter(c) or c.is_digit() }
 
-// The claims about a phrase's numbers suppose this of the library. words.tests tries it on every
+// The claims about a phrase's numerals suppose this of the library. words.tests tries it on every
 // character.
-pub spec fn lower_case_keeps_numbers() -> Bool {
+pub spec fn lower_case_keeps_numerals() -> Bool {
   every text: Text {
-    if unicode.name_key(text) returns key { numbers_in(key) == numbers_in(text) }
+    if unicode.name_key(text) returns key { numerals_in(key) == numerals_in(text) }
   }
 }
 
 pub fn parse_phrase(text: Str) -> Phrase? {
-  claim if lower_case_keeps_numbers() and result is some(phrase) {
-    numbers_in_each(phrase.words) == numbers_in(text)
+  claim if lower_case_keeps_numerals() and result is some(phrase) {
+    numerals_in_each(phrase.words) == numerals_in(text)
   }
 
   // A few letters are blanks. Word has to allow them, or a household saved with one wouldn't load.
@@ -138,19 +138,19 @@ pub fn parse_phrase(text: Str) -> Phrase? {
     words.push(try Word.of(word))
   }
 
-  proof numbers.kept_by_words(key)
+  proof numerals.kept_by_words(key)
   Phrase(try Words.of(words))
 }
 
 // The library's lower case of İ, in either of its encodings, is an i with a dot that isn't a
 // letter.
 fn with_plain_i(text: Str) -> Text {
-  claim numbers_in(result) == numbers_in(text)
+  claim numerals_in(result) == numerals_in(text)
 
-  proof numbers.kept_by_replace(text, "İ", "i")
+  proof numerals.kept_by_replace(text, "İ", "i")
 
   // The second replacement keeps them as the first does.
-  proof numbers.kept_by_replace(text.replace("İ", "i"), "I\u{307}", "i")
+  proof numerals.kept_by_replace(text.replace("İ", "i"), "I\u{307}", "i")
   text.replace("İ", "i").replace("I\u{307}", "i")
 }
 
@@ -158,8 +158,8 @@ fn with_plain_i(text: Str) -> Text {
 fn straighten_apostrophes(text: Str) -> Text? {
   decreases text.size
   claim if result is some(straight) {
-    numbers_in(straight) == numbers_in(text)
-      and numbers.starts_with_digit(straight) == numbers.starts_with_digit(text)
+    numerals_in(straight) == numerals_in(text)
+      and numerals.starts_with_digit(straight) == numerals.starts_with_digit(text)
   }
 
   (before, rest) = text.cut_text("’")
@@ -168,8 +168,8 @@ fn straighten_apostrophes(text: Str) -> Text? {
 
   // allow(deep-input): a request's line has room for only some 500 of these.
   ending = try straighten_apostrophes(after)
-  proof numbers.apart(before, '\'', ending)
-  proof numbers.apart_at(before, "’", after)
+  proof numerals.apart(before, '\'', ending)
+  proof numerals.apart_at(before, "’", after)
   "{before}'{ending}"
 }
 
