@@ -1,7 +1,7 @@
 // The things that appliances publish events about. Where their words are compared, each part of a
 // hyphenated word is a word.
 import ./numerals { numerals_in_each }
-import ./words { Part, Phrase }
+import ./words { Part, Phrase, has_digit_or_number, only_has_with_other_numbers }
 
 const max_id_size = 64
 const max_features = 6
@@ -24,7 +24,8 @@ pub fn Thing.is_a(self, kind: Kind) -> Bool {
 }
 
 // The claims use the spec functions in place of the code's helpers, so that one slip can't be in
-// both. They only share is_numbered_otherwise and has_digit_or_number, which have their own claims.
+// both. They only share only_has_with_other_numbers and has_digit_or_number, which have their own
+// claims.
 pub spec fn Thing.answers_to(self, kind: Kind) -> Bool {
   kind.parts.last() == @kind.parts.last() and @is_described_by(kind)
 }
@@ -38,7 +39,7 @@ pub spec fn Thing.stands_out_from(self, other: Thing) -> Bool {
 }
 
 pub spec fn Thing.is_described_by(self, phrase: Phrase) -> Bool {
-  not @is_numbered_otherwise(phrase) and every word in phrase.parts {
+  not only_has_with_other_numbers(self, phrase) and every word in phrase.parts {
     any own in @features + [@room, @kind] { own.parts.has(word) }
   }
 }
@@ -68,7 +69,7 @@ pub spec fn Thing.narrowly_misses(self, other: Thing) -> Bool {
 
 // Whether the detail has no number, and its words stand together in the kind.
 pub spec fn Thing.goes_without_saying(self, detail: Phrase) -> Bool {
-  not words.has_digit_or_number(detail) and stands_in(detail.parts, @kind.parts)
+  not has_digit_or_number(detail) and stands_in(detail.parts, @kind.parts)
 }
 
 spec fn stands_in(wanted: [Part], whole: [Part]) -> Bool {
@@ -87,7 +88,7 @@ pub fn Thing.kind_says(self, detail: Phrase) -> Bool {
     every word in detail.parts { @kind.parts.has(word) and not word.is_number }
   }
 
-  contains(@kind.parts, detail.parts) and not words.has_digit_or_number(detail)
+  contains(@kind.parts, detail.parts) and not has_digit_or_number(detail)
 }
 
 fn contains(whole: [Part], wanted: [Part]) -> Bool {
@@ -101,7 +102,7 @@ pub fn Thing.matches(self, phrase: Phrase) -> Bool {
   claim result == @is_described_by(phrase)
   claim if phrase == @kind or phrase == @room or @features.has(phrase) { result }
 
-  phrase.parts.all(word => @has_word(word)) and not @is_numbered_otherwise(phrase)
+  phrase.parts.all(word => @has_word(word)) and not only_has_with_other_numbers(self, phrase)
 }
 
 // Returns whether the thing only has a room's words because its own room has a longer name. A lamp
@@ -138,69 +139,12 @@ fn Thing.renumbers_phrase_of(self, other: Thing) -> Bool {
 fn Thing.renumbers(self, phrase: Phrase) -> Bool {
   claim result == (have_words(@features + [@room, @kind], phrase) and not @is_described_by(phrase))
 
-  @is_numbered_otherwise(phrase) and phrase.parts.all(word => @has_word(word))
-}
-
-// Returns whether the thing has this phrase with other numbers, and nowhere exactly. So "bedroom 2"
-// isn't true of a 2 kw heater in bedroom 3, though it has both words.
-fn Thing.is_numbered_otherwise(self, phrase: Phrase) -> Bool {
-  claim never panics
-  claim if result {
-    any word in phrase.parts { word.is_number }
-  }
-
-  claim if result {
-    every own in @features + [@room, @kind] { not has_exactly(own.parts, phrase.parts) }
-  }
-
-  phrase.parts.any(word => word.is_number)
-    and @has_phrase_where(own => has_but_for_numbers(own.parts, phrase.parts))
-    and not @has_phrase_where(own => has_exactly(own.parts, phrase.parts))
-}
-
-// Returns whether the words stand together and in order, with each of their numbers whole.
-fn has_exactly(whole: [Part], wanted: [Part]) -> Bool {
-  claim if whole == wanted { result }
-
-  any start in 0..=whole.size - wanted.size {
-    whole[start..].starts_with(wanted)
-      and not continues_number(whole, start)
-      and not continues_number(whole, start + wanted.size)
-  }
-}
-
-// Number words that stand next to each other are one number. Numbers in digits stay separate.
-fn continues_number(parts: [Part], at: Int) -> Bool {
-  0 < at < parts.size and parts[at].is_number_name and parts[at - 1].is_number_name
-}
-
-// "Zone twenty-one" is "zone 1" with another number. Word for word, it's "zone 1-2" with others
-// too, and an older broker may have saved two things that only differ in that way.
-fn has_but_for_numbers(whole: [Part], wanted: [Part]) -> Bool {
-  any start in 0..whole.size {
-    begins_like(whole[start..], wanted) or begins_like_word_for_word(whole[start..], wanted)
-  }
-}
-
-fn begins_like(whole: [Part], wanted: [Part]) -> Bool {
-  var next = 0
-  for at, word in wanted {
-    if continues_number(wanted, at) { continue }
-    if next >= whole.size or not word.is_like(whole[next]) { return false }
-    next += 1
-    while continues_number(whole, next) { next += 1 }
-  }
-
-  true
-}
-
-fn begins_like_word_for_word(whole: [Part], wanted: [Part]) -> Bool {
-  wanted.size <= whole.size and every at, word in wanted { word.is_like(whole[at]) }
+  only_has_with_other_numbers(self, phrase) and phrase.parts.all(word => @has_word(word))
 }
 
 fn Thing.has_word(self, word: Part) -> Bool { @has_phrase_where(own => own.has(word)) }
 
-inline fn Thing.has_phrase_where(self, is_wanted: fn(Phrase) -> Bool) -> Bool {
+pub inline fn Thing.has_phrase_where(self, is_wanted: fn(Phrase) -> Bool) -> Bool {
   is_wanted(@kind) or is_wanted(@room) or @features.any(feature => is_wanted(feature))
 }
 

@@ -1,8 +1,11 @@
 // The words that things are described with. They're compared as a listener would hear them, so
 // case doesn't count, and "living-room" is the same as "living room".
+part numbers
+
 import fnv
 import unicode
 import ./numerals { numerals_in, numerals_in_each }
+import ./things { Thing }
 
 const max_word_size = 40
 const max_word_hyphens = 3
@@ -32,16 +35,6 @@ fn Part.new(text: Str) -> Part {
     is_number: is_number(text),
     is_number_name: is_number_name(text),
   }
-}
-
-// Returns whether they're the same word, or two numbers that could take each other's place. "3d"
-// and "4k" couldn't, but "1st" and "2nd" could.
-pub fn Part.is_like(self, other: Part) -> Bool {
-  if not (@is_number and other.is_number) { return self == other }
-  @unit is none
-    or other.unit is none
-    or @unit == other.unit
-    or (is_ordinal(@text) and is_ordinal(other.text))
 }
 
 pub Part is Equal
@@ -185,37 +178,4 @@ pub fn starts_with_visible_letter(text: Str) -> Bool {
   text.bytes.decode_char(0) is some((first, _))
     and unicode.is_letter(first)
     and not unicode.is_default_ignorable(first)
-}
-
-const number_names = Set.of(
-  """
-    zero nought one two three four five six seven eight nine ten eleven twelve thirteen fourteen
-    fifteen sixteen seventeen eighteen nineteen twenty thirty forty fifty sixty seventy eighty ninety
-    first second third fourth fifth sixth seventh eighth ninth tenth eleventh twelfth thirteenth
-    fourteenth fifteenth sixteenth seventeenth eighteenth nineteenth twentieth thirtieth fortieth
-    fiftieth sixtieth seventieth eightieth ninetieth hundred thousand million billion hundredth
-    thousandth dozen half quarter point minus
-    """.words()
-    .map(name => Text(name))
-)
-
-// Returns whether the word can be part of a number that's spelled out in English.
-pub fn is_number_name(word: Str) -> Bool { number_names.has(word) }
-
-fn is_number(word: Str) -> Bool { word.get(0) is some('0'..='9') or is_number_name(word) }
-
-// Returns the letter that ends a word such as "12v", which begins with a digit.
-fn unit_of(word: Str) -> Char? {
-  if word.get(0) is some('0'..='9') and ends_with_letter(word) { word.chars.last() } else { none }
-}
-
-fn is_ordinal(word: Str) -> Bool { ["st", "nd", "rd", "th"].any(end => word.ends_with(end)) }
-
-// Returns whether the phrase has a number word, or a digit anywhere, as "mp3" does.
-pub fn has_digit_or_number(phrase: Phrase) -> Bool {
-  claim if not result {
-    every word in phrase.parts { not word.is_number }
-  }
-
-  phrase.parts.any(word => word.text.bytes.any(c => c.is_digit()) or is_number_name(word.text))
 }
