@@ -1,7 +1,8 @@
 // Descriptions of things, such as "the tall kitchen lamp", and which things each one fits.
 import ./numerals { ends_with_digit, numerals_in, numerals_in_each, starts_with_digit }
-import ./things { Id, Kind, Thing, have_words, may_sound_alike }
-import ./words { Phrase, is_number_name, without_gaps }
+import ./soundalikes { are_soundalikes, may_sound_alike }
+import ./things { Id, Kind, Thing, have_words }
+import ./words { Phrase, is_number_name }
 
 // The details are features and a room, in the order that they're said. `room` is the subject's, if
 // the description names it, which the kind may do without it being a detail.
@@ -56,9 +57,7 @@ pub fn are_confusable(a: Thing, b: Thing) -> Bool {
 pub spec fn can_be_told_apart(a: Thing, b: Thing) -> Bool {
   a.stands_out_from(b)
     and b.stands_out_from(a)
-    and not (a.narrowly_misses(b)
-      and b.narrowly_misses(a)
-      and as_heard(spoken_in_full(a)) == as_heard(spoken_in_full(b)))
+    and not (are_soundalikes(a, b) and as_heard(spoken_in_full(a)) == as_heard(spoken_in_full(b)))
 }
 
 pub spec fn spoken_in_full(thing: Thing) -> [u8] { joined(details_of(thing) + [thing.kind]) }
@@ -167,26 +166,7 @@ pub spec fn Description.is_of(self, thing: Thing) -> Bool {
     and if @room is some(room) { have_words(@details + [@kind], room) }
 }
 
-// Only the rule about numbers can keep a description from fitting a thing that's called the same.
-// The exceptions to the rule about rooms see to it that a room can't.
-pub proof fn same_words_fit(own: Description, subject: Thing, theirs: Description, other: Thing) {
-  require own.is_of(subject) and theirs.is_of(other)
-  claim if own.sounds_like(theirs) { own.fits(other) or other.narrowly_misses(subject) }
-
-  if own.sounds_like(theirs) {
-    said = own.details + [own.kind]
-    prove every phrase in said {
-      have_words(other.features + [other.room, other.kind], phrase)
-    }
-
-    if own.room is some(room) {
-      prove have_words(theirs.details + [theirs.kind], room)
-      prove have_words(said, other.room) or have_words(other.features + [other.kind], room)
-    }
-  }
-}
-
-spec fn joined(phrases: [Phrase]) -> [u8] {
+pub spec fn joined(phrases: [Phrase]) -> [u8] {
   last = phrases.last() else return []
   (left, right) = (joined(phrases[..phrases.size - 1]), last.words.join(" "))
   if phrases.size == 1 or left.is_empty() { return right }
@@ -218,27 +198,4 @@ proof fn joining_keeps_numerals(phrases: [Phrase]) {
     numerals.apart(left, ' ', right)
     numerals.apart(left, ',', " " + right)
   }
-}
-
-// So two descriptions that sound the same have the same spelling.
-pub proof fn sound_keeps_spelling(description: Description) {
-  claim without_gaps(as_heard(description.spoken()))
-    == description.details.flat_map(detail => detail.spelling) + description.kind.spelling
-
-  hearing_keeps_spelling(description.spoken())
-  joining_keeps_spelling(description.details + [description.kind])
-}
-
-proof fn hearing_keeps_spelling(text: [u8]) {
-  decreases text.size
-  claim without_gaps(as_heard(text)) == without_gaps(text)
-
-  if text.find_bytes("-") is some(at) { hearing_keeps_spelling(text[at + 1..]) }
-}
-
-proof fn joining_keeps_spelling(phrases: [Phrase]) {
-  decreases phrases.size
-  claim without_gaps(joined(phrases)) == phrases.flat_map(phrase => phrase.spelling)
-
-  if not phrases.is_empty() { joining_keeps_spelling(phrases[..phrases.size - 1]) }
 }

@@ -1,11 +1,12 @@
 // Finds the shortest description of an event's subject. Comparing words is the slow part, so it's
 // done once for each event, and each listener's search mostly uses the positions of the details.
 import ./descriptions { Description }
-import ./things { Thing, may_sound_alike }
+import ./soundalikes { are_soundalikes, is_taken, may_sound_alike, spelling_of }
+import ./things { Thing }
 import ./topics { Topics }
 import ./shortening {
-  Selection, are_all_selections, could_mean, is_overlap, is_selection, is_taken, names_room,
-  overlap, selections, shorten, spelling_of,
+  Selection, are_all_selections, could_mean, is_overlap, is_selection, names_room, overlap,
+  selections, shorten,
 }
 
 // A subject beside all the things in the household, with its candidates in order of preference.
@@ -34,8 +35,7 @@ pub type Lineup {
       @overlaps[at] is none and not @soundalikes[at]
     } else {
       is_overlap(@overlaps[at], @full, @candidates, thing)
-        and @soundalikes[at]
-          == (@subject.narrowly_misses(thing) and thing.narrowly_misses(@subject))
+        and @soundalikes[at] == are_soundalikes(@subject, thing)
     }
   }
 
@@ -51,8 +51,9 @@ pub fn Lineup.new(subject: Thing, take things: List<Frozen<Thing>>) -> Lineup {
     overlap(full, candidates, thing)
   })
 
-  soundalikes = things.map(thing => thing.id != subject.id and may_sound_alike(subject, thing))
-  Lineup { subject, things, full, candidates, overlaps, soundalikes }
+  may_sound_like_subject =
+    things.map(thing => thing.id != subject.id and may_sound_alike(subject, thing))
+  Lineup { subject, things, full, candidates, overlaps, soundalikes: may_sound_like_subject }
 }
 
 // Returns the description with the fewest words that could mean no other thing under these topics,
@@ -180,10 +181,11 @@ proof fn clear_ones_differ(a: Lineup, of_a: Description, b: Lineup, of_b: Descri
 
   a.candidate_is_of_subject(of_a)
   b.candidate_is_of_subject(of_b)
-  descriptions.same_words_fit(of_a, a.subject, of_b, b.subject)
-  descriptions.same_words_fit(of_b, b.subject, of_a, a.subject)
+  soundalikes.same_words_fit(of_a, a.subject, of_b, b.subject)
+  soundalikes.same_words_fit(of_b, b.subject, of_a, a.subject)
 
-  // Each would be a rival's name, which only a full description may be. But the full ones differ.
+  // Each would be a soundalike's name, which only a full description may be. But the full ones
+  // differ.
   prove if of_a.sounds_like(of_b) { of_a == a.full and of_b == b.full }
 }
 

@@ -563,7 +563,7 @@ test "a hyphenated word is one of a phrase's six, and its hyphens are among its 
   })
 }
 
-test "a thing that's respelled is said the new way, and its states are forgotten" {
+test "a thing whose hyphens change is said the new way, and its states are forgotten" {
   with_server(() => {
     send_all("speaker", ["FOLLOW all"])
     for kind in ["wi fi router", "wi-fi router", "wi fi router"] {

@@ -22,7 +22,7 @@ const nested_rooms = Vocabulary {
   features: ["red", "back", "old", "garage", "back garage"],
 }
 
-const mixed_spellings = Vocabulary {
+const mixed_hyphens = Vocabulary {
   kinds: ["lamp", "lamp", "lamp", "desk lamp", "desk-lamp", "60-watt lamp", "lamp-timer"],
   rooms: ["living room", "living-room", "en-suite", "guest en suite", "bedroom-2"],
   features: ["red", "desk", "dark red", "dark-red", "wall-mounted", "60-watt"],
@@ -407,7 +407,7 @@ test "the same holds where words have hyphens, and each is heard just where it w
   _day: Int,
 ) {
   set_time_limit(120s)
-  with_server(() => play_day(40, mixed_spellings, has_states: Sim.below(2) == 0))
+  with_server(() => play_day(40, mixed_hyphens, has_states: Sim.below(2) == 0))
 }
 
 test "the same holds where a phrase has two numbers, or a number has two words" (_day: Int) {

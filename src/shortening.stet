@@ -1,7 +1,7 @@
 // The ways to shorten a full description, and which of them could mean some other thing.
 import ./descriptions { Description, as_heard }
+import ./soundalikes { is_soundalike_name }
 import ./things { Thing }
-import ./words { Phrase, without_gaps }
 
 // Some of the subject's details, given by their positions in its full description.
 pub type Selection = List<Size>
@@ -79,18 +79,7 @@ pub proof fn when_room_is_named(thing: Thing, chosen: Selection) {
 pub spec fn could_mean(description: Description, subject: Thing, other: Thing) -> Bool {
   description.fits(other)
     or (description.details.size < descriptions.details_of(subject).size
-      and is_rival_name(as_heard(description.spoken()), subject, other))
-}
-
-// Whether the text is the sound of a description of the other thing that doesn't fit the subject,
-// and the two may sound alike.
-pub spec fn is_rival_name(text: [u8], subject: Thing, other: Thing) -> Bool {
-  full = descriptions.full(other)
-  subject.narrowly_misses(other) and other.narrowly_misses(subject) and any chosen: Selection {
-    is_selection(chosen, full.details.size)
-      and as_heard(shorten(full, chosen).spoken()) == text
-      and not shorten(full, chosen).fits(subject)
-  }
+      and is_soundalike_name(as_heard(description.spoken()), subject, other))
 }
 
 pub spec fn is_overlap(
@@ -119,122 +108,4 @@ pub fn overlap(full: Description, candidates: [Selection], thing: Thing) -> List
         and names_room(full, chosen)
         and not shorten(full, chosen).has_words(thing.room))
   })
-}
-
-// Returns a description's text without its gaps. Two that sound the same have the same spelling.
-pub fn spelling_of(full: Description, chosen: Selection) -> List<u8> {
-  proved require is_selection(chosen, full.details.size)
-  claim never panics
-  claim result == without_gaps(as_heard(shorten(full, chosen).spoken()))
-
-  spec description = shorten(full, chosen)
-  proof descriptions.sound_keeps_spelling(description)
-  proof flat_map_same(
-    chosen,
-    at => full.details[at].spelling,
-    description.details,
-    detail => detail.spelling,
-  )
-  chosen.flat_map(at => full.details[at].spelling) + full.kind.spelling
-}
-
-// Returns whether the other thing could be called by the subject's description, which has that
-// spelling, in a way that doesn't fit the subject.
-pub fn is_taken(description: Description, spelling: [u8], subject: Thing, other: Thing) -> Bool {
-  proved require spelling == without_gaps(as_heard(description.spoken()))
-  claim never panics
-  claim if subject.narrowly_misses(other) and other.narrowly_misses(subject) {
-    result == is_rival_name(as_heard(description.spoken()), subject, other)
-  }
-
-  // Nearly every thing is ruled out here, without listing its descriptions.
-  if not could_be_spelled(other, spelling) {
-    prove every chosen: Selection {
-      if is_selection(chosen, descriptions.details_of(other).size) {
-        as_heard(shorten(descriptions.full(other), chosen).spoken())
-          != as_heard(description.spoken())
-      }
-    } by {
-      names_are_spelled(other, chosen)
-    }
-
-    return false
-  }
-
-  full = descriptions.full(other)
-  names = selections(full.details.size)
-  for at, chosen in names {
-    invariant every done in names[..at] {
-      as_heard(shorten(full, done).spoken()) != as_heard(description.spoken())
-        or shorten(full, done).fits(subject)
-    }
-
-    if spelling_of(full, chosen) != spelling { continue }
-    name = shorten(full, chosen)
-    if name.sound() == description.sound() and not name.fits(subject) { return true }
-  }
-
-  false
-}
-
-fn could_be_spelled(thing: Thing, spelling: [u8]) -> Bool {
-  claim never panics
-  claim if has_spelling(thing, spelling) { result }
-
-  details = spelling.strip_suffix(thing.kind.spelling) else return false
-  var rests: List<[u8]> = [details]
-  if details.strip_suffix(thing.room.spelling) is some(rest) { rests.push(rest) }
-  for at, feature in reverse thing.features {
-    invariant if has_spelling(thing, spelling) {
-      any rest in rests { spell(thing.features[..at], rest) }
-    }
-
-    rests += rests.filter_map(rest => rest.strip_suffix(feature.spelling))
-  }
-
-  rests.any(rest => rest.is_empty())
-}
-
-spec fn has_spelling(thing: Thing, spelling: [u8]) -> Bool {
-  spelling.strip_suffix(thing.kind.spelling) is some(details)
-    and spell(thing.features + [thing.room], details)
-}
-
-// Whether some of the phrases, in their order, make up the spelling.
-spec fn spell(phrases: [Phrase], spelling: [u8]) -> Bool {
-  last = phrases.last() else return spelling.is_empty()
-  before = phrases[..phrases.size - 1]
-  spell(before, spelling)
-    or (spelling.strip_suffix(last.spelling) is some(rest) and spell(before, rest))
-}
-
-proof fn names_are_spelled(thing: Thing, chosen: Selection) {
-  require is_selection(chosen, descriptions.details_of(thing).size)
-  claim has_spelling(
-    thing,
-    without_gaps(as_heard(shorten(descriptions.full(thing), chosen).spoken())),
-  )
-
-  name = shorten(descriptions.full(thing), chosen)
-  descriptions.sound_keeps_spelling(name)
-  chosen_details_spell(thing, thing.features + [thing.room], chosen, name.details)
-}
-
-proof fn chosen_details_spell(thing: Thing, phrases: [Phrase], chosen: [Size], said: [Phrase]) {
-  spec details = phrases.filter(detail => not thing.goes_without_saying(detail))
-
-  require is_selection(chosen, details.size) and said.size == chosen.size
-  require every i, at in chosen { said[i] == details[at] }
-  decreases phrases.size
-
-  claim spell(phrases, said.flat_map(detail => detail.spelling))
-
-  if phrases.last() is some(last) {
-    before = phrases[..phrases.size - 1]
-    if not thing.goes_without_saying(last) and chosen.last() == details.size - 1 {
-      chosen_details_spell(thing, before, chosen[..chosen.size - 1], said[..said.size - 1])
-    } else {
-      chosen_details_spell(thing, before, chosen, said)
-    }
-  }
 }

@@ -59,14 +59,6 @@ pub spec fn have_words(phrases: [Phrase], wanted: Phrase) -> Bool {
   }
 }
 
-// Whether the thing has every word of a phrase of the other's, and yet that isn't true of it.
-pub spec fn Thing.narrowly_misses(self, other: Thing) -> Bool {
-  @kind.parts.last() == other.kind.parts.last()
-    and any phrase in other.features + [other.room, other.kind] {
-      have_words(@features + [@room, @kind], phrase) and not @is_described_by(phrase)
-    }
-}
-
 // Whether the detail has no number, and its words stand together in the kind.
 pub spec fn Thing.goes_without_saying(self, detail: Phrase) -> Bool {
   not has_digit_or_number(detail) and stands_in(detail.parts, @kind.parts)
@@ -120,35 +112,13 @@ pub fn Thing.is_only_in_longer_room(self, room: Phrase) -> Bool {
     })
 }
 
-// Returns whether the same words might fit just one thing or just the other, depending on where the
-// phrases end. "The bedroom 2 bar heater" may be in bedroom 2, or have 2 bars.
-pub fn may_sound_alike(a: Thing, b: Thing) -> Bool {
-  claim result == (a.narrowly_misses(b) and b.narrowly_misses(a))
-
-  noun(a.kind) == noun(b.kind) and a.renumbers_phrase_of(b) and b.renumbers_phrase_of(a)
-}
-
-fn Thing.renumbers_phrase_of(self, other: Thing) -> Bool {
-  claim if @kind.parts.last() == other.kind.parts.last() { result == @narrowly_misses(other) }
-
-  @renumbers(other.kind)
-    or @renumbers(other.room)
-    or other.features.any(feature => @renumbers(feature))
-}
-
-fn Thing.renumbers(self, phrase: Phrase) -> Bool {
-  claim result == (have_words(@features + [@room, @kind], phrase) and not @is_described_by(phrase))
-
-  only_has_with_other_numbers(self, phrase) and phrase.parts.all(word => @has_word(word))
-}
-
-fn Thing.has_word(self, word: Part) -> Bool { @has_phrase_where(own => own.has(word)) }
+pub fn Thing.has_word(self, word: Part) -> Bool { @has_phrase_where(own => own.has(word)) }
 
 pub inline fn Thing.has_phrase_where(self, is_wanted: fn(Phrase) -> Bool) -> Bool {
   is_wanted(@kind) or is_wanted(@room) or @features.any(feature => is_wanted(feature))
 }
 
-fn noun(kind: Kind) -> read Part { kind.parts[kind.parts.size - 1] }
+pub fn noun(kind: Kind) -> read Part { kind.parts[kind.parts.size - 1] }
 
 fn is_id(text: Str) -> Bool {
   1 <= text.size <= max_id_size and text.bytes.all(c => c is '!'..='~')

@@ -56,11 +56,11 @@ test "a listener can follow 30 kinds of alarm, and as many of any other noun" {
 }
 
 test "a topic is the same with hyphens or with spaces" {
-  spellings: List<(Topic, Topic, Text)> = [
+  cases: List<(Topic, Topic, Text)> = [
     (:room(phrase("back kitchen")), :room(phrase("back-kitchen")), "c"),
     (:kind(phrase("smoke alarm")), :kind(phrase("smoke-alarm")), "a"),
   ]
-  for (spaced, hyphenated, ids) in spellings {
+  for (spaced, hyphenated, ids) in cases {
     for (first, second) in [(spaced, hyphenated), (hyphenated, spaced)] {
       var topics = Topics()
       topics.add(first)

@@ -43,8 +43,8 @@ pub type Parts = List<Part> where not it.is_empty()
 
 // A kind, a room or a feature, such as "living room". It's said whole or not at all. Its words are
 // what's said, counted and saved, and their parts are what's compared. `has_hash` saves looking
-// through them for most parts that aren't there, and `spelling` saves wording most descriptions
-// that don't sound alike.
+// through them for most parts that aren't there, and `spelling` is its text without the
+// gaps, which soundalikes.stet compares.
 pub type Phrase {
   pub readonly words: Words,
   pub readonly parts: Frozen<Parts>,

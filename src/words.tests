@@ -1,13 +1,13 @@
-fn respelled(text: Str) -> Text? { (try parse_phrase(text)).words.join(" ") }
+fn as_said(text: Str) -> Text? { (try parse_phrase(text)).words.join(" ") }
 
-test "a phrase has one spelling, whatever its case, spacing and accents' encoding" {
-  expect respelled("  Living   ROOM ") == "living room"
-  expect respelled("Jose\u{301}'s room") == "josé's room"
+test "a phrase is said one way, whatever its case, spacing and accents' encoding" {
+  expect as_said("  Living   ROOM ") == "living room"
+  expect as_said("Jose\u{301}'s room") == "josé's room"
 }
 
 test "a phrase's numbers are kept as they're written" {
-  expect respelled("1.50 litre") == "1.50 litre"
-  expect respelled("number 007") == "number 007"
+  expect as_said("1.50 litre") == "1.50 litre"
+  expect as_said("number 007") == "number 007"
 }
 
 test "what can't be said as a few words isn't a phrase" {
@@ -44,7 +44,7 @@ test "every visible letter can be in a word, unless it's written with a separate
     composed = unicode.nfc("{c}")
     is_accepted = composed.chars.all(each => unicode.is_letter(each))
     expect (parse_phrase("{c}") is not none) == is_accepted
-    expect respelled(unicode.nfd(composed)) == respelled("{c}")
+    expect as_said(unicode.nfd(composed)) == as_said("{c}")
   }
 }
 

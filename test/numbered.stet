@@ -54,17 +54,17 @@ fn ask_about_every_switch(port: net.Port) {
 
 const compared_count = 300
 
-const spelled_numbers = ["one", "two", "three", "four", "five", "six", "seven"]
+const number_names = ["one", "two", "three", "four", "five", "six", "seven"]
 
 // The ways of describing the things of one house, each of which can be told from the others.
-type Numbering = lettered | digits | suffixed | spelled | run_together
+type Numbering = lettered | digits | suffixed | named | run_together
 
 fn Numbering.describe(self, n: Int) -> Text {
   match self {
-    :lettered => respelled_switch(n, (digit, at) => "p{at}n{digit}")
+    :lettered => rewritten_switch(n, (digit, at) => "p{at}n{digit}")
     :digits => numbered_switch(n)
-    :suffixed => respelled_switch(n, (digit, _) => "{digit}a")
-    :spelled => respelled_switch(n, (digit, _) => spelled_numbers[digit - 1])
+    :suffixed => rewritten_switch(n, (digit, _) => "{digit}a")
+    :named => rewritten_switch(n, (digit, _) => number_names[digit - 1])
 
     // Each of these could be called "the zone 2 kw heater", and seven more of the others' names.
     :run_together => {
@@ -74,11 +74,11 @@ fn Numbering.describe(self, n: Int) -> Text {
   }
 }
 
-// `spell` is given each digit of the switch's description, and its position.
-fn respelled_switch(n: Int, spell: fn(Int, Size) -> Text) -> Text {
+// `rewrite` is given each digit of the switch's description, and its position.
+fn rewritten_switch(n: Int, rewrite: fn(Int, Size) -> Text) -> Text {
   var text = ""
   for at, c in numbered_switch(n).char_list() {
-    text.add(if c.to_digit(10) is some(digit) { spell(digit, at) } else { "{c}" })
+    text.add(if c.to_digit(10) is some(digit) { rewrite(digit, at) } else { "{c}" })
   }
 
   text
