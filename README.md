@@ -242,7 +242,8 @@ tries its limits with hyphens in every word, and is run by hand:
 - **descriptions** says what a description fits, and **shortening** lists the shorter ones.
   **lineup** finds the shortest, and **updates** does that for each listener when an event is
   published.
-- **soundalikes** finds whether another thing could be called the same.
+- **rivals** finds the other things that a description might mean, and **soundalikes** finds
+  whether another thing could be called the same.
 - **conversation** chooses between that description and "it" as the sentence is sent.
 - **numbers**, a part of **words**, has the rule about other numbers.
 - **numerals** says what the claims mean by a number in digits, and has the lemmas about them.

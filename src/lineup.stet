@@ -1,24 +1,20 @@
 // Finds the shortest description of an event's subject. Comparing words is the slow part, so it's
 // done once for each event, and each listener's search mostly uses the positions of the details.
 import ./descriptions { Description }
-import ./soundalikes { are_soundalikes, is_taken, may_sound_alike, spelling_of }
+import ./rivals { Rival, could_mean, is_unrelated }
+import ./shortening { Selection, are_all_selections, is_selection, names_room, selections, shorten }
+import ./soundalikes { is_taken, spelling_of }
 import ./things { Thing }
 import ./topics { Topics }
-import ./shortening {
-  Selection, are_all_selections, could_mean, is_overlap, is_selection, names_room, overlap,
-  selections, shorten,
-}
 
-// A subject beside all the things in the household, with its candidates in order of preference.
-// `overlaps` has an entry for each thing, which says whether each of the candidates fits it, or is
-// none if it's the subject or of another kind. `soundalikes` says which things may sound like it.
+// A subject beside all the things in the household. Its candidates are the ways to describe it, in
+// order of preference. Only its rivals are kept, since no candidate could mean any other thing.
 pub type Lineup {
   pub readonly subject: Thing,
-  pub readonly things: List<Frozen<Thing>>,
+  pub readonly things: ProofOnly<List<Frozen<Thing>>>,
   full: Description,
   candidates: List<Selection>,
-  overlaps: List<List<Bool>?>,
-  soundalikes: List<Bool>,
+  rivals: List<Rival>,
 }
   claim @full.kind == @subject.kind and @full.room == @subject.room
   claim @full.details == descriptions.details_of(@subject)
@@ -29,31 +25,24 @@ pub type Lineup {
     }
   }
 
-  claim @overlaps.size == @things.size and @soundalikes.size == @things.size
-  claim every at, thing in @things {
-    if thing.id == @subject.id {
-      @overlaps[at] is none and not @soundalikes[at]
-    } else {
-      is_overlap(@overlaps[at], @full, @candidates, thing)
-        and @soundalikes[at] == are_soundalikes(@subject, thing)
-    }
+  claim every rival in @rivals {
+    @things.has(rival.thing) and rival.is_of(@subject, @full, @candidates)
   }
 
-pub fn Lineup.new(subject: Thing, take things: List<Frozen<Thing>>) -> Lineup {
-  claim result.subject == subject and result.things == old things
+  claim every thing in @things {
+    thing.id == @subject.id
+      or is_unrelated(thing, @subject, @full, @candidates)
+      or @rivals.any(rival => rival.thing == thing)
+  }
+
+pub fn Lineup.new(subject: Thing, things: [Frozen<Thing>]) -> Lineup {
+  claim result.subject == subject and result.things == things
 
   full = descriptions.full(subject)
   candidates = selections(full.details.size)
     .sorted_by(chosen => (word_count(full, chosen), not names_room(full, chosen)))
-  overlaps = things.map(thing => if thing.id == subject.id {
-    none
-  } else {
-    overlap(full, candidates, thing)
-  })
-
-  may_sound_like_subject =
-    things.map(thing => thing.id != subject.id and may_sound_alike(subject, thing))
-  Lineup { subject, things, full, candidates, overlaps, soundalikes: may_sound_like_subject }
+  found = rivals.find(subject, full, candidates, things)
+  Lineup { subject, things: proof_only(things), full, candidates, rivals: found }
 }
 
 // Returns the description with the fewest words that could mean no other thing under these topics,
@@ -87,31 +76,33 @@ pub fn Lineup.shortest(self, topics: Topics) -> Description? {
   }
 
   prove @has_candidate(@full)
-  rivals = @followed_rivals(topics)
+  followed = @followed_rivals(topics)
   for i, chosen in @candidates {
     invariant every done in @candidates[..i] { @is_ambiguous(shorten(@full, done), topics) }
 
-    if not @could_mean_a_rival(i, rivals) { return shorten(@full, chosen) }
+    if not @could_mean_a_rival(i, followed) { return shorten(@full, chosen) }
   }
 
   none
 }
 
 // Comparing sounds is slow, so it's left until a candidate is about to be picked.
-fn Lineup.could_mean_a_rival(self, candidate: Size, rivals: [Size]) -> Bool {
-  proved require candidate < @candidates.size and every at in rivals { at < @things.size }
-  proved require every at in rivals { @things[at].id != @subject.id }
+fn Lineup.could_mean_a_rival(self, candidate: Size, followed: [Size]) -> Bool {
+  proved require candidate < @candidates.size and every at in followed { at < @rivals.size }
   claim never panics
-  claim result == any at in rivals {
-    could_mean(shorten(@full, @candidates[candidate]), @subject, @things[at])
+  claim result == any at in followed {
+    could_mean(shorten(@full, @candidates[candidate]), @subject, @rivals[at].thing)
   }
 
-  if rivals.any(at => @overlaps[at] is some(flags) and flags[candidate]) { return true }
+  if followed.any(at => @rivals[at].overlap is some(fits) and fits[candidate]) { return true }
   chosen = @candidates[candidate]
   if chosen.size == @full.details.size { return false }
   (description, spelling) = (shorten(@full, chosen), spelling_of(@full, chosen))
-  for at in rivals {
-    if @soundalikes[at] and is_taken(description, spelling, @subject, @things[at]) { return true }
+  for at in followed {
+    rival = @rivals[at]
+    if rival.is_soundalike and is_taken(description, spelling, @subject, rival.thing) {
+      return true
+    }
   }
 
   false
@@ -127,16 +118,14 @@ pub spec fn Lineup.is_ambiguous(self, description: Description, topics: Topics) 
   }
 }
 
-// Returns the positions of the other followed things that a candidate might mean.
+// Returns the positions of the rivals that the topics cover.
 fn Lineup.followed_rivals(self, topics: Topics) -> List<Size> {
-  claim every at in result { at < @things.size }
-  claim every at, thing in @things {
-    result.has(at) == ((@overlaps[at] is not none or @soundalikes[at]) and topics.covers(thing))
-  }
+  claim every at in result { at < @rivals.size }
+  claim every at, rival in @rivals { result.has(at) == topics.covers(rival.thing) }
 
   var found = List<Size>()
-  for at, thing in @things {
-    if (@overlaps[at] is not none or @soundalikes[at]) and topics.covers(thing) { found.push(at) }
+  for at, rival in @rivals {
+    if topics.covers(rival.thing) { found.push(at) }
   }
 
   found

@@ -1,6 +1,5 @@
-// The ways to shorten a full description, and which of them could mean some other thing.
-import ./descriptions { Description, as_heard }
-import ./soundalikes { is_soundalike_name }
+// The ways to shorten a full description.
+import ./descriptions { Description }
 import ./things { Thing }
 
 // Some of the subject's details, given by their positions in its full description.
@@ -72,40 +71,4 @@ pub proof fn when_room_is_named(thing: Thing, chosen: Selection) {
         } else {
           none
         }
-}
-
-// Whether a description of the subject fits the other thing, or has been shortened to what the
-// other could be called.
-pub spec fn could_mean(description: Description, subject: Thing, other: Thing) -> Bool {
-  description.fits(other)
-    or (description.details.size < descriptions.details_of(subject).size
-      and is_soundalike_name(as_heard(description.spoken()), subject, other))
-}
-
-pub spec fn is_overlap(
-  found: List<Bool>?,
-  full: Description,
-  candidates: [Selection],
-  thing: Thing,
-) -> Bool {
-  (if found is some(flags) { flags.size == candidates.size }) and every i, chosen in candidates {
-    is_selection(chosen, full.details.size)
-      and (found is some(flags) and flags[i]) == shorten(full, chosen).fits(thing)
-  }
-}
-
-// Returns whether each of the candidates fits the thing, or none if it's of another kind.
-pub fn overlap(full: Description, candidates: [Selection], thing: Thing) -> List<Bool>? {
-  proved require every chosen in candidates { is_selection(chosen, full.details.size) }
-  claim is_overlap(result, full, candidates, thing)
-
-  if not thing.is_a(full.kind) { return none }
-  is_shared = full.details.map(detail => thing.matches(detail))
-  is_elsewhere = full.room is some(room) and thing.is_only_in_longer_room(room)
-  candidates.map(chosen => {
-    chosen.all(at => is_shared[at])
-      and not (is_elsewhere
-        and names_room(full, chosen)
-        and not shorten(full, chosen).has_words(thing.room))
-  })
 }

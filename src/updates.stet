@@ -25,13 +25,9 @@ pub type Publication { pub readonly event: Frozen<Event>, pub readonly lineup: L
   claim @lineup.subject == @event.subject
 
 // `things` is the whole household.
-pub fn Publication.new(
-  subject: Thing,
-  message: Message,
-  take things: List<Frozen<Thing>>,
-) -> Publication {
+pub fn Publication.new(subject: Thing, message: Message, things: [Frozen<Thing>]) -> Publication {
   claim result.event.subject == subject and result.event.message == message
-  claim result.lineup.things == old things
+  claim result.lineup.things == things
 
   Publication { event: Frozen.of(Event { subject, message }), lineup: Lineup(subject, things) }
 }
