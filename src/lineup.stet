@@ -19,12 +19,7 @@ pub type Lineup {
   claim @full.kind == @subject.kind and @full.room == @subject.room
   claim @full.details == descriptions.details_of(@subject)
   claim are_all_selections(@candidates, @full.details.size)
-  claim every i, chosen in @candidates {
-    every earlier in 0..i {
-      word_count(@full, @candidates[earlier]) <= word_count(@full, chosen)
-    }
-  }
-
+  claim are_shortest_first(@candidates, @full)
   claim every rival in @rivals {
     @things.has(rival.thing) and rival.is_of(@subject, @full, @candidates)
   }
@@ -39,15 +34,46 @@ pub fn Lineup.new(subject: Thing, things: [Frozen<Thing>]) -> Lineup {
   claim result.subject == subject and result.things == things
 
   full = descriptions.full(subject)
-  candidates = selections(full.details.size)
-    .sorted_by(chosen => (word_count(full, chosen), not names_room(full, chosen)))
+  candidates = candidates_of(full)
   found = rivals.find(subject, full, candidates, things)
   Lineup { subject, things: proof_only(things), full, candidates, rivals: found }
 }
 
+data Ranked { chosen: Selection, word_count: Int, lacks_room: Bool }
+
+// Returns every way to shorten the description, with the fewest words first. A tie goes to one with
+// the room, which helps someone who can't see a color, and then to the earlier features.
+fn candidates_of(full: Description) -> List<Selection> {
+  claim are_all_selections(result, full.details.size) and are_shortest_first(result, full)
+
+  // The words are counted first, since a proof can't tell which items a sort's key is given.
+  ranked = selections(full.details.size).map(chosen => Ranked {
+    chosen,
+    word_count: word_count(full, chosen),
+    lacks_room: not names_room(full, chosen),
+  })
+
+  ranked.sorted_by(each => (each.word_count, each.lacks_room)).map(each => each.chosen)
+}
+
+spec fn are_shortest_first(candidates: [Selection], full: Description) -> Bool {
+  every i, chosen in candidates {
+    every earlier in 0..i {
+      detail_words(shorten(full, candidates[earlier])) <= detail_words(shorten(full, chosen))
+    }
+  }
+}
+
+fn word_count(full: Description, chosen: Selection) -> Int {
+  proved require every at in chosen { at < full.details.size }
+  claim never panics
+  claim result == detail_words(shorten(full, chosen))
+
+  chosen.sum(at => full.details[at].words.size)
+}
+
 // Returns the description with the fewest words that could mean no other thing under these topics,
-// or none if they all could. A tie goes to one with the room, which helps someone who can't see a
-// color, and then to the earlier features.
+// or none if they all could.
 pub fn Lineup.shortest(self, topics: Topics) -> Description? {
   // It fits the subject, and no other thing that's followed.
   claim if result is some(found) { found.fits(@subject) and not @is_ambiguous(found, topics) }
@@ -129,13 +155,6 @@ fn Lineup.followed_rivals(self, topics: Topics) -> List<Size> {
   }
 
   found
-}
-
-fn word_count(full: Description, chosen: Selection) -> Int {
-  require every at in chosen { at < full.details.size }
-  claim result == detail_words(shorten(full, chosen))
-
-  chosen.sum(at => full.details[at].words.size)
 }
 
 // Two things that a listener follows are never called the same, in an update or in full.
