@@ -1,5 +1,6 @@
 import unicode
-import ./helpers { everything, thing }
+import ./helpers { thing }
+import ./topics { Topics }
 import ./updates
 
 fn after(elapsed: Duration) -> MonotonicTime { Clock.monotonic() + elapsed }
@@ -7,7 +8,7 @@ fn after(elapsed: Duration) -> MonotonicTime { Clock.monotonic() + elapsed }
 // An update about a thing that's alone in its house.
 fn update(described: Str, message: Message) -> Update {
   subject = thing(described)
-  updates.Publication(subject, message, [subject]).for_listener(everything())
+  updates.Publication(subject, message, [subject]).for_listener(Topics.everything())
     else panic("everything is followed")
 }
 

@@ -1,6 +1,5 @@
 import ./protocol
 import ./things { Thing }
-import ./topics { Topics }
 import ./words { Phrase }
 
 // Makes a thing from what would follow THING in a request.
@@ -12,10 +11,4 @@ pub fn thing(text: Str) -> Frozen<Thing> {
 
 pub fn phrase(text: Str) -> Phrase {
   words.parse_phrase(text) else panic("the test's phrase is malformed")
-}
-
-pub fn everything() -> Topics {
-  var all = Topics()
-  all.add(:all) catch _ { panic("there's room for one topic") }
-  all
 }

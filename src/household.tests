@@ -1,5 +1,6 @@
 import server/saved_state { fake_tx, run_rules }
-import ./helpers { everything, phrase, thing }
+import ./helpers { phrase, thing }
+import ./topics { Topics }
 
 test "a thing replaces the one that has its id" {
   var household = Household {}
@@ -77,7 +78,7 @@ test "an event is set beside the whole household, if its subject is in it" {
   var household = Household {}
   household.put(thing("a lamp, hall"))
   household.put(thing("b lamp, study"))
-  update = household.publication("b", "is on").for_listener(everything())
+  update = household.publication("b", "is on").for_listener(Topics.everything())
   expect update?.description.text() == "study lamp"
   expect household.publication("c", "is on") fails :missing
 }
@@ -100,7 +101,7 @@ test "however two things cut the same words into features, they're never called 
       }
 
       for subject in household.all() {
-        update = household.publication(subject.id, "is on").for_listener(everything())
+        update = household.publication(subject.id, "is on").for_listener(Topics.everything())
           else panic("everything is followed")
         for description in [update.description, descriptions.full(subject)] {
           expect said.get_or_insert(description.text().replace("-", " "), subject.id) == subject.id
@@ -141,6 +142,7 @@ test "two things that an older broker saved with the same full description are s
   household.things.put("a", thing("a heater, hall, zone 2, kw, zone, 3 kw"))
   household.things.put("b", thing("b heater, hall, zone, 2 kw, zone 3, kw"))
   for (id, said) in [("a", "zone 2 heater"), ("b", "2 kw heater")] {
-    expect household.publication(id, "is on").for_listener(everything())?.description.text() == said
+    expect household.publication(id, "is on").for_listener(Topics.everything())?.description.text()
+      == said
   }
 }

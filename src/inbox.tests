@@ -1,9 +1,10 @@
-import ./helpers { everything, thing }
+import ./helpers { thing }
+import ./topics { Topics }
 import ./updates { Publication }
 
 fn reading(number: Int) -> Update {
   meter = thing("a meter, hall")
-  Publication(meter, "reads {number}", [meter]).for_listener(everything())
+  Publication(meter, "reads {number}", [meter]).for_listener(Topics.everything())
     else panic("everything is followed")
 }
 

@@ -1,9 +1,9 @@
-import ./helpers { everything, thing }
+import ./helpers { thing }
 
 // Describes the first of the things.
 fn describe(described: [Str]) -> Text? {
   among = List.filled_by(described.size, i => thing("{i} {described[i]}"))
-  Lineup(among[0], among).shortest(everything())?.text()
+  Lineup(among[0], among).shortest(Topics.everything())?.text()
 }
 
 test "only as much is said as the other things make necessary" {

@@ -1,73 +1,17 @@
 // These tests run the real main on a simulated network, disk and clock.
-import net
 import tasks
-import server/listener
 import server/rules
 import server/scenarios {
   checkpoint, move_clock, power_loss, send_sigterm, set_disk_fault, start, wait, write_bytes, close,
 }
 import ./helpers { phrase }
+import ./scenes/harness {
+  Client, chatter, expect_each_heard, flood, furnish, heard, is_chatter, is_closed,
+  nothing_to_report, padding, send, send_all, send_at_once, with_server,
+}
 import ./things { Thing }
 
 with scenarios
-
-fn with_server(scenario: fn()) {
-  scenarios.run(main, settings: ["--listen", "127.0.0.1:8090"], scenario)
-}
-
-// Sends a request on the named connection, which stays open, and returns what comes back.
-fn send(connection: Str, request: Str) -> Text {
-  write_bytes(connection, "{request}\n", 5s).bytes().utf8_lossy().trim_end()
-}
-
-// Returns what has been sent to the connection since it was last read.
-fn heard(connection: Str) -> Text {
-  write_bytes(connection, "", 1s).bytes().utf8_lossy().trim_end()
-}
-
-fn is_closed(connection: Str) -> Bool { write_bytes(connection, "", 1s).is_closed() }
-
-fn send_all(connection: Str, requests: [Str]) {
-  for request in requests { expect send(connection, request) == "OK" }
-}
-
-// Unlike a named connection, this can be read a line at a time, and stays open through a SIGTERM.
-type Client { socket: net.Conn, connection: listener.Connection }
-
-fn Client.new() -> Client {
-  socket = net.connect("127.0.0.1", 8090) catch _ { panic("the broker is listening") }
-  connection = listener.wrap_outgoing(socket.id(), 1s)
-  Client { socket, connection }
-}
-
-fn Client.write(edit self, text: Str) {
-  {
-    @connection.send(text)
-    @connection.flush()
-  } catch _ {
-    panic("the broker is reading")
-  }
-}
-
-// Returns that many lines, or fewer if the broker falls silent or ends the connection.
-fn Client.lines(edit self, count: Int) -> List<Text> {
-  var lines = List<Text>()
-  while lines.size < count {
-    line = @connection.read_line(4_096) catch _ { break }
-    lines.push(line.utf8_lossy())
-  }
-
-  lines
-}
-
-fn furnish() {
-  send_all("appliance", [
-    "THING oven oven, kitchen",
-    "THING red lamp, kitchen, red",
-    "THING blue lamp, kitchen, blue",
-    "THING bed lamp, bedroom, red",
-  ])
-}
 
 test "each listener hears about what it follows, with the description that it needs" {
   with_server(() => {
@@ -527,14 +471,14 @@ fn main_with_older_alarm() -> u8 {
 }
 
 test "a smoke alarm-2 that an older broker saved is still heard" {
-  scenarios.run(main_with_older_alarm, settings: ["--listen", "127.0.0.1:8090"], () => {
+  scenarios.run(main_with_older_alarm, settings: harness.settings, () => {
     send_all("speaker", ["FOLLOW all"])
     expect_each_heard([("EVENT a has detected smoke", "The smoke alarm-2 has detected smoke.")])
   })
 }
 
 test "no kind topic covers a saved smoke alarm-2, until its number is made a feature" {
-  scenarios.run(main_with_older_alarm, settings: ["--listen", "127.0.0.1:8090"], () => {
+  scenarios.run(main_with_older_alarm, settings: harness.settings, () => {
     send_all("speaker", ["FOLLOW all"])
     send_all("bedside", ["FOLLOW kind alarm"])
     expect send("appliance", "THING a smoke alarm-2, hall") == "ERR bad kind"
@@ -648,14 +592,12 @@ test "a stalled listener delays nobody, and is told how many updates it missed" 
     send_all("stalled", ["FOLLOW all"])
     send_all("prompt", ["FOLLOW thing bed"])
 
-    // These are long enough that the first few dozen fill the stalled listener's socket.
-    (total, padding) = (1_100, "o".repeat(1_500))
-    events = List.filled_by(total, i => "EVENT oven says {i} {padding}")
-    expect send("appliance", events.join("\n")).lines().size == total
+    total = 1_100
+    chatter("oven", total)
     send_all("appliance", ["EVENT bed is on"])
     expect heard("prompt") == "SAY The lamp is on."
 
-    lines = heard("stalled").replace(" {padding}", "").lines().map(line => copy line)
+    lines = heard("stalled").replace(padding, "").lines().map(line => copy line)
     gap = lines.find_where(line => line.starts_with("SAY You missed")) else panic("no gap")
     resumed = total - 999
     expect lines[0] == "SAY The oven says 0."
@@ -672,9 +614,8 @@ test "a listener that stays stalled is disconnected, and isn't left with a silen
   with_server(() => {
     furnish()
     send_all("stalled", ["FOLLOW all"])
-    (total, padding) = (100, "o".repeat(1_500))
-    events = List.filled_by(total, i => "EVENT oven says {i} {padding}")
-    expect send("appliance", events.join("\n")).lines().size == total
+    total = 100
+    chatter("oven", total)
 
     (pause, is_dropped) = each((55s, false), (65s, true))
     wait(pause)
@@ -690,13 +631,11 @@ test "a listener that stays stalled is disconnected, and isn't left with a silen
 // Sends a request from a listener that never catches up, since the red lamp's events come faster
 // than it reads them. Returns the first 600 lines that it gets, without their padding.
 fn send_while_behind(request: Str) -> List<Text> {
-  padding = " {"o".repeat(1_900)}"
-  chatter = List.filled(60, "EVENT red is on. Look{padding}").join("\n")
   var device = Client(), lines = List<Text>()
   device.write("FOLLOW thing red\n")
   expect device.lines(1) == ["OK"]
   for round in 0..20 {
-    _ = send("appliance", chatter)
+    flood(60, _ => "EVENT red is on. Look")
     if round == 3 { device.write("{request}\n") }
     lines += device.lines(30)
   }
@@ -716,7 +655,7 @@ test "each request of a listener that's behind is answered, and a FOLLOW rewords
     ("FULL", "SAY The red kitchen lamp is on. Look.\nOK", "lamp"),
     ("FOLLOW room kitchen", "OK", "red lamp"),
     ("UNFOLLOW all", "ERR missing", "lamp"),
-    ("STATUS all", "SAY There is nothing to report.\nOK", "lamp"),
+    ("STATUS all", nothing_to_report, "lamp"),
     ("STATE oven power: is on", "OK", "lamp"),
     ("CLEAR oven power", "ERR missing", "lamp"),
     ("THING fan fan, hall", "OK", "lamp"),
@@ -939,7 +878,7 @@ test "wherever a shutdown falls among the events, just those that were confirmed
     expect speaker.lines(1) == ["OK"]
 
     backlog = if is_behind { 40 } else { 0 }
-    oven.write("EVENT oven says {"o".repeat(1_900)}\n".repeat(backlog) + "EVENT oven")
+    oven.write("EVENT oven says{padding}\n".repeat(backlog) + "EVENT oven")
     expect oven.lines(backlog).size == backlog
     wait(100ms)
 
@@ -956,31 +895,6 @@ test "wherever a shutdown falls among the events, just those that were confirmed
       )
     })
   })
-}
-
-// Has the appliance send each request, and checks the one sentence that the speaker hears, if any.
-fn expect_each_heard(steps: [(Str, Str)]) {
-  for (request, sentence) in steps {
-    expect exchange("appliance", request) == "OK"
-    expect exchange("speaker", "") == if sentence.is_empty() { "" } else { "SAY {sentence}" }
-  }
-}
-
-// Like `send` or `heard`, but silence takes so little time that an "it" outlasts many of them.
-fn exchange(connection: Str, request: Str) -> Text {
-  line = if request.is_empty() { "" } else { "{request}\n" }
-  write_bytes(connection, line, 100ms).bytes().utf8_lossy().trim_end()
-}
-
-// Sends that many events, which are long enough that the first few dozen fill a listener's socket.
-fn chatter(id: Str, count: Size) {
-  events = List.filled(count, "EVENT {id} says {"o".repeat(1_500)}")
-  expect send("appliance", events.join("\n")).lines() == List.filled(count, "OK")
-}
-
-// Returns what a listener has been sent, apart from the chatter.
-fn heard_besides_chatter(connection: Str) -> List<Text> {
-  heard(connection).lines().filter(line => not line.contains(" says ooo")).map(line => copy line)
 }
 
 test "a report is heard when its message changes, and an event every time" {
@@ -1076,7 +990,7 @@ test "a report that's lost by falling behind wasn't given, but one that's still 
     send_all("appliance", ["STATE s smoke: is sounding", "STATE s smoke: is sounding"])
     chatter("k", later_count)
 
-    lines = heard_besides_chatter("speaker")
+    lines = heard("speaker").lines().filter(line => not is_chatter(line)).map(line => copy line)
     expect lines[0].starts_with("SAY You missed ")
     expect lines[1..].join("\n") == if is_lost { "" } else { "SAY The smoke alarm is sounding." }
     expect_each_heard([
@@ -1099,7 +1013,7 @@ test "hearing an old report doesn't count for a later one with the same message"
     expect speaker.lines(103)[101..] == ["SAY The smoke alarm is sounding.", "SAY It is quiet."]
     chatter("k", 1_000)
     while not speaker.lines(1)[0].starts_with("SAY You missed") {}
-    expect speaker.lines(1_000).count(line => line.contains(" says ooo")) == 1_000
+    expect speaker.lines(1_000).count(line => is_chatter(line)) == 1_000
 
     send_all("appliance", ["STATE s smoke: is sounding"])
     expect speaker.lines(2) == ["SAY The smoke alarm is sounding."]
@@ -1166,7 +1080,7 @@ test "while a thing's change is being saved, its states stay, and they're gone o
     send_all("speaker", ["FOLLOW all"])
     expect_each_heard([("THING h heater, hall", ""), ("STATE h power: is on", "The heater is on.")])
     set_disk_fault(:slow(2s))
-    expect exchange("installer", "THING h heater, study") == ""
+    expect send("installer", "THING h heater, study", timeout: 100ms) == ""
     expect_each_heard([("STATE h power: is on", ""), ("STATE h fan: is on", "It is on.")])
 
     wait(10s)
@@ -1204,8 +1118,6 @@ test "CLEAR silently forgets a state that's held, which is then new to everybody
     expect send("appliance", "CLEAR h power") == "ERR missing"
   })
 }
-
-const nothing_to_report = "SAY There is nothing to report.\nOK"
 
 test "STATUS says how the followed things stand, in order, as ordinary updates" {
   with_server(() => {
@@ -1313,11 +1225,10 @@ test "asking doesn't make a connection a listener, even when there's no room for
 }
 
 // Adds that many meters, in rooms that sort by their numbers, and gives each one eight states.
-fn install_meters(count: Size, padding: Str) {
+fn install_meters(count: Size, ending: Str) {
   for at in 0..count {
     send_all("appliance", ["THING {at} meter, room {at.zero_pad(3)}"])
-    reports = List.filled_by(8, n => "STATE {at} n{n}: reads {8 * at + n}{padding}")
-    expect send("appliance", reports.join("\n")).lines() == List.filled(8, "OK")
+    send_at_once(List.filled_by(8, n => "STATE {at} n{n}: reads {8 * at + n}{ending}"))
   }
 }
 
@@ -1341,7 +1252,6 @@ test "an answer may be longer than a listener's queue, and a spared report still
 }
 
 test "a slow device gets how things stood when it asked, and delays nobody" {
-  padding = " {"o".repeat(1_500)}"
   with_server(() => {
     install_meters(20, padding)
     send_all("appliance", ["THING k kettle, kitchen"])
@@ -1378,7 +1288,7 @@ test "later updates can't push out an answer, or the updates that were queued be
     send_all("appliance", ["STATE s smoke: is hushed"])
     chatter("k", 1_001)
 
-    expect slow.lines(2_000).filter(line => not line.contains(" says ooo")) == [
+    expect slow.lines(2_000).filter(line => not is_chatter(line)) == [
       "SAY The smoke alarm is quiet.",
       "SAY It is sounding.",
       "SAY It is sounding.",

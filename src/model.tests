@@ -1,8 +1,8 @@
 // Plays random days against the real main, and judges each sentence as a listener would. The model
 // is written from the spec's words, and calls nothing of the broker's.
 import sim
-import server/scenarios { close, wait, write_bytes }
-import ./main
+import server/scenarios { close, wait }
+import ./scenes/harness { with_server }
 
 with scenarios
 
@@ -64,9 +64,10 @@ data Device {
   given: Set<(Int, Text)> = Set(),
 }
 
-fn exchange(connection: Str, text: Str) -> Text {
-  write_bytes(connection, text, 100ms).bytes().utf8_lossy().trim_end()
-}
+// The timeouts are short, so that only the pauses can end an "it".
+fn send(connection: Str, request: Str) -> Text { harness.send(connection, request, timeout: 100ms) }
+
+fn sent_to(connection: Str) -> Text { harness.heard(connection, timeout: 100ms) }
 
 fn pick(choices: [Text]) -> Text { choices[Sim.below(choices.size)] }
 
@@ -188,7 +189,7 @@ fn Device.remember(edit self, heard: Heard) {
 }
 
 fn Device.expect_update(edit self, house: House, heard: Heard) {
-  line = exchange(@name, "")
+  line = sent_to(@name)
   if not @follows(heard.subject) {
     expect line == ""
     return
@@ -210,7 +211,7 @@ fn Device.expect_sentence(edit self, house: House, heard: Heard, line: Str) {
 }
 
 fn Device.ask_in_full(edit self, house: House) {
-  reply = exchange(@name, "FULL\n")
+  reply = send(@name, "FULL")
   @it = none
   heard = copy @last_update else {
     expect reply == "SAY There has been no update yet.\nOK"
@@ -236,14 +237,13 @@ fn any_topic(vocabulary: Vocabulary) -> Text {
 
 fn Device.follow_something(edit self, vocabulary: Vocabulary) {
   topic = any_topic(vocabulary)
-  expect exchange(@name, "FOLLOW {topic}\n") == "OK"
+  expect send(@name, "FOLLOW {topic}") == "OK"
   @topics.add(by_ear(topic))
 }
 
 fn Device.unfollow_something(edit self) {
   topic = sim.one_of(@topics.keys() + ["room attic"])
-  expect exchange(@name, "UNFOLLOW {topic}\n")
-    == if @topics.has(topic) { "OK" } else { "ERR missing" }
+  expect send(@name, "UNFOLLOW {topic}") == if @topics.has(topic) { "OK" } else { "ERR missing" }
   @topics.swap_remove(topic)
 }
 
@@ -258,7 +258,7 @@ fn describe_thing(edit house: House, id: Int, vocabulary: Vocabulary) {
   chosen = vocabulary.features.filter(_ => Sim.below(3) == 0)
   thing = Known { id, kind: pick(vocabulary.kinds), room: pick(vocabulary.rooms), features: chosen }
   parts = ([thing.kind, thing.room] + thing.features).join(pick([", ", ", ", ","]))
-  reply = exchange("appliance", "THING {id} {parts}\n")
+  reply = send("appliance", "THING {id} {parts}")
   rivals = house.values().filter(other => {
     other.id != id and (other.is_fitted_by(thing.in_full()) or thing.is_fitted_by(other.in_full()))
   })
@@ -276,7 +276,7 @@ fn describe_thing(edit house: House, id: Int, vocabulary: Vocabulary) {
 fn publish(house: House, edit devices: [Device], id: Int, step: Int) {
   is_one_sentence = Sim.below(6) > 0
   message = "reads 1,0{step}.50{if is_one_sentence { "" } else { "!2 cats are in" }}"
-  reply = exchange("appliance", "EVENT {id} {message}\n")
+  reply = send("appliance", "EVENT {id} {message}")
   expect reply == if house.has(id) { "OK" } else { "ERR missing" }
   subject = house.get(id) else return
   for edit device in devices {
@@ -299,14 +299,14 @@ fn heard_of(subject: Known, message: Str) -> Heard {
 
 fn report(house: House, edit latest: Latest, edit devices: [Device], id: Int) {
   (name, message) = (pick(state_names), pick(state_messages))
-  reply = exchange("appliance", "STATE {id} {name}: {message}\n")
+  reply = send("appliance", "STATE {id} {name}: {message}")
   expect reply == if house.has(id) { "OK" } else { "ERR missing" }
   subject = house.get(id) else return
   key = (id, name)
   for edit device in devices {
     if latest.get(key) != message { device.given.swap_remove(key) }
     if device.given.has(key) {
-      expect exchange(device.name, "") == ""
+      expect sent_to(device.name) == ""
     } else {
       device.expect_update(house, heard_of(subject, message))
       if device.follows(subject) { device.given.add(key) }
@@ -318,7 +318,7 @@ fn report(house: House, edit latest: Latest, edit devices: [Device], id: Int) {
 
 fn clear(edit latest: Latest, id: Int) {
   name = pick(state_names)
-  reply = exchange("appliance", "CLEAR {id} {name}\n")
+  reply = send("appliance", "CLEAR {id} {name}")
   expect reply == if latest.swap_remove((id, name)) is none { "ERR missing" } else { "OK" }
 }
 
@@ -327,7 +327,7 @@ fn Device.ask_status(edit self, house: House, latest: Latest, topic: Text) {
   keys = latest.keys()
     .filter(((id, _)) => asked.follows(house[id]) and @follows(house[id]))
     .sorted_by(((id, name)) => (by_ear(house[id].room), id, copy name))
-  reply = exchange(@name, "STATUS {topic}\n")
+  reply = send(@name, "STATUS {topic}")
   if keys.is_empty() {
     expect reply == "SAY There is nothing to report.\nOK"
     @it = none
@@ -361,7 +361,7 @@ fn play_day(step_count: Int, vocabulary: Vocabulary, has_states: Bool = false) {
     match Sim.below(if has_states { 72 } else { 24 }) {
       0..=2 => describe_thing(edit house, id, vocabulary)
       3 => {
-        reply = exchange("appliance", "REMOVE {id}\n")
+        reply = send("appliance", "REMOVE {id}")
         expect reply == if house.swap_remove(id) is none { "ERR missing" } else { "OK" }
       }
       4 | 5 => devices[which].follow_something(vocabulary)
@@ -383,11 +383,7 @@ fn play_day(step_count: Int, vocabulary: Vocabulary, has_states: Bool = false) {
     if house.get(id) != before { latest.retain((key, _) => key.0 != id) }
   }
 
-  for device in devices { expect exchange(device.name, "") == "" }
-}
-
-fn with_server(scenario: fn()) {
-  scenarios.run(main.main, settings: ["--listen", "127.0.0.1:8090"], scenario)
+  for device in devices { expect sent_to(device.name) == "" }
 }
 
 // The parameter has Stet run this many times, and Sim.below draws another day for each run.
