@@ -226,7 +226,8 @@ These are proved of one request at a time. It's only tested that they add up, ov
 
 src/model.tests judges random days against a plain model, with phrases of several words, numbers,
 hyphens, rooms that share their words, every kind of topic, states, `STATUS` and `FULL`.
-src/main.tests has the races and failures, and test/run.stet tries the built program at its limits.
+src/scenes/ and src/main.tests have the examples, races and failures, and test/run.stet tries the
+built program at its limits.
 test/numbered.stet times it in houses whose things differ only in their numbers. slow/hyphens.stet
 tries its limits with hyphens in every word, and is run by hand:
 
