@@ -1,39 +1,16 @@
 // Tries the built broker over real sockets, at its largest sizes.
 import net
 import ./client { Client, timed }
+import ./full_house { FullHouse, id_of, listener_count, thing_count }
 
-const thing_count = 1_000
-const listener_count = 100
 const state_count = 8
-const detail_count = 7  // six features and a room
 
 // Six words of the largest size, which differ from other phrases' only at their ends.
 fn long_phrase(name: Str) -> Text {
   List.filled_by(6, i => "{name}w{i}".pad_start(40, 'x')).join(" ")
 }
 
-// Every thing is the same as thing 0 but for one detail. That's the room, except in the last few,
-// so that each shorter description of thing 0 is ruled out as late as it can be.
-fn details_of(number: Int) -> List<Text> {
-  var details = List.filled_by(detail_count, i => long_phrase("d{i}"))
-  if number > 0 {
-    details[min(thing_count - 1 - number, detail_count - 1)] = long_phrase("t{number}")
-  }
-
-  details
-}
-
-fn id_of(number: Int) -> Text { number.zero_pad(64) }
-
-fn furnish(edit appliance: Client) {
-  for number in 0..thing_count {
-    details = details_of(number)
-    features = details[..detail_count - 1].join(",")
-    appliance.request(
-      "THING {id_of(number)} {long_phrase("kind")},{details[detail_count - 1]},{features}"
-    )
-  }
-}
+const house = FullHouse { phrase: long_phrase }
 
 // Each listener has as many topics as it may, and only the last of them covers anything.
 fn new_listener(port: net.Port) -> Client {
@@ -45,14 +22,8 @@ fn new_listener(port: net.Port) -> Client {
 
 fn announce_hardest_event(edit appliance: Client, edit devices: [Client]) {
   message = "is at {"9".repeat(1_900)}"
-  sentence = "SAY The {details_of(0).join(" ")} {long_phrase("kind")} {message}."
   appliance.request("EVENT {id_of(0)} {message}")
-  for edit device in devices {
-    device.await_line(sentence)
-    device.connection.send("FULL\n")
-    device.await_line(sentence)
-    device.await_line("OK")
-  }
+  house.expect_heard_in_full(edit devices, message)
 }
 
 fn state_message(number: Int, name: Int) -> Text { "reads {number} {name} {"9".repeat(1_900)}" }
@@ -81,7 +52,7 @@ fn report_to_everyone(edit appliance: Client, edit devices: [Client]) {
 fn ask_about_everything(edit appliance: Client, edit device: Client) {
   device.connection.send("STATUS all\n")
   numbers = List.filled_by(thing_count, number => number)
-  for at, number in numbers.sorted_by(number => details_of(number)[detail_count - 1]) {
+  for at, number in numbers.sorted_by(number => house.room_of(number)) {
     for name in 0..state_count {
       line = device.next_line()
       is_right = line.starts_with(if name == 0 { "SAY The " } else { "SAY It " })
@@ -166,7 +137,7 @@ fn announce_burst(port: net.Port) {
 fn try_limits(port: net.Port) {
   var appliance = Client(port), devices = List<Client>()
   timed("a burst of events", () => announce_burst(port))
-  timed("a full household", () => furnish(edit appliance))
+  timed("a full household", () => house.furnish(edit appliance))
   timed("every state", () => report_every_state(edit appliance))
   while devices.size < listener_count { devices.push(new_listener(port)) }
   timed("the hardest event", () => announce_hardest_event(edit appliance, edit devices))
