@@ -271,7 +271,7 @@ fn Session.send_status(edit self, edit connection: listener.Connection, topic: T
     invariant say.calls.size == said_before + status.standings[..at].sum(done => done.messages.size)
 
     _ = tasks.yield_now()  // Wording a whole household can take seconds.
-    for count, update in updates.about(standing.subject, standing.messages, status.followed) {
+    for count, update in updates.for_status(standing.subject, standing.messages, status.followed) {
       invariant say.calls.size
         == said_before + status.standings[..at].sum(done => done.messages.size) + count
 

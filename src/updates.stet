@@ -1,4 +1,4 @@
-// Turns an event into an update for one listener, which has the description that they need.
+// Turns an event or a state into an update for one listener, with the description that they need.
 import ./descriptions { Description }
 import ./lineup { Lineup }
 import ./numerals { numerals_in }
@@ -68,13 +68,11 @@ pub fn Publication.for_listener(self, topics: Topics) -> Update? {
   }
 
   if not topics.covers(@event.subject) { return none }
-  description = @lineup.shortest(topics) else panic("the household never has two confusable things")
-  proof descriptions.numerals_are_own(description, @event.subject)
-  Update { event: @event, description }
+  Update { event: @event, description: describe(@lineup, topics) }
 }
 
-// Words each message about the subject, for a listener who follows just those things.
-pub fn about(
+// Words the subject's states in a STATUS answer, for a listener who follows just those things.
+pub fn for_status(
   subject: Thing,
   messages: [Frozen<Message>],
   followed: [Frozen<Thing>],
@@ -97,17 +95,27 @@ pub fn about(
     every numeral in numerals_in(update.description.spoken()) { subject.has_numeral(numeral) }
   }
 
-  description = Lineup(subject, followed).shortest(Topics.everything())
-    else panic("the household never has two confusable things")
-  proof descriptions.numerals_are_own(description, subject)
+  // The listener's topics have been applied already, once for the whole answer, so every thing in
+  // this lineup counts.
+  description = describe(Lineup(subject, followed), Topics.everything())
   messages.map(message => Update {
     event: Frozen.of(Event { subject, message: message.value }),
     description,
   })
 }
 
-// Nothing calls this. It's here to prove that the panic above can't be reached from a valid
-// household, since `never panics` can't have a condition.
+fn describe(lineup: Lineup, topics: Topics) -> Description {
+  claim lineup.shortest(topics) == result
+  claim every numeral in numerals_in(result.spoken()) { lineup.subject.has_numeral(numeral) }
+
+  description = lineup.shortest(topics) else panic("the household never has two confusable things")
+  proof descriptions.numerals_are_own(description, lineup.subject)
+  description
+}
+
+// Nothing calls this. It proves that `for_listener` can't reach the panic in `describe` from a
+// valid household, since `never panics` can't have a condition. For `for_status`, that's only
+// tested.
 pub fn wording_never_panics(publication: Publication, topics: Topics) -> Update? {
   proved require publication.can_be_worded()
   claim never panics
