@@ -390,9 +390,8 @@ pub fn Audience.take_status(
 
   followed = @followed_by(id, household.all())
   subjects = followed.filter(thing => topic.covers(thing))
-  in_order =
-    subjects.sorted_by(thing => (thing.room.words.join(" ").replace("-", " "), thing.id[..]))
-  standings = @states.standings(household, in_order, id)
+  in_order = subjects.sorted_by(thing => (thing.room.sound(), thing.id[..]))
+  standings = @states.give_standings(household, in_order, id)
   Status { earlier: @take_all_news(id), followed, standings }
 }
 

@@ -141,7 +141,7 @@ pub fn Description.text(self) -> Text {
 pub fn Description.sound(self) -> Text {
   claim result == as_heard(@spoken())
 
-  @text().replace("-", " ")
+  words.sound_of(@text())
 }
 
 // A hyphen sounds like a space.

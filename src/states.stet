@@ -135,7 +135,7 @@ pub fn States.clear(edit self, household: Household, id: Id, name: Name) {
 }
 
 // Returns how those of the subjects that have any states stand, and counts the states as sent.
-pub fn States.standings(
+pub fn States.give_standings(
   edit self,
   household: Household,
   subjects: [Frozen<Thing>],

@@ -97,6 +97,11 @@ pub fn Phrase.has(self, part: Part) -> Bool {
 
 pub fn Phrase.last_part(self) -> Str { @parts[@parts.size - 1].text }
 
+pub fn Phrase.sound(self) -> Text { sound_of(@words.join(" ")) }
+
+// Returns the text as it's heard, in which a hyphen is a space.
+pub fn sound_of(text: Str) -> Text { text.replace("-", " ") }
+
 // An apostrophe, a point or a hyphen may be inside a word, as in "ann's", "1.5" and "wi-fi".
 fn is_word(text: Str) -> Bool {
   text.size <= max_word_size
