@@ -79,13 +79,13 @@ number.
 
 | Reply | Meaning |
 |-|-|
-| `ERR bad PART` | That part of the request is missing or malformed. |
+| `ERR bad FIELD` | That field of the request is missing or malformed. |
 | `ERR bad number` | The description has a comma between two digits. |
 | `ERR missing` | There's no such thing or state, or that topic isn't followed. |
 | `ERR confusable ID` | The thing couldn't be told from that one. Give each a feature that the other lacks. |
 | `ERR full` | There are already 1,000 things, 100 listeners, eight states for this thing, or 100 topics for this listener. Or its `kind` topics with that noun would have over 60 words in all, which is enough for 30 such as `smoke alarm`. |
 | `ERR down` | The disk failed, and the change may not have been saved. Or the broker is shutting down, and the event or report wasn't published. Send it again. |
-| `ERR unknown`, `ERR long`, `ERR busy` | It's blank or isn't a command, it's over 2,048 bytes, or the broker has no room. The connection is closed. |
+| `ERR unknown`, `ERR long`, `ERR busy` | It's blank or isn't a command, it's over 2,048 bytes, or the broker can't take another connection. The connection is closed. |
 
 ## Numbered things
 A phrase doesn't fit a thing that has it with other numbers, unless the thing also has it exactly.

@@ -86,7 +86,7 @@ pub fn Audience.follow(edit self, id: ListenerId, topic: Topic) {
   }
 
   spec has_place = old @listeners.size() < 100 or (old self).listener(id) is not none
-  claim succeeds == (has_place and topics.has_room((old self).topics(id), topic))
+  claim succeeds == (has_place and topics.has_capacity((old self).topics(id), topic))
 
   if @listeners.size() >= max_listeners and not @listeners.has(id) { fail Rejection.full }
   @listeners.get_or_insert(id, Listener {}).topics.add(topic)
@@ -182,7 +182,7 @@ pub fn Audience.report(
   }
 
   claim succeeds
-    == (household.edition(id) is not none and (old @states).has_room(household, id, name))
+    == (household.edition(id) is not none and (old @states).has_capacity(household, id, name))
 
   subject = household.thing(id)
   repeated = @states.repeated(household, id, name, message)

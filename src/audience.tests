@@ -1,4 +1,4 @@
-test "there's room for another listener once one has left" {
+test "there's a place for another listener once one has left" {
   var audience = Audience {}
   for _ in 0..max_listeners { audience.follow(audience.new_id(), :all) }
 

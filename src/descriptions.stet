@@ -1,7 +1,7 @@
 // Descriptions of things, such as "the tall kitchen lamp", and which things each one fits.
 import ./numerals { ends_with_digit, numerals_in, numerals_in_each, starts_with_digit }
 import ./soundalikes { are_soundalikes, may_sound_alike }
-import ./things { Id, Kind, Thing, have_words }
+import ./things { Id, Kind, Thing, have_parts }
 import ./words { Phrase, is_number_name }
 
 // The details are features and a room, in the order that they're said. `room` is the subject's, if
@@ -34,13 +34,13 @@ pub fn Description.fits(self, thing: Thing) -> Bool {
     and @details.all(detail => thing.matches(detail))
     and not (@room is some(room)
       and thing.is_only_in_longer_room(room)
-      and not @has_words(thing.room))
+      and not @has_parts(thing.room))
 }
 
-pub fn Description.has_words(self, wanted: Phrase) -> Bool {
-  claim result == have_words(@details + [@kind], wanted)
+pub fn Description.has_parts(self, wanted: Phrase) -> Bool {
+  claim result == have_parts(@details + [@kind], wanted)
 
-  wanted.parts.all(word => @kind.has(word) or @details.any(detail => detail.has(word)))
+  wanted.parts.all(part => @kind.has(part) or @details.any(detail => detail.has(part)))
 }
 
 // Returns whether either thing's full description fits the other, or is the other's word for word.
@@ -85,7 +85,7 @@ pub proof fn full_loses_nothing(thing: Thing, other: Thing) {
   (said, all) = (full(thing).details + [thing.kind], thing.features + [thing.room, thing.kind])
   prove every phrase in said { all.has(phrase) }
   prove every phrase in all { said.has(phrase) or thing.kind_says(phrase) }
-  prove have_words(said, other.room) == have_words(all, other.room)
+  prove have_parts(said, other.room) == have_parts(all, other.room)
   prove every phrase in all {
     if thing.kind_says(phrase) and other.is_described_by(thing.kind) {
       other.is_described_by(phrase)
@@ -151,19 +151,19 @@ pub spec fn as_heard(text: [u8]) -> [u8] { text.replace("-", " ") }
 // space where one phrase ends with a digit or a number's name, and the next begins with one.
 pub spec fn Description.spoken(self) -> [u8] { joined(@details + [@kind]) }
 
-// Whether the two have the same words, with the same pauses, wherever their hyphens are.
+// Whether the two have the same parts, with the same pauses, wherever their hyphens are.
 pub spec fn Description.sounds_like(self, other: Description) -> Bool {
   as_heard(@spoken()) == as_heard(other.spoken())
     and @kind.parts.last() == other.kind.parts.last()
-    and (every phrase in @details + [@kind] { have_words(other.details + [other.kind], phrase) })
-    and every phrase in other.details + [other.kind] { have_words(@details + [@kind], phrase) }
+    and (every phrase in @details + [@kind] { have_parts(other.details + [other.kind], phrase) })
+    and every phrase in other.details + [other.kind] { have_parts(@details + [@kind], phrase) }
 }
 
-// Whether it's made of the thing's own phrases, and has the words of any room that it names.
+// Whether it's made of the thing's own phrases, and has the parts of any room that it names.
 pub spec fn Description.is_of(self, thing: Thing) -> Bool {
   @kind == thing.kind
     and (every detail in @details { detail == thing.room or thing.features.has(detail) })
-    and if @room is some(room) { have_words(@details + [@kind], room) }
+    and if @room is some(room) { have_parts(@details + [@kind], room) }
 }
 
 pub spec fn joined(phrases: [Phrase]) -> [u8] {

@@ -87,8 +87,8 @@ fn Household.edition_count(self) -> Int { @last_edition.get(0) else 0 }
 
 // Adds a thing, or replaces the one that has its id.
 pub fn Household.put(edit self, thing: Thing) {
-  spec has_room = old @things.size() < 1_000 or (old @things).row(thing.id) is not none
-  claim succeeds == (has_room and (old self).is_distinct(thing))
+  spec has_capacity = old @things.size() < 1_000 or (old @things).row(thing.id) is not none
+  claim succeeds == (has_capacity and (old self).is_distinct(thing))
   claim if succeeds {
     @things.row(thing.id) is some(saved)
       and saved == thing

@@ -189,8 +189,8 @@ proof fn clear_ones_differ(a: Lineup, of_a: Description, b: Lineup, of_b: Descri
 
   a.candidate_is_of_subject(of_a)
   b.candidate_is_of_subject(of_b)
-  soundalikes.same_words_fit(of_a, a.subject, of_b, b.subject)
-  soundalikes.same_words_fit(of_b, b.subject, of_a, a.subject)
+  soundalikes.same_parts_fit(of_a, a.subject, of_b, b.subject)
+  soundalikes.same_parts_fit(of_b, b.subject, of_a, a.subject)
 
   // Each would be a soundalike's name, which only a full description may be. But the full ones
   // differ.

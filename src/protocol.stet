@@ -102,17 +102,17 @@ fn parse_thing(id: Id, text: Str) -> Thing {
   }
 
   if has_comma_in_number(text) { fail Rejection.bad(:number) }
-  parts = text.split(',').list()
+  fields = text.split(',').list()
   proof numerals.kept_by_split(text)
   prove every numeral: List<u8> {
-    numerals_in(text).has(numeral) == any part in parts { numerals_in(part).has(numeral) }
+    numerals_in(text).has(numeral) == any field in fields { numerals_in(field).has(numeral) }
   }
 
   Thing {
     id,
-    kind: parse_kind(parts[0]),
-    room: parse_room(parts.get(1) else fail Rejection.bad(:room)),
-    features: parse_features(parts[2..]),
+    kind: parse_kind(fields[0]),
+    room: parse_room(fields.get(1) else fail Rejection.bad(:room)),
+    features: parse_features(fields[2..]),
   }
 }
 

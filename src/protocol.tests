@@ -10,7 +10,7 @@ test "a thing has an id, a kind, a room and any features" {
   })
 }
 
-test "a request that can't be read is told which part is wrong" {
+test "a request that can't be read is told which field is wrong" {
   for (line, reply) in [
     ("", "ERR unknown"),
     ("thing a lamp, hall", "ERR unknown"),

@@ -87,6 +87,6 @@ fn overlap_with(thing: Thing, full: Description, candidates: [Selection]) -> Lis
     chosen.all(at => is_shared[at])
       and not (is_elsewhere
         and names_room(full, chosen)
-        and not shorten(full, chosen).has_words(thing.room))
+        and not shorten(full, chosen).has_parts(thing.room))
   })
 }

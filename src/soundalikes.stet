@@ -11,7 +11,7 @@
 // 3. `spelling_of`. Only the other thing's descriptions that have that spelling are worded.
 import ./descriptions { Description, as_heard, joined }
 import ./shortening { Selection, is_selection, selections, shorten }
-import ./things { Thing, have_words, noun }
+import ./things { Thing, have_parts, noun }
 import ./words { Phrase, only_has_with_other_numbers, without_gaps }
 
 pub spec fn are_soundalikes(a: Thing, b: Thing) -> Bool {
@@ -23,7 +23,7 @@ pub spec fn are_soundalikes(a: Thing, b: Thing) -> Bool {
 pub spec fn misses_a_phrase_by_numbers(thing: Thing, other: Thing) -> Bool {
   thing.kind.parts.last() == other.kind.parts.last()
     and any phrase in other.features + [other.room, other.kind] {
-      have_words(thing.features + [thing.room, thing.kind], phrase)
+      have_parts(thing.features + [thing.room, thing.kind], phrase)
         and not thing.is_described_by(phrase)
     }
 }
@@ -51,10 +51,10 @@ pub fn may_sound_alike(a: Thing, b: Thing) -> Bool {
 
 fn has_parts_but_not_numbers(thing: Thing, phrase: Phrase) -> Bool {
   claim result
-    == (have_words(thing.features + [thing.room, thing.kind], phrase)
+    == (have_parts(thing.features + [thing.room, thing.kind], phrase)
       and not thing.is_described_by(phrase))
 
-  only_has_with_other_numbers(thing, phrase) and phrase.parts.all(part => thing.has_word(part))
+  only_has_with_other_numbers(thing, phrase) and phrase.parts.all(part => thing.has_part(part))
 }
 
 // Returns whether the other thing could be called by the subject's description, which has that
@@ -147,7 +147,7 @@ spec fn spell(phrases: [Phrase], spelling: [u8]) -> Bool {
 
 // The first test misses nothing, since only the rule about other numbers can keep a description
 // from fitting a thing that's called the same. The rule about rooms can't, given its exceptions.
-pub proof fn same_words_fit(own: Description, subject: Thing, theirs: Description, other: Thing) {
+pub proof fn same_parts_fit(own: Description, subject: Thing, theirs: Description, other: Thing) {
   require own.is_of(subject) and theirs.is_of(other)
   claim if own.sounds_like(theirs) {
     own.fits(other) or misses_a_phrase_by_numbers(other, subject)
@@ -156,12 +156,12 @@ pub proof fn same_words_fit(own: Description, subject: Thing, theirs: Descriptio
   if own.sounds_like(theirs) {
     said = own.details + [own.kind]
     prove every phrase in said {
-      have_words(other.features + [other.room, other.kind], phrase)
+      have_parts(other.features + [other.room, other.kind], phrase)
     }
 
     if own.room is some(room) {
-      prove have_words(theirs.details + [theirs.kind], room)
-      prove have_words(said, other.room) or have_words(other.features + [other.kind], room)
+      prove have_parts(theirs.details + [theirs.kind], room)
+      prove have_parts(said, other.room) or have_parts(other.features + [other.kind], room)
     }
   }
 }

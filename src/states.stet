@@ -33,7 +33,7 @@ pub spec fn States.get(self, household: Household, id: Id, name: Name) -> State?
   if held.edition == household.edition(id) { held.named.get(name) } else { none }
 }
 
-pub spec fn States.has_room(self, household: Household, id: Id, name: Name) -> Bool {
+pub spec fn States.has_capacity(self, household: Household, id: Id, name: Name) -> Bool {
   held = @things.get(id) else return true
   held.edition != household.edition(id) or held.named.has(name) or held.named.size < 8
 }
@@ -87,7 +87,8 @@ pub fn States.replace(
   name: Name,
   message: Message,
 ) -> Version {
-  claim succeeds == (household.edition(id) is not none and (old self).has_room(household, id, name))
+  claim succeeds
+    == (household.edition(id) is not none and (old self).has_capacity(household, id, name))
   claim @differs_only_at(old self, household, id, name)
   claim if succeeds {
     @get(household, id, name) is some(state)
@@ -112,7 +113,7 @@ pub fn States.replace(
   Version(@last_version)
 }
 
-// This comes before each new row, so there are never more rows than a household has room for.
+// This comes before each new row, so there are never more rows than a full household has things.
 fn States.drop_forgotten(edit self, household: Household) {
   claim @last_version == old @last_version
   claim every id: Id {

@@ -1,5 +1,5 @@
-// The things that appliances publish events about. Where their words are compared, each part of a
-// hyphenated word is a word.
+// The things that appliances publish events about. Their phrases are compared part by part, so that
+// "wi-fi" has the parts of "wi fi".
 import ./numerals { numerals_in_each }
 import ./words { Part, Phrase, has_digit_or_number, only_has_with_other_numbers }
 
@@ -39,27 +39,27 @@ pub spec fn Thing.stands_out_from(self, other: Thing) -> Bool {
 }
 
 pub spec fn Thing.is_described_by(self, phrase: Phrase) -> Bool {
-  not only_has_with_other_numbers(self, phrase) and every word in phrase.parts {
-    any own in @features + [@room, @kind] { own.parts.has(word) }
+  not only_has_with_other_numbers(self, phrase) and every part in phrase.parts {
+    any own in @features + [@room, @kind] { own.parts.has(part) }
   }
 }
 
 // Whether a description with these phrases, which names that room, can't mean the thing, because
 // its room has a longer name.
 pub spec fn Thing.is_ruled_out_by(self, room: Phrase, said: [Phrase]) -> Bool {
-  have_words([@room], room)
-    and not have_words([room], @room)
-    and not have_words(said, @room)
-    and not have_words(@features + [@kind], room)
+  have_parts([@room], room)
+    and not have_parts([room], @room)
+    and not have_parts(said, @room)
+    and not have_parts(@features + [@kind], room)
 }
 
-pub spec fn have_words(phrases: [Phrase], wanted: Phrase) -> Bool {
-  every word in wanted.parts {
-    any phrase in phrases { phrase.parts.has(word) }
+pub spec fn have_parts(phrases: [Phrase], wanted: Phrase) -> Bool {
+  every part in wanted.parts {
+    any phrase in phrases { phrase.parts.has(part) }
   }
 }
 
-// Whether the detail has no number, and its words stand together in the kind.
+// Whether the detail has no number, and its parts stand together in the kind.
 pub spec fn Thing.goes_without_saying(self, detail: Phrase) -> Bool {
   not has_digit_or_number(detail) and stands_in(detail.parts, @kind.parts)
 }
@@ -77,7 +77,7 @@ pub spec fn Thing.has_numeral(self, numeral: [u8]) -> Bool {
 pub fn Thing.kind_says(self, detail: Phrase) -> Bool {
   claim result == @goes_without_saying(detail)
   claim if result {
-    every word in detail.parts { @kind.parts.has(word) and not word.is_number }
+    every part in detail.parts { @kind.parts.has(part) and not part.is_number }
   }
 
   contains(@kind.parts, detail.parts) and not has_digit_or_number(detail)
@@ -94,25 +94,25 @@ pub fn Thing.matches(self, phrase: Phrase) -> Bool {
   claim result == @is_described_by(phrase)
   claim if phrase == @kind or phrase == @room or @features.has(phrase) { result }
 
-  phrase.parts.all(word => @has_word(word)) and not only_has_with_other_numbers(self, phrase)
+  phrase.parts.all(part => @has_part(part)) and not only_has_with_other_numbers(self, phrase)
 }
 
-// Returns whether the thing only has a room's words because its own room has a longer name. A lamp
+// Returns whether the thing only has a room's parts because its own room has a longer name. A lamp
 // in the guest bedroom has "bedroom" in that way, but a bedroom door there doesn't.
 pub fn Thing.is_only_in_longer_room(self, room: Phrase) -> Bool {
   claim result
-    == (have_words([@room], room)
-      and not have_words([room], @room)
-      and not have_words(@features + [@kind], room))
+    == (have_parts([@room], room)
+      and not have_parts([room], @room)
+      and not have_parts(@features + [@kind], room))
 
-  room.parts.all(word => @room.has(word))
-    and @room.parts.any(word => not room.has(word))
-    and not room.parts.all(word => {
-      @kind.has(word) or @features.any(feature => feature.has(word))
+  room.parts.all(part => @room.has(part))
+    and @room.parts.any(part => not room.has(part))
+    and not room.parts.all(part => {
+      @kind.has(part) or @features.any(feature => feature.has(part))
     })
 }
 
-pub fn Thing.has_word(self, word: Part) -> Bool { @has_phrase_where(own => own.has(word)) }
+pub fn Thing.has_part(self, part: Part) -> Bool { @has_phrase_where(own => own.has(part)) }
 
 pub inline fn Thing.has_phrase_where(self, is_wanted: fn(Phrase) -> Bool) -> Bool {
   is_wanted(@kind) or is_wanted(@room) or @features.any(feature => is_wanted(feature))

@@ -62,7 +62,7 @@ pub fn Topics.everything() -> Topics {
   Topics { list: [:all] }
 }
 
-pub spec fn has_room(list: [Topic], topic: Topic) -> Bool {
+pub spec fn has_capacity(list: [Topic], topic: Topic) -> Bool {
   includes(list, topic)
     or (list.size < 100
       and if topic is :kind(kind) {
@@ -71,7 +71,7 @@ pub spec fn has_room(list: [Topic], topic: Topic) -> Bool {
 }
 
 pub fn Topics.add(edit self, topic: Topic) {
-  claim succeeds == has_room(old @list, topic)
+  claim succeeds == has_capacity(old @list, topic)
   claim every other: Topic {
     @list.has(other)
       == ((old @list).has(other)

@@ -164,7 +164,7 @@ fn straighten_apostrophes(text: Str) -> Text? {
   after = rest else return text
   if not (ends_with_letter(before) and starts_with_letter(after)) { return none }
 
-  // allow(deep-input): a request's line has room for only some 500 of these.
+  // allow(deep-input): a request's line can hold only some 500 of these.
   ending = try straighten_apostrophes(after)
   proof numerals.apart(before, '\'', ending)
   proof numerals.apart_at(before, "’", after)

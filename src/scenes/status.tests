@@ -97,7 +97,7 @@ test "STATUS has nothing to say of states that were forgotten, or from before a 
   })
 }
 
-test "asking doesn't make a connection a listener, even when there's no room for one" {
+test "asking doesn't make a connection a listener, even when every place is taken" {
   with_server(() => {
     send_all("appliance", ["THING h heater, hall", "STATE h power: is on"])
     expect send("stranger", "STATUS all") == nothing_to_report

@@ -123,7 +123,7 @@ test "a kind with a hyphen can be followed" {
   })
 }
 
-test "a misplaced hyphen or another dash gets the reply for its part of the request" {
+test "a misplaced hyphen or another dash gets the reply for its field of the request" {
   with_server(() => {
     for kind in ["-lamp", "switch 3-way", "wi–fi router"] {
       expect send("appliance", "THING x {kind}, hall") == "ERR bad kind"
