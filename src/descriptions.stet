@@ -126,7 +126,8 @@ pub fn Description.text(self) -> Text {
     invariant text == joined(phrases[..at])
 
     if text.bytes.last() is some(last) {
-      ends_with_number = last.is_digit() or is_number_name(phrases[at - 1].last_part())
+      before = phrases[at - 1].parts
+      ends_with_number = last.is_digit() or is_number_name(before[before.size - 1].text)
       starts_with_number = phrase.words[0][0].is_digit() or is_number_name(phrase.parts[0].text)
       text.add(if ends_with_number and starts_with_number { ", " } else { " " })
     }

@@ -2,7 +2,7 @@
 import ./numerals { numerals_in, numerals_in_each }
 import ./rejection { Rejection }
 import ./states { Name }
-import ./things { Features, Id, Kind, Thing }
+import ./things { Features, Id, Kind, Thing, noun_begins_with_letter }
 import ./topics { Topic }
 import ./updates { Message }
 import ./words { Phrase, lower_case_keeps_numerals }
@@ -39,7 +39,7 @@ pub fn parse(line: [u8]) -> Request {
   }
 
   // A kind's noun, by which it's followed, is never a number in digits.
-  claim if succeeds and kind_in(result) is some(kind) { words.starts_with_letter(kind.last_part()) }
+  claim if succeeds and kind_in(result) is some(kind) { noun_begins_with_letter(kind) }
 
   prove numerals_in("STATE").is_empty()
   prove numerals_in("THING").is_empty() and numerals_in("EVENT").is_empty()
@@ -157,13 +157,10 @@ fn parse_name(text: Str) -> Name { Name.of(text) else fail Rejection.bad(:name) 
 fn parse_message(text: Str) -> Message { Message.of(text) else fail Rejection.bad(:message) }
 
 fn parse_kind(text: Str) -> Kind {
-  claim if succeeds { words.starts_with_letter(result.last_part()) }
+  claim if succeeds { noun_begins_with_letter(result) }
 
   phrase = words.parse_phrase(text) else fail Rejection.bad(:kind)
-
-  // Kind has to allow "smoke alarm-2", or a household saved with one wouldn't load.
-  if not words.starts_with_letter(phrase.last_part()) { fail Rejection.bad(:kind) }
-  Kind.of(phrase) else fail Rejection.bad(:kind)
+  things.new_kind(phrase) else fail Rejection.bad(:kind)
 }
 
 fn parse_room(text: Str) -> Phrase { words.parse_phrase(text) else fail Rejection.bad(:room) }

@@ -9,8 +9,25 @@ const max_features = 6
 // What appliances call a thing. It's never spoken.
 pub type Id = Text where is_id(it)
 
-// A kind ends with its noun, as "smoke alarm" does. A number belongs in a feature.
+// What sort of thing it is, such as "smoke alarm". The type only asks that its last word begins
+// with a letter, and not that its noun does, since an older broker may have saved a "smoke alarm-2"
+// and that has to load. A kind from a request comes through `new_kind`, which asks both.
 pub type Kind = Phrase where words.starts_with_letter(it.words[it.words.size - 1])
+
+// Returns none if the noun or the last word begins with a digit. A number belongs in a feature.
+pub fn new_kind(take phrase: Phrase) -> Kind? {
+  claim if result is some(kind) { noun_begins_with_letter(kind) }
+
+  kind = try Kind.of(phrase)
+  if words.starts_with_letter(noun(kind).text) { kind } else { none }
+}
+
+// A kind's noun is its last part, so that of "washer-dryer" is "dryer".
+pub fn noun(kind: Kind) -> read Part { kind.parts[kind.parts.size - 1] }
+
+pub spec fn noun_begins_with_letter(kind: Kind) -> Bool {
+  kind.parts.last() is some(last) and words.starts_with_letter(last.text)
+}
 
 pub type Features = List<Phrase> where it.size <= max_features
 
@@ -117,8 +134,6 @@ pub fn Thing.has_part(self, part: Part) -> Bool { @has_phrase_where(own => own.h
 pub inline fn Thing.has_phrase_where(self, is_wanted: fn(Phrase) -> Bool) -> Bool {
   is_wanted(@kind) or is_wanted(@room) or @features.any(feature => is_wanted(feature))
 }
-
-pub fn noun(kind: Kind) -> read Part { kind.parts[kind.parts.size - 1] }
 
 fn is_id(text: Str) -> Bool {
   1 <= text.size <= max_id_size and text.bytes.all(c => c is '!'..='~')

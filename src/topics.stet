@@ -1,6 +1,6 @@
 // What a listener follows. A topic also takes in the things that are added later.
 import ./rejection { Rejection }
-import ./things { Id, Kind, Thing }
+import ./things { Id, Kind, Thing, noun }
 import ./words { Phrase }
 
 const max_topics = 100
@@ -41,7 +41,7 @@ pub spec fn includes(list: [Topic], topic: Topic) -> Bool {
 }
 
 fn Topic.words_sharing_noun(self, kind: Kind) -> Size {
-  if self is :kind(own) and own.last_part() == kind.last_part() { own.words.size } else { 0 }
+  if self is :kind(own) and noun(own) == noun(kind) { own.words.size } else { 0 }
 }
 
 pub type Topics { pub readonly list: List<Topic> = [] }

@@ -95,8 +95,6 @@ pub fn Phrase.has(self, part: Part) -> Bool {
   @has_hash[part.hash] and @parts.any(own => own.hash == part.hash and own == part)
 }
 
-pub fn Phrase.last_part(self) -> Str { @parts[@parts.size - 1].text }
-
 pub fn Phrase.sound(self) -> Text { sound_of(@words.join(" ")) }
 
 // Returns the text as it's heard, in which a hyphen is a space.
