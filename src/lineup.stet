@@ -8,7 +8,7 @@ import ./things { Thing }
 import ./topics { Topics }
 
 // A subject beside all the things in the household. Its candidates are the ways to describe it, in
-// order of preference. Only its rivals are kept, since no candidate could mean any other thing.
+// order of preference. None could mean any thing but a rival, so the rest are just for the claims.
 pub type Lineup {
   pub readonly subject: Thing,
   pub readonly things: ProofOnly<List<Frozen<Thing>>>,

@@ -45,6 +45,9 @@ pub type Parts = List<Part> where not it.is_empty()
 // what's said, counted and saved, and their parts are what's compared. `has_hash` saves looking
 // through them for most parts that aren't there, and `spelling` is its text without the
 // gaps, which soundalikes.stet compares.
+//
+// Only the words are saved. But any edit to this type or to Part, even to a field's name, needs
+// `stet accept` with `:same`, and an earlier broker then won't start on the data.
 pub type Phrase {
   pub readonly words: Words,
   pub readonly parts: Frozen<Parts>,
