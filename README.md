@@ -1,17 +1,28 @@
 # Brief spoken household updates
 
-A TCP broker between appliances and talking devices. It words each event for each listener, with the
-shortest description that singles the thing out among those that the listener follows, or with "it"
-if that listener has just heard about it. It holds the latest state of each thing, so a listener
-hears just the changes, and can ask how things stand.
+This program is for someone who can't see well, and who hears about their home through talking
+devices. It spares them long and repetitive announcements. In place of "The tall red living room
+lamp is on", they hear "The tall lamp is on" if that's enough to tell which lamp, or "It is on" if
+they have just heard about that lamp. They don't hear a report again until it changes, and they can
+ask for the last update in full, or ask how things stand.
+
+It's a small TCP server, called the *broker*. *Appliances* connect to it to describe *things*, such
+as a lamp, and to say what happens to them. Each talking device connects as a *listener*, chooses
+which things to follow, and is sent sentences to read out. The broker itself makes no sound.
+
+## Running it
+With the Stet toolchain installed, run this in the project's folder:
 
     stet build
     tmp/main --listen 127.0.0.1:7070 --data data
 
-There's no sign-in or encryption, so only listen on a network that you trust.
+The broker runs until you stop it with Ctrl-C, and it saves the household's things in the folder
+`data`. There's no sign-in or encryption, so only listen on a network that you trust.
 
 ## An example
-One connection can play both parts, as with `nc 127.0.0.1 7070`. Type the lines marked `>`.
+One connection can play both an appliance and a listener. Start the broker with no data, run
+`nc 127.0.0.1 7070` in another terminal, and type the lines marked `>`, without that mark. "It" only
+comes within 30 seconds of the last sentence, so if you take longer, the thing is named again.
 
     > THING oven oven, kitchen
     OK
@@ -50,7 +61,7 @@ begin with `SAY`, at any time, and should read out the rest of each.
 |-|-|
 | `THING id kind, room[, feature]…` | Adds a thing, or describes it again. Things survive a restart. |
 | `REMOVE id` | Forgets a thing. |
-| `EVENT id message` | Publishes an event. The message is the sentence without its subject. |
+| `EVENT id message` | Publishes an event. The message is the sentence without its subject. It's said byte for byte, with a full stop added unless it ends with `.`, `!` or `?`. |
 | `STATE id name: message` | Reports how one aspect of a thing stands. A follower hears it like an event, unless it has been given that state since the message last changed. |
 | `CLEAR id name` | Silently forgets one state. |
 | `FOLLOW topic` | Follows `all`, `room ROOM`, `kind KIND` or `thing ID`, until the connection ends. |
@@ -131,120 +142,112 @@ reconnect and send it again. An event whose `OK` was lost is then heard twice.
 - While the disk is failing, even an unchanged `THING` gets `ERR down`.
 - A data file that's cut short after a crash can lose its things, with only a line in the log.
 
-## What's proved
-**Descriptions**
-- No request leaves two things in the household that can't be told apart. That's also checked before
-  every save. The household takes a thing exactly when there's room and it can be told from the
-  others.
-- So an event's subject always has a description. This supposes that the store gives back what was
-  saved. Picking the shortest can't panic, but listing and comparing the choices is only tested for
-  panics. Nothing is proved about how long it takes.
-- That description fits the subject, and no other thing that the listener follows when the event is
-  published. No other choice of the subject's room and features does that in fewer words, apart from
-  one that another followed thing could be given too. Which one wins a tie is only tested. The kind
-  is always said whole.
-- Two followed things, as they're described at one moment, never get the same words with the same
-  commas, whether shortened or in full, even with hyphens taken as spaces. The exception is a pair
-  that an older broker saved with the same full description. It's only tested that such a household
-  is still heard.
-- A hyphenated word is said whole and counts as one word, but its hyphens are compared as spaces. So
-  a thing is refused if it differs from another only in having hyphens for spaces.
-- No description says a room or a feature that its kind says already, unless that has a digit or a
-  number word. Such a room still counts as named. Finding the digits and number words is only
-  tested.
-- A listener follows just the things that its topics cover, as NOTES.md defines them. `FOLLOW` and
-  `UNFOLLOW` change just that topic, for just that listener, whether it has hyphens or spaces.
-- No request is accepted with a kind whose noun doesn't begin with a letter.
+## What's proved, and what's only tested
+Stet's prover has checked that these hold for every input, within the bounds that the next section
+gives.
+- An event's description fits its subject, and no other thing that the listener follows when it's
+  published. No shorter one would do, unless another of those things could be called that too.
+- A thing is refused if it couldn't be told from another, and two things that a listener follows at
+  one moment are never called the same.
+- Shortening never changes a number that's written in digits, and a message is said as it came.
+- "It" is only used for the subject of the last sentence, and only within 30 seconds.
+- `FULL` repeats the last update with the whole description, or says that it's out of date.
+- An event is queued once for each listener that follows its subject, and for no other. Updates
+  leave that queue in order, and any that are dropped are counted in a "You missed…".
+- A listener is spared a report only if that very state counts as sent to it, or is waiting for it.
 
-These rules share one gap. They use "fits" as NOTES.md defines it, except for its rule that a phrase
-doesn't fit a thing that only has it with another number. That rule is only tested, and "Numbered
-things" above says where it stops.
-
-**Numbers**
-- A thing has the numbers that come after the id in its `THING` line, each one whole, and no others.
-  A number is a run of digits, with any points, commas or apostrophes between two of them. This
-  supposes that the library's lower case leaves numbers alone, which is tested on every Unicode
-  character.
-- A description is made of whole phrases of its subject. Its text has their words in order, and
-  their numbers and no others. That numbers in words are kept apart is only tested.
-- A message has every number that comes after the id in its `EVENT` line, or after the name in its
-  `STATE` line. It's said byte for byte, with a full stop added unless it ends with `.`, `!` or `?`.
-
-**Sentences**
-- An update begins with "It" exactly when the conversation's last sentence had the same subject, was
-  less than 30 seconds ago, and wasn't a message of several sentences, as NOTES.md defines those.
-  Otherwise it begins with "The" and the description. This is proved for the stops `. ! ? … 。 ！ ？`,
-  and only tested for Unicode's others.
-- `FULL` repeats the last update with the room and every feature, other than those that the kind
-  says. If that description no longer singles out its subject among the things that are followed,
-  it says that the update is out of date.
-
-**Delivery**
-- An event is queued once for each listener that follows its subject, and for no other.
-- While a listener is connected, its updates leave its queue once each and in order. They're only
-  dropped when over 1,000 are owed, and then the oldest go, and "You missed…" comes in their place
-  with the exact count.
-- Updates are sent in rounds, before each request is read and after each accepted `FOLLOW` or
-  `UNFOLLOW`. A round covers what was owed when it began, and ends however fast more arrive. It says
-  each update that it takes once, worded as above. Less is proved of the updates that are waiting
-  when a `STATUS` is answered (see below).
-- An accepted `THING`, `EVENT` or `STATE` turns off its connection's limits on silence, and carrying
-  out another request never turns them on. That the connection then stays open is only tested.
-
-**States**
-
-These are proved of one request at a time. It's only tested that they add up, over a whole day, to
-"I'm only spared what I've been given" and "I never hear an older report after a newer one".
-- A report is accepted exactly when its thing exists and has that name or room for it, other than in
-  a shutdown. Its message is then the one that's held.
-- A follower is spared a report exactly when that state counts as sent to it, or is still waiting
-  for it. For every other follower, the report is queued once, after their other updates. A changed
-  message is queued for every follower, and counts as sent to none.
-- Taking a report from the queue counts just that report as sent, and to just that listener.
-- `CLEAR` forgets just that state, and is refused exactly when it isn't held. Repeating a `THING`
-  keeps the thing's states, and so does a change to another thing. A removed thing has none. That a
-  different description forgets them, for good, is only tested.
-- A `STATUS` answer covers just the things that are both asked about and followed, and has the
-  message of each of their states. It's only tested that it has no other messages.
-- `STATUS` says the listener's waiting updates, and then the answer. Only the number of those
-  sentences is proved. It's only tested that they're the right ones, in the right order.
-- An answer's descriptions are chosen as an event's are, among all that the listener follows. Each
-  fits no other of those things, and has only its subject's numbers. Here it's only tested that
-  there always is one.
-
-## What's only tested
-- The rest of parsing: that a valid line is accepted, and that its words become the right command,
-  kind, room, features, message or topic, with `’` straightened, `İ` as `i`, and each hyphen where
-  it was given.
-- That a connection passes the proved functions the right values: its request, its own id and
-  conversation, the current household and the time.
-- That a listener is woken for its updates, that the bytes reach it, and that a stalled one delays
-  nobody and is disconnected in the end. That a burst can't outrun one that reads at once.
-- That a listener that's behind has its requests read between rounds, and gets the updates that were
-  worded for its old topics before the `OK` that changes them.
+These are only tested:
+- The rule in "Numbered things", which keeps "bedroom 2" from fitting a thing in bedroom 3.
+- Most of parsing: that a valid line is accepted, and that its words become the right request.
+- That a connection passes the proved functions the right values, such as its own conversation, the
+  current household and the time.
+- That the sentences reach a device, that a stalled one delays nobody and is disconnected in the
+  end, and that a burst can't outrun one that reads at once.
 - That things survive a crash, and what happens in a shutdown or when the disk fails.
+- How long anything takes.
 
-src/model.tests judges random days against a plain model, with phrases of several words, numbers,
-hyphens, rooms that share their words, every kind of topic, states, `STATUS` and `FULL`.
-src/scenes/ and src/main.tests have the examples, races and failures, and test/run.stet tries the
-built program at its limits.
-test/numbered.stet times it in houses whose things differ only in their numbers. slow/hyphens.stet
-tries its limits with hyphens in every word, and is run by hand:
+### Where the proofs stop
+**Descriptions.** The proofs use "fits" and the topics as NOTES.md defines them, but they take the
+rule about other numbers on trust. They show that the household takes a thing exactly when it has
+the capacity and the thing can be told from the others, which is also checked before every save. So
+an event's subject always has a description, supposing that the store gives back what was saved.
+Picking that description can't panic, but listing and comparing the choices is only tested for
+panics, and so is which one wins a tie. Two things that an older broker saved with the same full
+description may sound the same, and it's only tested that they're still heard.
+
+**Words.** It's proved that a hyphen can't tell two things apart, and that no request is accepted
+with a kind whose noun doesn't begin with a letter. A description has the whole kind, and doesn't
+repeat a room or a feature that the kind says, unless that has a digit or a number word. Finding
+those is only tested, and so is what becomes of each `’`, `İ` and hyphen in a request.
+
+**Numbers.** The proofs are about runs of digits, with any points, commas or apostrophes between two
+of them. A thing or a message keeps those of its request whole, and a description has only its
+subject's. This supposes that the library's lower case leaves them alone, which is tested on every
+Unicode character. It's only tested that numbers in words are kept apart.
+
+**Sentences.** There's no "it" after a message of several sentences. That's proved for the stops
+`. ! ? … 。 ！ ？`, and only tested for Unicode's others.
+
+**Delivery.** While a listener is connected, updates are only dropped when over 1,000 are owed, and
+then the oldest go. The rest are sent in rounds between its requests, and a round ends however fast
+more arrive. `FOLLOW` and `UNFOLLOW` are proved to change just that topic, for just that listener.
+It's only tested that a listener that's behind has its requests read, and that the updates for its
+old topics come before the `OK` that changes them. An accepted `THING`, `EVENT` or `STATE` is proved
+to turn off the connection's limits on silence, but it's only tested that it then stays open.
+
+**States.** These proofs are about one request at a time. A changed message is queued for every
+follower, `CLEAR` forgets just one state, a repeated `THING` keeps the states, and a removed thing
+has none. It's only tested that a different description forgets them for good, and that over a whole
+day a listener is only spared what it was given, and never hears an older report after a newer one.
+
+**`STATUS`.** An answer is proved to cover just the things that are both asked about and followed,
+to have each of their states, and to describe them as an event would. It's only tested that there
+always is a description, and that the answer has no other messages. Of the sentences that are sent,
+which begin with the listener's waiting updates, only the number is proved, and not that they're the
+right ones in the right order.
+
+## Running the checks
+    stet prove --thorough
+    stet test --thorough --scripts
+
+The scripts have time limits, so give them `--thorough`, without which the broker that they run is
+several times slower.
+
+- Most modules have tests beside them, and src/helpers.tests makes things for those.
+- src/scenes/ runs the whole broker on a simulated network, disk and clock, with a file for each
+  subject and their helpers in harness.tests. src/main.tests does that for saving and stopping.
+- src/model.tests plays random days, and judges each sentence against a plain model.
+- test/run.stet tries the built program at its limits, and test/numbered.stet times it in houses
+  whose things differ only in their numbers. test/client.stet and test/full_house.stet have what the
+  scripts share.
+
+slow/hyphens.stet tries the limits with hyphens in every word, and is run by hand:
 
     stet build && stet build slow/hyphens.stet -o tmp/hyphens
     (built=$PWD/tmp; cd "$(mktemp -d)" && PROGRAM=$built/main PORT=7071 $built/hyphens)
 
 ## The code
-- **talk** handles a connection, and **protocol** parses its lines.
-- **household** saves the things. **audience** has each listener's **topics**, and its **inbox** of
-  waiting updates.
-- **states** holds each thing's latest reports, and who has been sent them. **audience** decides who
-  is spared one, and gathers the answer to a `STATUS`.
-- **descriptions** says what a description fits, and **shortening** lists the shorter ones.
-  **lineup** finds the shortest, and **updates** does that for each listener when an event is
-  published.
-- **rivals** finds the other things that a description might mean, and **soundalikes** finds
-  whether another thing could be called the same.
-- **conversation** chooses between that description and "it" as the sentence is sent.
-- **numbers**, a part of **words**, has the rule about other numbers.
-- **numerals** says what the claims mean by a number in digits, and has the lemmas about them.
+The modules are in src/. NOTES.md has the rules that they keep.
+
+| Module | What it does |
+|-|-|
+| **main** | Reads the options, opens the saved data and listens. |
+| **talk** | Handles one connection's requests, and sends its updates between the replies. |
+| **protocol** | Parses a line into a request. |
+| **rejection** | Lists the reasons for refusing a request, with their replies. |
+| **household** | Saves the things, and refuses one that can't be told from another. |
+| **audience** | Keeps the listeners, queues their updates, decides who is spared a report, and gathers the answer to a `STATUS`. |
+| **topics** | Says which things a listener follows. |
+| **inbox** | Holds one listener's waiting updates. |
+| **states** | Holds each thing's latest reports, and who has been sent them. |
+| **updates** | Gives an event or a state the description that one listener needs. |
+| **conversation** | Chooses between that description and "it", as the sentence is sent. |
+| **lineup** | Picks the shortest description that could mean nothing else. |
+| **shortening** | Lists the ways to shorten a full description. |
+| **rivals** | Finds the other things that those descriptions might mean. |
+| **soundalikes** | Finds whether a thing that a description doesn't fit could still be called the same. |
+| **descriptions** | Says how a description is worded, and what it fits. |
+| **things** | Says what a thing is, and which phrases are true of it. |
+| **words** | Parses a phrase into the words that are said and the parts that are compared. |
+| **numbers** | Has the rule about other numbers. It's a part of **words**. |
+| **numerals** | Says what the proofs mean by a number in digits, and has the lemmas about them. |
